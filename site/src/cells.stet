@@ -1,0 +1,45 @@
+// The paper is a grid, with one spot for each pixel of the picture. A cell is a spot that's wet.
+
+pub const sheet_width = 1120
+pub const sheet_height = 840
+pub const spot_count = sheet_width * sheet_height
+pub const max_depth = 4000
+
+pub type Column = Int where 0 <= it < sheet_width
+pub type Row = Int where 0 <= it < sheet_height
+pub type Depth = Int where 1 <= it <= max_depth
+
+// Water and grounds are counted in whole units, so that rounding can't lose any.
+pub type Units = Int where it >= 0
+
+pub data Cell {
+  x: Column,
+  y: Row,
+  grounds: Units = 0,  // These are still afloat.
+  depth: Depth = 1,    // How thick the liquid is here, next to the rest of its puddle.
+}
+
+// The cell's position in a list that has an item for each spot of the sheet.
+pub fn Cell.spot(self) -> Int { @y * sheet_width + @x }
+
+pub spec fn grounds_in(cells: [Cell]) -> Int { cells.sum(cell => cell.grounds) }
+
+// A rectangle of spots, which may reach past the sheet. It stops short of `right` and `bottom`.
+pub data Bounds { left: Int, top: Int, right: Int, bottom: Int }
+
+pub fn Bounds.around(cells: [Cell]) -> Bounds {
+  first = cells.first() else return Bounds { left: 0, top: 0, right: 0, bottom: 0 }
+  var left: Int = first.x, top: Int = first.y, right: Int = first.x, bottom: Int = first.y
+  for cell in cells {
+    left = min(left, cell.x)
+    top = min(top, cell.y)
+    right = max(right, cell.x)
+    bottom = max(bottom, cell.y)
+  }
+
+  Bounds { left, top, right: right + 1, bottom: bottom + 1 }
+}
+
+pub fn Bounds.width(self) -> Int { @right - @left }
+pub fn Bounds.height(self) -> Int { @bottom - @top }
+pub fn Bounds.has(self, x: Int, y: Int) -> Bool { @left <= x < @right and @top <= y < @bottom }

@@ -4,10 +4,12 @@ pub const sheet_width = 1120
 pub const sheet_height = 840
 pub const spot_count = sheet_width * sheet_height
 pub const max_depth = 4000
+pub const full_pull = 1024
 
 pub type Column = Int where 0 <= it < sheet_width
 pub type Row = Int where 0 <= it < sheet_height
 pub type Depth = Int where 1 <= it <= max_depth
+pub type Pull = Int where 0 <= it <= full_pull
 
 // Water and grounds are counted in whole units, so that rounding can't lose any.
 pub type Units = Int where it >= 0
@@ -17,6 +19,7 @@ pub data Cell {
   y: Row,
   grounds: Units = 0,  // These are still afloat.
   depth: Depth = 1,    // How thick the liquid is here, next to the rest of its puddle.
+  pull: Pull = 0,      // How strongly the edge draws grounds to this spot.
 }
 
 // The cell's position in a list that has an item for each spot of the sheet.
@@ -43,3 +46,12 @@ pub fn Bounds.around(cells: [Cell]) -> Bounds {
 pub fn Bounds.width(self) -> Int { @right - @left }
 pub fn Bounds.height(self) -> Int { @bottom - @top }
 pub fn Bounds.has(self, x: Int, y: Int) -> Bool { @left <= x < @right and @top <= y < @bottom }
+
+pub fn Bounds.grown(self, margin: Int) -> Bounds {
+  Bounds {
+    left: @left - margin,
+    top: @top - margin,
+    right: @right + margin,
+    bottom: @bottom + margin,
+  }
+}

@@ -1,0 +1,40 @@
+// How a puddle lies on the paper. These functions decide how the rings look. They only measure, and
+// move nothing, so no choice here can lose water or grounds.
+import extra/perlin { Noise }
+import ./cells { Bounds, Cell, Depth, Pull, full_pull, max_depth }
+import ./field { Field, ramp }
+
+// Liquid is deepest where it has most liquid around it, so tips and narrow necks are thin. Wet
+// paper also buckles, differently for each `seed`, and the liquid is thin over its hills.
+pub fn depths(cells: [Cell], seed: u64) -> List<Depth> {
+  wetness = Field.wetness(cells, :coarse, 32)
+  near = wetness.blurred(2)
+  far = wetness.blurred(8)
+  buckles = Noise { grid_spacing: 190.0, seed, octaves: 5, gain: 0.44 }
+  hills = Field.sampled(Bounds.around(cells).grown(4), (x, y) => buckles.sample(x, y))
+  cells.map(cell => {
+    (x, y) = (cell.x, cell.y)
+    depth =
+      0.2 + 0.2 * near.smooth_at(x, y) + 0.4 * far.smooth_at(x, y) - 0.16 * hills.smooth_at(x, y)
+    (depth * F64(max_depth)).to_int_clamped(1, max_depth)
+  })
+}
+
+// How strongly each cell draws grounds out of the liquid while the edge holds. The pull is
+// strongest in a thin line along the edge, and fades inward. It varies along the edge by `seed`.
+pub fn pulls(cells: [Cell], seed: u64) -> List<Pull> {
+  outline = Field.wetness(cells, :fine, 4).blurred(1)
+  line = outline.blurred(2)
+  halo = Field.wetness(cells, :coarse, 12).blurred(2)
+  fibers = Noise { grid_spacing: 110.0, seed, octaves: 2 }
+  grip = Field.sampled(Bounds.around(cells).grown(4), (x, y) => 0.6 + 0.5 * fibers.sample(x, y))
+  cells.map(cell => {
+    (x, y) = (cell.x, cell.y)
+
+    // The outermost cells are only partly covered. Allowing for that hides the grid's steps.
+    covered = ramp(outline.at(x, y), 0.45, 0.85)
+    nearness = 2.6 * (1.0 - line.at(x, y)) + 0.4 * (1.0 - halo.smooth_at(x, y))
+    pull = covered * nearness * grip.smooth_at(x, y)
+    (pull * F64(full_pull)).to_int_clamped(0, full_pull)
+  })
+}

@@ -1,9 +1,21 @@
 // One body of liquid, and the ways that it divides.
-import ./cells { Cell, Units, grounds_in }
+import ./cells { Cell, Units, grounds_in, max_depth }
 import ./chart { number_pools }
 import ./shares { share }
 
-pub data Puddle { cells: List<Cell>, water: Units }
+// A new puddle waits this many ticks before it pins its edge, in case more is about to be poured.
+const spreading_ticks = 8
+
+// `down_to` is the thickness at which a hold ends, and `back_to` the one at which a slip does.
+pub type Edge =
+  | spreading(ticks: Size)
+  | holding(down_to: Int, back_to: Int)
+  | slipping(back_to: Int)
+
+pub data Puddle { cells: List<Cell>, water: Units, edge: Edge = :spreading(spreading_ticks) }
+
+// The average water in a cell.
+pub fn Puddle.thickness(self) -> Int { @water / @cells.size }
 
 pub fn Puddle.grounds(self) -> Units { @cells.sum(cell => cell.grounds) }
 
@@ -27,7 +39,7 @@ pub fn Puddle.split(take self) -> List<Puddle> {
     invariant total_water(puddles) == waters[..index].sum()
     invariant total_grounds(puddles) == pools[..index].sum(pool => grounds_in(pool))
 
-    puddles.push(Puddle { cells, water: waters[index] })
+    puddles.push(Puddle { cells, water: waters[index], edge: @edge })
   }
 
   puddles
@@ -48,3 +60,38 @@ fn separate(cells: [Cell]) -> List<List<Cell>> {
 }
 
 fn volume(cells: [Cell]) -> Units { cells.sum(cell => cell.depth) }
+
+// Lets go of about `count` cells, where the liquid is thinnest, and returns them.
+pub fn Puddle.let_go(edit self, count: Size) -> List<Cell> {
+  claim every gone in result {
+    every kept in @cells { gone.depth < kept.depth }
+  }
+
+  claim is_permutation(result + @cells, old @cells)
+  claim grounds_in(result) + grounds_in(@cells) == grounds_in(old @cells)
+  claim @water == old @water
+
+  level = tide_level(@cells, count)
+  var gone = List<Cell>(), kept = List<Cell>()
+  for cell in @cells {
+    if cell.depth < level { gone.push(cell) } else { kept.push(cell) }
+  }
+
+  @cells = kept
+  gone
+}
+
+// The lowest level that has `count` cells below it. It's never above the deepest cell, so the water
+// always has somewhere to stay.
+fn tide_level(cells: [Cell], count: Size) -> Int {
+  var cells_at = List.filled(max_depth + 1, 0)
+  for cell in cells { cells_at[cell.depth] += 1 }
+
+  var below = 0
+  for level, here in cells_at {
+    if below >= count or below + here == cells.size { return level }
+    below += here
+  }
+
+  panic("every cell has a depth")
+}

@@ -43,3 +43,15 @@ test "any shape splits into whole pools that don't touch" (pattern: u32, water: 
     }
   }
 }
+
+test "an edge lets go of its thinnest cells, and of all that tie with them" {
+  var puddle = Puddle { cells: cells_from(["5291273"]), water: 100 }
+  expect puddle.let_go(2).map(cell => cell.x) == [1, 3, 4]
+  expect puddle.cells.map(cell => cell.depth) == [5, 9, 7, 3]
+}
+
+test "an edge never lets go of the deepest cells" {
+  var puddle = Puddle { cells: cells_from(["4144"]), water: 100 }
+  expect puddle.let_go(99).size == 1
+  expect puddle.let_go(99).is_empty()
+}

@@ -1,4 +1,5 @@
 import ./cells { Cell }
+import ./splash { Drop, Liquid, Splash }
 
 // Reads a drawing in which a digit is a cell's depth and a dot is dry paper.
 pub fn cells_from(rows: [Str], grounds: Int = 10) -> List<Cell> {
@@ -34,4 +35,10 @@ pub fn dumbbell() -> List<Cell> {
       or is_within(x - 140, y - 40, 28)
       or (40 < x < 140 and 37 < y < 43)
   })
+}
+
+pub fn square_splash(liquid: Liquid, left: Int, top: Int, side: Int) -> Splash {
+  drops =
+    List.filled_by(side * side, at => Drop { x: left + at % side, y: top + at / side, water: 1000 })
+  Splash { liquid, drops }
 }

@@ -1,0 +1,116 @@
+// A sheet of paper, with its puddles and its stain. It changes only by `pour` and `dry`.
+import random { Rng }
+import ./cells { Bounds, Cell, Units, grounds_in, spot_count }
+import ./chart { Chart }
+import ./currents { only_grew }
+import ./drying
+import ./puddle { Puddle, total_grounds, total_water }
+import ./splash { Splash }
+
+pub type Sheet {
+  pub readonly stain: List<Units>,  // The dried grounds on each spot.
+  pub readonly puddles: List<Puddle> = [],
+  pub readonly water_poured: Int = 0,
+  pub readonly grounds_poured: Int,
+  pub readonly evaporated: Int = 0,
+}
+  // Every unit that was ever poured is accounted for.
+  claim @water_poured == total_water(@puddles) + @evaporated
+  claim @grounds_poured == total_grounds(@puddles) + @stain.sum()
+
+pub fn Sheet.new() -> Sheet { Sheet.stained(List.filled(spot_count, 0)) }
+
+pub fn Sheet.stained(take stain: List<Units>) -> Sheet {
+  require stain.size == spot_count
+
+  Sheet { grounds_poured: stain.sum(), stain }
+}
+
+// Lets one tick pass.
+pub fn Sheet.dry(edit self, edit rng: Rng) {
+  claim only_grew(old @stain, @stain)
+  claim @water_poured == old @water_poured and @grounds_poured == old @grounds_poured
+
+  for index, puddle in take replace(edit @puddles, []) {
+    invariant total_water(@puddles) + @evaporated
+      == total_water((old @puddles)[..index]) + old @evaporated
+    invariant total_grounds(@puddles) + @stain.sum()
+      == total_grounds((old @puddles)[..index]) + (old @stain).sum()
+
+    @evaporated += drying.evaporation(puddle)
+    @puddles.append(drying.dry(puddle, edit @stain, edit rng))
+  }
+}
+
+pub fn Sheet.pour(edit self, splash: Splash) {
+  claim @water_poured == old @water_poured + splash.water()
+  claim @grounds_poured == old @grounds_poured + splash.grounds()
+  claim @evaporated == old @evaporated
+  claim changed_only_under(splash, old @stain, @stain)
+
+  if splash.drops.is_empty() { return }
+  @water_poured += splash.water()
+  @grounds_poured += splash.grounds()
+  poured = Puddle { cells: land(splash, edit @stain), water: splash.water() }
+  for pool in take poured.split() { join(edit @puddles, pool) }
+}
+
+spec fn changed_only_under(splash: Splash, before: [Units], after: [Units]) -> Bool {
+  after.size == before.size and every spot in 0..before.size {
+    after[spot] == before[spot] or any drop in splash.drops { drop.spot() == spot }
+  }
+}
+
+// Turns a splash into cells, each of which lifts some of the dried grounds that it covers.
+fn land(splash: Splash, edit stain: [Units]) -> List<Cell> {
+  claim grounds_in(result) + stain.sum() == splash.grounds() + (old stain).sum()
+  claim changed_only_under(splash, old stain, stain)
+
+  var cells = List<Cell>()
+  for index, drop in splash.drops {
+    invariant grounds_in(cells) + stain.sum() - (old stain).sum()
+      == splash.drops[..index].sum(landed => splash.liquid.grounds_with(landed.water))
+
+    lifted = stain[drop.spot()] * drop.water / (drop.water + splash.liquid.soak)
+    stain[drop.spot()] -= lifted
+    cells.push(Cell {
+      x: drop.x,
+      y: drop.y,
+      grounds: splash.liquid.grounds_with(drop.water) + lifted,
+    })
+  }
+
+  cells
+}
+
+// Adds a pool to the puddles. Any that it touches become part of it.
+fn join(edit puddles: List<Puddle>, take pool: Puddle) {
+  claim total_water(puddles) == total_water(old puddles) + old pool.water
+  claim total_grounds(puddles) == total_grounds(old puddles) + grounds_in(old pool.cells)
+
+  chart = Chart(pool.cells)
+  reach = Bounds.around(pool.cells).grown(1)
+  for puddle in take replace(edit puddles, []) {
+    if puddle.cells.any(cell => reach.has(cell.x, cell.y) and chart.touches(cell)) {
+      pool.water += puddle.water
+      absorb(edit pool.cells, chart, puddle.cells)
+    } else {
+      puddles.push(puddle)
+    }
+  }
+
+  puddles.push(pool)
+}
+
+// `chart` only needs the newly poured cells, since the older puddles don't overlap each other.
+fn absorb(edit cells: List<Cell>, chart: Chart, others: [Cell]) {
+  claim grounds_in(cells) == grounds_in(old cells) + grounds_in(others)
+
+  for other in others {
+    if chart.find(other.x, other.y) is some(index) {
+      cells[index].grounds += other.grounds
+    } else {
+      cells.push(Cell { x: other.x, y: other.y, grounds: other.grounds })
+    }
+  }
+}

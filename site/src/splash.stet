@@ -1,0 +1,23 @@
+// Liquid that's about to land on the paper.
+import ./cells { Column, Row, Units, sheet_width }
+
+// `strength` is the grounds that come with 1,000 units of water. `soak` is how much of the liquid
+// it takes to lift half of the dried grounds under it, so clean water lifts the most.
+pub table Liquid | label: Str | strength: Units | soak: Units {
+  water          | "Water"    | 0               | 700
+  weak           | "Weak"     | 320             | 2000
+  filter         | "Filter"   | 750             | 3000
+  espresso       | "Espresso" | 1800            | 4000
+}
+
+pub data Drop { x: Column, y: Row, water: Units }
+
+pub fn Drop.spot(self) -> Int { @y * sheet_width + @x }
+
+// No two of the drops are on the same spot.
+pub data Splash { liquid: Liquid, drops: List<Drop> }
+
+pub fn Liquid.grounds_with(self, water: Units) -> Units { water * @strength / 1000 }
+
+pub fn Splash.water(self) -> Units { @drops.sum(drop => drop.water) }
+pub fn Splash.grounds(self) -> Units { @drops.sum(drop => @liquid.grounds_with(drop.water)) }

@@ -1,0 +1,88 @@
+// The shapes that liquid lands in, and the spots that they cover.
+import extra/perlin { Noise }
+import ./cells { Bounds, Units, sheet_height, sheet_width }
+import ./field { blend }
+import ./splash { Drop }
+
+// A place on the sheet, or off it, measured in spots.
+pub data Point { x: F64, y: F64 }
+
+pub fn Point.distance_to(self, other: Point) -> F64 {
+  ((other.x - @x).powi(2) + (other.y - @y).powi(2)).sqrt()
+}
+
+pub fn Point.toward(self, other: Point, share: F64) -> Point {
+  Point { x: blend(@x, other.x, share), y: blend(@y, other.y, share) }
+}
+
+pub fn Point.moved(self, angle: F64, distance: F64) -> Point {
+  Point { x: @x + distance * angle.cos(), y: @y + distance * angle.sin() }
+}
+
+pub data Disc { center: Point, radius: F64 }
+
+// A streak is all that a disc passes over as it turns into another. A ring is widest near `heavy`,
+// and thins to nothing on the far side, since a cup never sits quite level.
+pub type Blot = streak(from: Disc, to: Disc) | ring(disc: Disc, half_width: F64, heavy: Point)
+
+pub fn Blot.round(disc: Disc) -> Blot { :streak(disc, disc) }
+
+// A streak's edge wanders by up to this share of its radius.
+const wander = 0.2
+
+// A ring is never more than this many times as wide as usual.
+const widest_ring = 2.4
+
+pub fn Blot.covers(self, point: Point, wobble: Noise) -> Bool {
+  match self {
+    :streak(from, to) => {
+      share = nearest_share(from.center, to.center, point)
+      radius = blend(from.radius, to.radius, share)
+      beyond = point.distance_to(from.center.toward(to.center, share)) / radius - 1.0
+      beyond < -wander or (beyond < wander and beyond < wander * wobble.sample(point.x, point.y))
+    }
+    :ring(disc, half_width, heavy) => {
+      off = (point.distance_to(disc.center) - disc.radius).abs() / half_width
+      if off >= widest_ring { return false }
+      lean = 0.62 * point.distance_to(heavy) / disc.radius
+      off < 1.7 - lean + 0.7 * wobble.sample(point.x, point.y)
+    }
+  }
+}
+
+// How far along the line from `from` to `to` it comes nearest to the point, from 0 to 1.
+fn nearest_share(from: Point, to: Point, point: Point) -> F64 {
+  (dx, dy) = (to.x - from.x, to.y - from.y)
+  length_squared = dx * dx + dy * dy
+  if length_squared == 0.0 { return 1.0 }
+  (((point.x - from.x) * dx + (point.y - from.y) * dy) / length_squared).clamp(0.0, 1.0)
+}
+
+// Gives a drop for each spot that the blot covers. What misses the paper is never poured.
+pub fn Blot.drops(self, wobble: Noise, water_at: fn(Point) -> Units) -> List<Drop> {
+  bounds = match self {
+    :streak(from, to) => span(from.center, to.center, (1.0 + wander) * max(from.radius, to.radius))
+    :ring(disc, half_width, _) =>
+      span(disc.center, disc.center, disc.radius + widest_ring * half_width)
+  }
+
+  var drops = List<Drop>()
+  for y in bounds.top..bounds.bottom {
+    for x in bounds.left..bounds.right {
+      point = Point { x: F64(x), y: F64(y) }
+      if @covers(point, wobble) { drops.push(Drop { x, y, water: water_at(point) }) }
+    }
+  }
+
+  drops
+}
+
+// A part of the sheet that has all that's within `reach` of the line between two points.
+fn span(a: Point, b: Point, reach: F64) -> Bounds {
+  Bounds {
+    left: (min(a.x, b.x) - reach).to_int_clamped(0, sheet_width),
+    top: (min(a.y, b.y) - reach).to_int_clamped(0, sheet_height),
+    right: (max(a.x, b.x) + reach + 1.0).to_int_clamped(0, sheet_width),
+    bottom: (max(a.y, b.y) + reach + 1.0).to_int_clamped(0, sheet_height),
+  }
+}

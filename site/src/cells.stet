@@ -55,3 +55,5 @@ pub fn Bounds.grown(self, margin: Int) -> Bounds {
     bottom: @bottom + margin,
   }
 }
+
+pub const whole_sheet = Bounds { left: 0, top: 0, right: sheet_width, bottom: sheet_height }

@@ -1,0 +1,47 @@
+// The page's state, and the loop that joins it to the studio and the canvas.
+import browser
+import ./blot { Point }
+import ./gesture { Brush }
+import ./studio { Command, Studio, ticks_a_second }
+
+const tick_ms = 1000.0 / F64(ticks_a_second)
+
+// A slow or hidden page lets the coffee dry more slowly, and doesn't try to catch up.
+const most_ticks_a_frame = 3.0
+
+pub var brush = Brush { tool: :spill, liquid: :filter, size: 4 }
+
+// The studio belongs to the frame loop, so handlers leave their commands for it here.
+var commands: List<Command> = []
+
+pub fn press(point: Point) { @commands.push(:press(@brush, point)) }
+pub fn move(point: Point) { @commands.push(:move(point)) }
+pub fn lift() { @commands.push(:lift) }
+
+pub fn run(canvas: HTMLCanvasElement) {
+  pen = canvas.get_context("2d") else return
+  var state = studio.open(Random.below(1_000_000_000)), owed_ticks = 0.0
+  var last_frame = await Window.next_frame()
+  loop {
+    if not @commands.is_empty() {
+      for command in replace(edit @commands, []) { studio.obey(edit state, command) }
+    }
+
+    while owed_ticks >= 1.0 {
+      studio.tick(edit state)
+      owed_ticks -= 1.0
+    }
+
+    draw(edit state, pen)
+    now = await Window.next_frame()
+    owed_ticks += min((now - last_frame) / tick_ms, most_ticks_a_frame)
+    last_frame = now
+  }
+}
+
+fn draw(edit state: Studio, pen: CanvasRenderingContext2D) {
+  for patch in studio.redraw(edit state) {
+    image = ImageData(Uint8ClampedArray(patch.pixels), patch.bounds.width())
+    pen.put_image_data(image, patch.bounds.left, patch.bounds.top)
+  }
+}

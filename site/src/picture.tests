@@ -1,0 +1,47 @@
+import ./helpers { square_splash }
+
+fn paste(edit canvas: [u8], patches: [Patch]) {
+  for patch in patches {
+    line = 4 * patch.bounds.width()
+    for row in 0..patch.bounds.height() {
+      start = 4 * ((patch.bounds.top + row) * sheet_width + patch.bounds.left)
+      canvas[start..start + line].copy_from(patch.pixels[row * line..][..line])
+    }
+  }
+}
+
+fn drawn_afresh(sheet: Sheet) -> List<u8> {
+  var canvas = List.filled(4 * spot_count, u8(0)), picture = Picture()
+  paste(edit canvas, picture.update(sheet))
+  canvas
+}
+
+test "wet and dried grounds show where they are, and darker for more" {
+  var sheet = Sheet.stained(List.filled_by(spot_count, spot => if spot / sheet_width == 300 {
+    400
+  } else {
+    0
+  }))
+
+  sheet.pour(square_splash(:espresso, 100, 20, 40))
+  canvas = drawn_afresh(sheet)
+  (x, y, blue) = each((40, 120, 232), (120, 40, 44), (700, 300, 143), (700, 301, 232))
+  expect (Int(canvas[4 * (y * sheet_width + x) + 2]) - blue).abs() < 10
+}
+
+test "redrawing only the stale tiles gives the same picture as drawing it all" {
+  var sheet = Sheet(), picture = Picture(), rng = random.new(1)
+  var canvas = List.filled(4 * spot_count, u8(0))
+  paste(edit canvas, picture.update(sheet))
+
+  // This ends exactly at a tile's edge, so its shadow falls on tiles that are dry.
+  sheet.pour(square_splash(:espresso, 42, 42, 70))
+  while not sheet.puddles.is_empty() {
+    picture.mark_puddles_stale(sheet)
+    for _ in 0..40 { sheet.dry(edit rng) }
+    paste(edit canvas, picture.update(sheet))
+    for index, byte in drawn_afresh(sheet) { expect (Int(canvas[index]) - byte).abs() <= 1 }
+  }
+
+  expect picture.update(sheet).is_empty()
+}

@@ -1,20 +1,17 @@
-// One tick in the life of a puddle. Its edge holds while it grows thin, and then slips inward until
-// it's almost as thick as before. Each hold leaves a ring.
+// One tick in the life of a puddle. Its edge holds while it grows thin, and then slips inward,
+// which gathers the liquid up again. Each hold leaves a ring.
 import random { Rng }
-import ./cells { Units, grounds_in }
-import ./currents { only_grew }
+import ./cells { Units, full_pull, grounds_in }
+import ./currents { Rate, only_grew }
 import ./puddle { Puddle, total_grounds, total_water }
 import ./shape
 
-// An edge holds until the puddle is somewhere between these percentages of its thickness.
-const longest_hold = 62
-const shortest_hold = 94
+// The first edge holds until the puddle is down to this percentage of its thickness.
+const first_hold = 62
 
-// After a slip, the puddle has this percentage of the thickness that it had at the last ring.
-const recovery = 98
-
-// The rim takes grounds this many times as fast as the puddle loses its water.
-const rim_gain = 14
+// A later edge holds until the puddle is as thin as when it last slipped, or down to this
+// percentage if that takes longer.
+const shortest_hold = 95
 
 // Returns what's left of the puddle, which may be nothing or several pools.
 pub fn dry(take puddle: Puddle, edit stain: [Units], edit rng: Rng) -> List<Puddle> {
@@ -29,16 +26,12 @@ pub fn dry(take puddle: Puddle, edit stain: [Units], edit rng: Rng) -> List<Pudd
   }
 
   currents.stir(edit puddle.cells, edit rng)
-  currents.build_rim(
-    edit puddle.cells,
-    edit stain,
-    min(1000, 1000 * rim_gain * vapor / puddle.water),
-  )
+  currents.build_rim(edit puddle.cells, edit stain, rim_rate(puddle, vapor))
   puddle.water -= vapor
   update_edge(edit puddle, edit rng)
-  if puddle.edge is not :slipping(_) { return [puddle] }
+  if puddle.edge is not :slipping(_, _) { return [puddle] }
 
-  left_dry = puddle.let_go(edge_length(puddle) / 3)
+  left_dry = puddle.let_go(edge_length(puddle) * 2 / 3 + puddle.cells.size / 200)
   currents.spread(edit puddle.cells, currents.leave_wash(left_dry, edit stain))
   puddle.split()
 }
@@ -50,7 +43,7 @@ pub fn evaporation(puddle: Puddle) -> Units {
   claim result > 0 or puddle.water == 0 or puddle.edge is :spreading(_)
 
   if puddle.edge is :spreading(_) { return 0 }
-  min(puddle.water, 3 * puddle.cells.size + 50 * edge_length(puddle) + puddle.water / 300)
+  min(puddle.water, 2 * puddle.cells.size + 45 * edge_length(puddle) + puddle.water / 300)
 }
 
 // Roughly how many cells are on the edge, as if the puddle were round.
@@ -58,30 +51,39 @@ fn edge_length(puddle: Puddle) -> Size {
   (3.5 * F64(puddle.cells.size).sqrt()).to_int_clamped(3, 10_000)
 }
 
+// The current that replaces the lost water runs to the edge, so the rim takes grounds as fast as
+// the air takes water. It takes a little more, so that the inner rings are paler than the first.
+fn rim_rate(puddle: Puddle, vapor: Units) -> Rate {
+  rim_area = F64(puddle.cells.sum(cell => cell.pull) + 1) / F64(full_pull)
+  gain = 1.25 * F64(puddle.cells.size) / rim_area + 2.0
+  (1000.0 * gain * F64(vapor) / F64(puddle.water)).to_int_clamped(0, 1000)
+}
+
 fn update_edge(edit puddle: Puddle, edit rng: Rng) {
   claim puddle.water == old puddle.water
   claim grounds_in(puddle.cells) == grounds_in(old puddle.cells)
 
+  thickness = puddle.thickness()
   match puddle.edge {
     :spreading(0) => {
       measure_depths(edit puddle, rng.next())
-      pin(edit puddle, longest_hold, rng.next())
+      measure_pulls(edit puddle, rng.next())
+      puddle.edge = :holding(thickness * first_hold / 100)
     }
     :spreading(ticks) => puddle.edge = :spreading(ticks - 1)
-    :holding(down_to, back_to) => if puddle.thickness() <= down_to {
-      puddle.edge = :slipping(back_to)
+    :holding(down_to) if thickness > down_to => {}
+    :holding(_) => puddle.edge = :slipping(pick_slip(edit rng), thickness)
+    :slipping(0, slipped_at) => {
+      measure_pulls(edit puddle, rng.next())
+      puddle.edge = :holding(min(slipped_at, thickness * shortest_hold / 100))
     }
-    :slipping(back_to) => if puddle.thickness() >= back_to {
-      pin(edit puddle, pick_hold(edit rng), rng.next())
-    }
+    :slipping(ticks, slipped_at) => puddle.edge = :slipping(ticks - 1, slipped_at)
   }
 }
 
-// Most holds are short, so there are a few bold tide lines among many fine ones.
-fn pick_hold(edit rng: Rng) -> Int {
-  first = rng.between(longest_hold, shortest_hold)
-  max(first, rng.between(longest_hold, shortest_hold))
-}
+// A long slip is followed by a long hold. Most are short, so there are a few bold tide lines among
+// many fine ones.
+fn pick_slip(edit rng: Rng) -> Size { (5.0 + 15.0 * rng.float().powi(2)).to_int_clamped(5, 20) }
 
 fn measure_depths(edit puddle: Puddle, seed: u64) {
   claim puddle.water == old puddle.water
@@ -90,13 +92,9 @@ fn measure_depths(edit puddle: Puddle, seed: u64) {
   for index, depth in shape.depths(puddle.cells, seed) { puddle.cells[index].depth = depth }
 }
 
-// Starts a ring where the edge is now.
-fn pin(edit puddle: Puddle, hold: Int, seed: u64) {
+fn measure_pulls(edit puddle: Puddle, seed: u64) {
   claim puddle.water == old puddle.water
   claim grounds_in(puddle.cells) == grounds_in(old puddle.cells)
 
   for index, pull in shape.pulls(puddle.cells, seed) { puddle.cells[index].pull = pull }
-
-  thickness = puddle.thickness()
-  puddle.edge = :holding(thickness * hold / 100, thickness * recovery / 100)
 }

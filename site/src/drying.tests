@@ -49,7 +49,7 @@ test "an edge only moves while it slips, and only from where it's thinnest" {
   _ = dry_out(filled(dumbbell()), 7, (before, pools) => {
     wet = pools.flat_map(pool => pool.cells)
     thinnest = wet.map(cell => cell.depth).min() else return
-    if pools[0].edge is :slipping(_) {
+    if pools[0].edge is :slipping(_, _) {
       expect wet.size == before.cells.count(cell => cell.depth >= thinnest)
     } else {
       expect wet.map(cell => cell.spot()) == before.cells.map(cell => cell.spot())

@@ -41,7 +41,7 @@ pub type Gesture {
 }
 
 pub fn Gesture.new(brush: Brush, hand: Point, seed: u64) -> Gesture {
-  wobble = Noise { grid_spacing: 4.5 * brush.radius(), seed, octaves: 3, gain: 0.35 }
+  wobble = Noise { grid_spacing: 5.5 * brush.radius(), seed, octaves: 3, gain: 0.25 }
   Gesture {
     brush,
     rng: random.new(seed),

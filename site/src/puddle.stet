@@ -6,11 +6,11 @@ import ./shares { share }
 // A new puddle waits this many ticks before it pins its edge, in case more is about to be poured.
 const spreading_ticks = 8
 
-// `down_to` is the thickness at which a hold ends, and `back_to` the one at which a slip does.
+// `down_to` is the thickness at which a hold will end, and `slipped_at` the one at which it did.
 pub type Edge =
   | spreading(ticks: Size)
-  | holding(down_to: Int, back_to: Int)
-  | slipping(back_to: Int)
+  | holding(down_to: Int)
+  | slipping(ticks: Size, slipped_at: Int)
 
 pub data Puddle { cells: List<Cell>, water: Units, edge: Edge = :spreading(spreading_ticks) }
 

@@ -7,15 +7,17 @@ import ./field { Field, ramp }
 // Liquid is deepest where it has most liquid around it, so tips and narrow necks are thin. Wet
 // paper also buckles, differently for each `seed`, and the liquid is thin over its hills.
 pub fn depths(cells: [Cell], seed: u64) -> List<Depth> {
-  wetness = Field.wetness(cells, :coarse, 32)
+  // A larger puddle has a wider dome.
+  dome = (F64(cells.size).sqrt() / 18.0).to_int_clamped(3, 24)
+  wetness = Field.wetness(cells, :coarse, 4 * dome)
   near = wetness.blurred(2)
-  far = wetness.blurred(8)
-  buckles = Noise { grid_spacing: 190.0, seed, octaves: 5, gain: 0.44 }
+  far = wetness.blurred(dome)
+  buckles = Noise { grid_spacing: 210.0, seed, octaves: 5, gain: 0.36 }
   hills = Field.sampled(Bounds.around(cells).grown(4), (x, y) => buckles.sample(x, y))
   cells.map(cell => {
     (x, y) = (cell.x, cell.y)
     depth =
-      0.2 + 0.2 * near.smooth_at(x, y) + 0.4 * far.smooth_at(x, y) - 0.16 * hills.smooth_at(x, y)
+      0.2 + 0.2 * near.smooth_at(x, y) + 0.4 * far.smooth_at(x, y) - 0.14 * hills.smooth_at(x, y)
     (depth * F64(max_depth)).to_int_clamped(1, max_depth)
   })
 }
@@ -32,8 +34,8 @@ pub fn pulls(cells: [Cell], seed: u64) -> List<Pull> {
     (x, y) = (cell.x, cell.y)
 
     // The outermost cells are only partly covered. Allowing for that hides the grid's steps.
-    covered = ramp(outline.at(x, y), 0.45, 0.85)
-    nearness = 2.6 * (1.0 - line.at(x, y)) + 0.4 * (1.0 - halo.smooth_at(x, y))
+    covered = ramp(outline.at(x, y), 0.55, 0.95)
+    nearness = 3.0 * (1.0 - line.at(x, y)) + 0.22 * (1.0 - halo.smooth_at(x, y))
     pull = covered * nearness * grip.smooth_at(x, y)
     (pull * F64(full_pull)).to_int_clamped(0, full_pull)
   })

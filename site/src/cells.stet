@@ -3,7 +3,7 @@
 pub const sheet_width = 1120
 pub const sheet_height = 840
 pub const spot_count = sheet_width * sheet_height
-pub const max_depth = 4000
+pub const max_depth = 1_000_000
 pub const full_pull = 1024
 
 pub type Column = Int where 0 <= it < sheet_width

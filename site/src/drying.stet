@@ -7,7 +7,7 @@ import ./puddle { Puddle, total_grounds, total_water }
 import ./shape
 
 // The first edge holds until the puddle is down to this percentage of its thickness.
-const first_hold = 62
+const first_hold = 54
 
 // A later edge holds until the puddle is as thin as when it last slipped, or down to this
 // percentage if that takes longer.
@@ -31,7 +31,7 @@ pub fn dry(take puddle: Puddle, edit stain: [Units], edit rng: Rng) -> List<Pudd
   update_edge(edit puddle, edit rng)
   if puddle.edge is not :slipping(_, _) { return [puddle] }
 
-  left_dry = puddle.let_go(edge_length(puddle) * 2 / 3 + puddle.cells.size / 200)
+  left_dry = puddle.let_go(slip_size(puddle))
   currents.spread(edit puddle.cells, currents.leave_wash(left_dry, edit stain))
   puddle.split()
 }
@@ -43,12 +43,18 @@ pub fn evaporation(puddle: Puddle) -> Units {
   claim result > 0 or puddle.water == 0 or puddle.edge is :spreading(_)
 
   if puddle.edge is :spreading(_) { return 0 }
-  min(puddle.water, 2 * puddle.cells.size + 45 * edge_length(puddle) + puddle.water / 300)
+  min(puddle.water, 2 * puddle.cells.size + 100 * edge_length(puddle) + puddle.water / 300)
 }
 
 // Roughly how many cells are on the edge, as if the puddle were round.
 fn edge_length(puddle: Puddle) -> Size {
   (3.5 * F64(puddle.cells.size).sqrt()).to_int_clamped(3, 10_000)
+}
+
+// How many cells a slipping edge lets go of in one tick. A speck lets go of none, and dries in
+// place.
+fn slip_size(puddle: Puddle) -> Size {
+  min(edge_length(puddle) * 2 / 3 + puddle.cells.size / 200, puddle.cells.size / 12)
 }
 
 // The current that replaces the lost water runs to the edge, so the rim takes grounds as fast as
@@ -73,7 +79,7 @@ fn update_edge(edit puddle: Puddle, edit rng: Rng) {
     :spreading(ticks) => puddle.edge = :spreading(ticks - 1)
     :holding(down_to) if thickness > down_to => {}
     :holding(_) => puddle.edge = :slipping(pick_slip(edit rng), thickness)
-    :slipping(0, slipped_at) => {
+    :slipping(ticks, slipped_at) if ticks == 0 or thickness > 2 * slipped_at => {
       measure_pulls(edit puddle, rng.next())
       puddle.edge = :holding(min(slipped_at, thickness * shortest_hold / 100))
     }

@@ -62,3 +62,8 @@ test "a single cell in a corner dries, with any water or none" {
   stain = dry_out(Puddle { cells: [cell], water: each(0, 1, 1_000_000) }, 1, (_, _) => {})
   expect stain.last() == 7
 }
+
+test "a shrinking pool never piles its water into a tower" {
+  puddle = filled(cells_where((x, y) => is_within(x - 60, y - 60, 36)))
+  _ = dry_out(puddle, each(0..10), (pool, _) => { expect pool.thickness() < 2000 })
+}

@@ -1,5 +1,6 @@
 // One body of liquid, and the ways that it divides.
-import ./cells { Cell, Units, grounds_in, max_depth }
+import sorted
+import ./cells { Cell, Units, grounds_in }
 import ./chart { number_pools }
 import ./shares { share }
 
@@ -61,7 +62,7 @@ fn separate(cells: [Cell]) -> List<List<Cell>> {
 
 fn volume(cells: [Cell]) -> Units { cells.sum(cell => cell.depth) }
 
-// Lets go of about `count` cells, where the liquid is thinnest, and returns them.
+// Lets go of up to `count` cells, where the liquid is thinnest, and returns them.
 pub fn Puddle.let_go(edit self, count: Size) -> List<Cell> {
   claim every gone in result {
     every kept in @cells { gone.depth < kept.depth }
@@ -81,17 +82,11 @@ pub fn Puddle.let_go(edit self, count: Size) -> List<Cell> {
   gone
 }
 
-// The lowest level that has `count` cells below it. It's never above the deepest cell, so the water
-// always has somewhere to stay.
+// The depth that has `count` cells below it, or fewer if some tie. It's never above the deepest
+// cell, so the water always has somewhere to stay.
 fn tide_level(cells: [Cell], count: Size) -> Int {
-  var cells_at = List.filled(max_depth + 1, 0)
-  for cell in cells { cells_at[cell.depth] += 1 }
-
-  var below = 0
-  for level, here in cells_at {
-    if below >= count or below + here == cells.size { return level }
-    below += here
-  }
-
-  panic("every cell has a depth")
+  var depths = cells.map(cell => Int(cell.depth))
+  rank = min(count, cells.size - 1)
+  sorted.select_nth(edit depths, rank, (a, b) => a < b)
+  depths[rank]
 }

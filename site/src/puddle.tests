@@ -44,9 +44,10 @@ test "any shape splits into whole pools that don't touch" (pattern: u32, water: 
   }
 }
 
-test "an edge lets go of its thinnest cells, and of all that tie with them" {
+test "an edge lets go of its thinnest cells, and never parts two that tie" {
   var puddle = Puddle { cells: cells_from(["5291273"]), water: 100 }
-  expect puddle.let_go(2).map(cell => cell.x) == [1, 3, 4]
+  expect puddle.let_go(2).map(cell => cell.x) == [3]
+  expect puddle.let_go(2).map(cell => cell.x) == [1, 4]
   expect puddle.cells.map(cell => cell.depth) == [5, 9, 7, 3]
 }
 

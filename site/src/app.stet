@@ -1,8 +1,32 @@
 import site
+import ./controls { Controls }
+import ./easel
+import ./gesture { Tool }
 import ./paper { Paper }
+import ./splash { Liquid }
 
 const config = site.Config { wasm: ["site/src/studio"] }
 
 view Page() {
-  <main><Paper/></main>
+  <main class="cafe dark">
+    <header>
+      <h1><small>"Painting with "</small>"Coffee Rings"</h1>
+      <p>
+        "Pour, and watch it dry into rims and tide lines. Pour again while it's wet to change what it leaves."
+      </p>
+    </header>
+    <div class="table">
+      <Paper/>
+      <p class="hint">{hint(easel.brush.tool, easel.brush.liquid)}</p>
+    </div>
+    <Controls/>
+  </main>
+}
+
+table hint(tool: Tool, liquid: Liquid) -> Str {
+  _      | :water => "Water thins wet coffee, and lifts the dried grounds that it covers."
+  :spill | _      => "Hold to spread a pool. Drag to draw a neck, which will dry first."
+  :spoon | _      => "Drag to trail a fine line, or to lead one puddle into another."
+  :drips | _      => "Tap to flick a few drips. Hold or drag for more."
+  :cup   | _      => "Press to set the cup down. Drag for a chain of rings."
 }

@@ -1,11 +1,87 @@
-import test_tabs { css, open_tab, wait }
+import test_tabs { css, wait }
+import ./sketcher { aim, dab, dries_within, figures, is_bare, open_cafe, paleness, settle }
 
-test "a press pours coffee under the pointer" with test_tabs {
-  tab = open_tab("/")
-  tab.point_at(css("canvas"), 300.0, 200.0)
+with test_tabs
+
+test "a spill lands under the pointer, and dries to a rim that's darker than its middle" {
+  tab = open_cafe()
+  expect figures(tab) == ["0", "0.0 ml", "–"]
+
+  // A radius of 36 is about 4,070 spots, each with a ten-thousandth of a milliliter.
+  dab(tab, 300, 200)
+  expect figures(tab) is ["1", "0.4 ml" | "0.5 ml", "0%"]
+  expect not is_bare(tab, 300, 200) and is_bare(tab, 200, 300)
+  wet = paleness(tab, 300, 200)
+
+  expect dries_within(tab, 20s)
+  expect figures(tab) == ["0", "0.0 ml", "100%"]
+  expect List.filled_by(20, x => paleness(tab, 255 + x, 200)).any(rim => rim < wet)
+  expect List.filled_by(20, x => paleness(tab, 280 + x, 200)).sum() / 20 > wet + 30
+}
+
+test "stronger coffee is darker" {
+  tab = open_cafe()
+  var last = 256
+  for index, liquid in ["Water", "Weak", "Filter", "Espresso"] {
+    tab.click(liquid)
+    dab(tab, 200 + 200 * index, 400)
+    expect tab.is_checked(liquid)
+    found = paleness(tab, 200 + 200 * index, 400)
+    expect found < last - 25
+    last = found
+  }
+
+  expect figures(tab)[0] == "4"
+}
+
+test "the cup leaves a ring of the chosen size, and the hint says how to use it" {
+  tab = open_cafe()
+  tab.click("Cup")
+  tab.type("Size", "10")
+  expect tab.has_text(css(".hint"), "set the cup down")
+  dab(tab, 500, 400)
+  expect tab.attribute(css(".outline circle"), "r") == "202"
+  expect is_bare(tab, 500, 400) and is_bare(tab, 594, 400)
+  expect [(298, 400), (702, 400), (500, 198), (500, 602)].count(((x, y)) => is_bare(tab, x, y)) <= 1
+}
+
+test "two pools that a spoon has joined part again at the neck" {
+  tab = open_cafe()
+  tab.type("Size", "7")
+  dab(tab, 300, 400)
+  dab(tab, 600, 400)
+  expect figures(tab)[0] == "2"
+  tab.click("Spoon")
+  aim(tab, 300, 400)
   tab.pointer_down()
+  aim(tab, 600, 400)
   tab.pointer_up()
-  wait(100ms)
-  expect tab.color_at(css("canvas"), 300.0, 200.0).b < 120
-  expect tab.color_at(css("canvas"), 200.0, 300.0).b > 220
+  settle()
+  expect figures(tab)[0] == "1"
+  wait(4s)
+  expect (figures(tab)[0].to_int() else 0) >= 2
+  expect paleness(tab, 300, 400) < 140 and paleness(tab, 600, 400) < 140
+}
+
+test "nothing dries while it's paused, and the hair dryer is quicker than the room" {
+  tab = open_cafe()
+  tab.click("Paused")
+  dab(tab, 300, 200)
+  poured = figures(tab)
+  wait(10s)
+  expect figures(tab) == poured
+  tab.click("Hair dryer")
+  expect dries_within(tab, 3s)
+  tab.click("Room air")
+  dab(tab, 600, 200)
+  expect not dries_within(tab, 3s)
+}
+
+test "the page fits a phone, where a finger paints in the right place" {
+  tab = open_cafe()
+  tab.resize(360, 740)
+  expect not tab.overflows_horizontally(css("html"))
+  tab.tap(css("canvas"))
+  settle()
+  expect not is_bare(tab, 560, 420)
 }

@@ -1,8 +1,10 @@
 // The page's state, and the loop that joins it to the studio and the canvas.
 import browser
 import ./blot { Point }
-import ./gesture { Brush }
-import ./studio { Command, Studio, ticks_a_second }
+import ./gesture { Brush, Tool }
+import ./reading { Reading }
+import ./splash { Liquid }
+import ./studio { Air, Command, Studio, ticks_a_second }
 
 const tick_ms = 1000.0 / F64(ticks_a_second)
 
@@ -10,9 +12,16 @@ const tick_ms = 1000.0 / F64(ticks_a_second)
 const most_ticks_a_frame = 3.0
 
 pub var brush = Brush { tool: :spill, liquid: :filter, size: 4 }
+pub var air = Air.room
+pub var reading = Reading {}
 
 // The studio belongs to the frame loop, so handlers leave their commands for it here.
 var commands: List<Command> = []
+
+pub fn choose_tool(tool: Tool) { @brush.tool = tool }
+pub fn choose_liquid(liquid: Liquid) { @brush.liquid = liquid }
+pub fn choose_size(size: Int) { @brush.size = size.clamp(1, 10) }
+pub fn choose_air(chosen: Air) { @air = chosen }
 
 pub fn press(point: Point) { @commands.push(:press(@brush, point)) }
 pub fn move(point: Point) { @commands.push(:move(point)) }
@@ -28,7 +37,7 @@ pub fn run(canvas: HTMLCanvasElement) {
     }
 
     while owed_ticks >= 1.0 {
-      studio.tick(edit state)
+      studio.tick(edit state, @air)
       owed_ticks -= 1.0
     }
 
@@ -40,7 +49,10 @@ pub fn run(canvas: HTMLCanvasElement) {
 }
 
 fn draw(edit state: Studio, pen: CanvasRenderingContext2D) {
-  for patch in studio.redraw(edit state) {
+  patches = studio.redraw(edit state)
+  if patches.is_empty() { return }
+  @reading = studio.measure(state)
+  for patch in patches {
     image = ImageData(Uint8ClampedArray(patch.pixels), patch.bounds.width())
     pen.put_image_data(image, patch.bounds.left, patch.bounds.top)
   }

@@ -126,7 +126,7 @@ fn Gesture.scatter(edit self) -> List<Splash> {
 fn Gesture.set_cup_down(edit self) -> Splash {
   @mark.center = @hand
   heavy = @hand.moved(tau * @rng.float(), @mark.radius)
-  wobble = Noise { grid_spacing: 1.3 * @mark.radius, seed: @rng.next(), octaves: 3 }
+  wobble = Noise { grid_spacing: 1.3 * @mark.radius, seed: @rng.next(), octaves: 3, gain: 0.3 }
   @stamp(:ring(@mark, 3.0 + 0.035 * @mark.radius, heavy), wobble)
 }
 

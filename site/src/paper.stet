@@ -7,11 +7,17 @@ import ./easel
 pub view Paper() {
   // The pointer that's pouring. Any other, such as a resting palm, is ignored until it lifts.
   var pointer: Int? = none
+  var aim: Point? = none
 
   fn press(event: PointerEvent) {
     if event.button != 0 or @pointer is not none { return }
     @pointer = event.id
     easel.press(place_of(event))
+  }
+
+  fn move(event: PointerEvent) {
+    @aim = place_of(event)
+    if @pointer == event.id { easel.move(place_of(event)) }
   }
 
   fn lift(event: PointerEvent) {
@@ -20,16 +26,24 @@ pub view Paper() {
     easel.lift()
   }
 
-  <canvas
-    width={sheet_width}
-    height={sheet_height}
-    aria-label="Paper"
-    on.mount={await easel.run(element)}
-    on.pointerdown={press(event)}
-    on.pointermove={if @pointer == event.id { easel.move(place_of(event)) }}
-    on.pointerup={lift(event)}
-    on.pointercancel={lift(event)}
-  ></canvas>
+  <div class="paper">
+    <canvas
+      width={sheet_width}
+      height={sheet_height}
+      aria-label="Paper"
+      on.mount={await easel.run(element)}
+      on.pointerdown={press(event)}
+      on.pointermove={move(event)}
+      on.pointerup={lift(event)}
+      on.pointercancel={lift(event)}
+      on.pointerleave={@aim = none}
+    ></canvas>
+    if @aim is some(aim) {
+      <svg class="outline" viewBox="0 0 {sheet_width} {sheet_height}" aria-hidden="true">
+        <circle cx={aim.x} cy={aim.y} r={easel.brush.radius()}/>
+      </svg>
+    }
+  </div>
 }
 
 fn place_of(event: PointerEvent) -> Point {

@@ -4,10 +4,18 @@ import random { Rng }
 import ./blot { Point }
 import ./gesture { Brush, Gesture }
 import ./picture { Patch, Picture }
+import ./reading { Reading }
 import ./sheet { Sheet }
 import ./splash { Splash }
 
 pub const ticks_a_second = 30
+
+// `pace` is how many times the sheet dries in each tick.
+pub table Air | label: Str   | pace: Int {
+  paused      | "Paused"     | 0
+  room        | "Room air"   | 1
+  dryer       | "Hair dryer" | 4
+}
 
 pub type Command = press(Brush, Point) | move(Point) | lift
 
@@ -34,12 +42,16 @@ export fn obey(edit studio: Studio, command: Command) {
   }
 }
 
-export fn tick(edit studio: Studio) {
+export fn tick(edit studio: Studio, air: Air) {
   studio.pour_by((edit gesture) => gesture.linger())
-  if studio.sheet.puddles.is_empty() { return }
-  studio.sheet.dry(edit studio.rng)
-  studio.has_changed = true
+  for _ in 0..air.pace {
+    if studio.sheet.puddles.is_empty() { return }
+    studio.sheet.dry(edit studio.rng)
+    studio.has_changed = true
+  }
 }
+
+export fn measure(studio: Studio) -> Reading { Reading.of(studio.sheet) }
 
 // Returns the parts of the picture that have changed since the last call.
 export fn redraw(edit studio: Studio) -> List<Patch> {

@@ -1,0 +1,44 @@
+// Steps that the page tests share. Places are in the sheet's own spots, whatever size it's shown
+// at.
+import test_tabs { BrowserTab, becomes_true, css, open_tab, wait }
+import ./cells { sheet_width }
+
+// Opens the page with a blank sheet. Ten frames a second are enough for every tick to run.
+pub fn open_cafe() -> BrowserTab {
+  tab = open_tab("/")
+  tab.set_frame_rate(10)
+  settle()
+  tab
+}
+
+// Waits for the page to act on what has been done.
+pub fn settle() { wait(110ms) }
+
+fn on_screen(tab: BrowserTab, spots: Int) -> F64 {
+  F64(spots) * tab.bounding_box(css("canvas")).width / F64(sheet_width)
+}
+
+pub fn aim(tab: BrowserTab, x: Int, y: Int) {
+  tab.point_at(css("canvas"), on_screen(tab, x), on_screen(tab, y))
+}
+
+pub fn dab(tab: BrowserTab, x: Int, y: Int) {
+  aim(tab, x, y)
+  tab.pointer_down()
+  tab.pointer_up()
+  settle()
+}
+
+// Coffee takes away blue first, so this goes from about 232 on bare paper to 17 at the darkest.
+pub fn paleness(tab: BrowserTab, x: Int, y: Int) -> Int {
+  tab.color_at(css("canvas"), on_screen(tab, x), on_screen(tab, y)).b
+}
+
+pub fn is_bare(tab: BrowserTab, x: Int, y: Int) -> Bool { paleness(tab, x, y) > 224 }
+
+// The wet pools, the water that's left and the grounds that have settled.
+pub fn figures(tab: BrowserTab) -> List<Text> { tab.texts(css(".reading dd")) }
+
+pub fn dries_within(tab: BrowserTab, time: Duration) -> Bool {
+  becomes_true(time, () => figures(tab)[0] == "0")
+}

@@ -35,7 +35,7 @@
 
 .cafe > header { grid-area: title; padding: 0.5rem 0 0.9rem }
 .cafe > .controls { grid-area: controls }
-.cafe > .actions { grid-area: actions }
+.cafe > .actions { grid-area: actions; flex-wrap: nowrap; gap: 0.15rem }
 .cafe > .table { grid-area: sheet }
 
 h1 { margin: 0; font-size: 2.6rem; font-weight: 400; line-height: 1.05 }
@@ -60,5 +60,9 @@ header p { margin: 0.7rem 0 0; color: var(--latte); font-size: 0.9rem }
   h1 { font-size: 1.6rem }
   h1 small { display: inline }
   header p { display: none }
+  .actions button { padding-inline: 0.5rem }
+
+  /* These words are left for screen readers, and the icon stands for them. */
+  .actions button > span { position: absolute; width: 1px; overflow: hidden; clip-path: inset(50%) }
   .hint { min-height: 2lh; font-size: 0.95rem }
 }

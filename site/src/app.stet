@@ -1,4 +1,6 @@
 import site
+import widgets/toasts
+import ./actions { Actions }
 import ./controls { Controls }
 import ./easel
 import ./gesture { Tool }
@@ -15,11 +17,13 @@ view Page() {
         "Pour, and watch it dry into rims and tide lines. Pour again while it's wet to change what it leaves."
       </p>
     </header>
+    <Actions/>
     <div class="table">
       <Paper/>
       <p class="hint">{hint(easel.brush.tool, easel.brush.liquid)}</p>
     </div>
     <Controls/>
+    <toasts.ToastList/>
   </main>
 }
 

@@ -51,9 +51,9 @@ pub view Controls() {
       }
     </fieldset>
     <dl class="reading">
-      <div><dt>"Wet pools"</dt><dd>"{easel.reading.pools}"</dd></div>
-      <div><dt>"Water left"</dt><dd>{easel.reading.milliliters()}</dd></div>
-      <div><dt>"Grounds settled"</dt><dd>{easel.reading.settled()}</dd></div>
+      <div><dt>"Wet pools"</dt><dd>"{easel.status.reading.pools}"</dd></div>
+      <div><dt>"Water left"</dt><dd>{easel.status.reading.milliliters()}</dd></div>
+      <div><dt>"Grounds settled"</dt><dd>{easel.status.reading.settled()}</dd></div>
     </dl>
   </div>
 }

@@ -1,10 +1,8 @@
 // The page's state, and the loop that joins it to the studio and the canvas.
 import browser
-import ./blot { Point }
 import ./gesture { Brush, Tool }
-import ./reading { Reading }
 import ./splash { Liquid }
-import ./studio { Air, Command, Studio, ticks_a_second }
+import ./studio { Air, Command, Status, Studio, ticks_a_second }
 
 const tick_ms = 1000.0 / F64(ticks_a_second)
 
@@ -13,7 +11,7 @@ const most_ticks_a_frame = 3.0
 
 pub var brush = Brush { tool: :spill, liquid: :filter, size: 4 }
 pub var air = Air.room
-pub var reading = Reading {}
+pub var status = Status {}
 
 // The studio belongs to the frame loop, so handlers leave their commands for it here.
 var commands: List<Command> = []
@@ -23,9 +21,7 @@ pub fn choose_liquid(liquid: Liquid) { @brush.liquid = liquid }
 pub fn choose_size(size: Int) { @brush.size = size.clamp(1, 10) }
 pub fn choose_air(chosen: Air) { @air = chosen }
 
-pub fn press(point: Point) { @commands.push(:press(@brush, point)) }
-pub fn move(point: Point) { @commands.push(:move(point)) }
-pub fn lift() { @commands.push(:lift) }
+pub fn send(command: Command) { @commands.push(command) }
 
 pub fn run(canvas: HTMLCanvasElement) {
   pen = canvas.get_context("2d") else return
@@ -51,7 +47,7 @@ pub fn run(canvas: HTMLCanvasElement) {
 fn draw(edit state: Studio, pen: CanvasRenderingContext2D) {
   patches = studio.redraw(edit state)
   if patches.is_empty() { return }
-  @reading = studio.measure(state)
+  @status = studio.status_of(state)
   for patch in patches {
     image = ImageData(Uint8ClampedArray(patch.pixels), patch.bounds.width())
     pen.put_image_data(image, patch.bounds.left, patch.bounds.top)

@@ -12,22 +12,23 @@ pub view Paper() {
   fn press(event: PointerEvent) {
     if event.button != 0 or @pointer is not none { return }
     @pointer = event.id
-    easel.press(place_of(event))
+    easel.send(:press(easel.brush, place_of(event)))
   }
 
   fn move(event: PointerEvent) {
     @aim = place_of(event)
-    if @pointer == event.id { easel.move(place_of(event)) }
+    if @pointer == event.id { easel.send(:move(place_of(event))) }
   }
 
   fn lift(event: PointerEvent) {
     if @pointer != event.id { return }
     @pointer = none
-    easel.lift()
+    easel.send(:lift)
   }
 
   <div class="paper">
     <canvas
+      id="paper"
       width={sheet_width}
       height={sheet_height}
       aria-label="Paper"

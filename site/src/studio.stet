@@ -1,6 +1,7 @@
 // Everything that's large or slow, behind a few calls. The page runs this module as Wasm, and holds
 // only a handle to the Studio.
 import random { Rng }
+import extra/undo { History }
 import ./blot { Point }
 import ./gesture { Brush, Gesture }
 import ./picture { Patch, Picture }
@@ -10,6 +11,9 @@ import ./splash { Splash }
 
 pub const ticks_a_second = 30
 
+// Each step keeps a whole sheet, which is about 8 MB when it's dry.
+const undo_steps = 12
+
 // `pace` is how many times the sheet dries in each tick.
 pub table Air | label: Str   | pace: Int {
   paused      | "Paused"     | 0
@@ -17,12 +21,15 @@ pub table Air | label: Str   | pace: Int {
   dryer       | "Hair dryer" | 4
 }
 
-pub type Command = press(Brush, Point) | move(Point) | lift
+pub type Command = press(Brush, Point) | move(Point) | lift | undo | redo | fresh_sheet
+
+pub data Status { reading: Reading = Reading {}, can_undo: Bool = false, can_redo: Bool = false }
 
 pub unique type Studio {
   sheet: Sheet,
   picture: Picture,
   rng: Rng,
+  history: History<Sheet> = History<Sheet>.new(max_steps: undo_steps),
   gesture: Gesture? = none,
   has_changed: Bool = true,
 }
@@ -34,11 +41,15 @@ export fn open(seed: Int) -> Studio {
 export fn obey(edit studio: Studio, command: Command) {
   match command {
     :press(brush, point) => {
+      studio.history.record(studio.sheet)
       studio.gesture = Gesture(brush, point, studio.rng.next())
       studio.pour_by((edit gesture) => gesture.press())
     }
     :move(point) => studio.pour_by((edit gesture) => gesture.move_to(point))
     :lift => studio.gesture = none
+    :undo => if studio.history.undo(edit studio.sheet) { studio.show_other_sheet() }
+    :redo => if studio.history.redo(edit studio.sheet) { studio.show_other_sheet() }
+    :fresh_sheet => studio.take_fresh_sheet()
   }
 }
 
@@ -51,12 +62,30 @@ export fn tick(edit studio: Studio, air: Air) {
   }
 }
 
-export fn measure(studio: Studio) -> Reading { Reading.of(studio.sheet) }
+export fn status_of(studio: Studio) -> Status {
+  Status {
+    reading: Reading.of(studio.sheet),
+    can_undo: studio.history.can_undo(),
+    can_redo: studio.history.can_redo(),
+  }
+}
 
 // Returns the parts of the picture that have changed since the last call.
 export fn redraw(edit studio: Studio) -> List<Patch> {
   if not replace(edit studio.has_changed, false) { return [] }
   studio.picture.update(studio.sheet)
+}
+
+fn Studio.take_fresh_sheet(edit self) {
+  if not Reading.of(@sheet).is_blank() { @history.record(replace(edit @sheet, Sheet())) }
+  @show_other_sheet()
+}
+
+// A gesture never carries over from one sheet to another.
+fn Studio.show_other_sheet(edit self) {
+  @gesture = none
+  @picture.mark_all_stale()
+  @has_changed = true
 }
 
 fn Studio.pour_by(edit self, act: fn(edit Gesture) -> List<Splash>) {

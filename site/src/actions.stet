@@ -1,0 +1,35 @@
+// The buttons above the paper.
+import browser
+import icons { Icon }
+import widgets/toasts
+import ./easel
+
+pub view Actions() {
+  <div class="actions row">
+    <button class="ghost" disabled={not easel.status.can_undo} on.click={easel.send(:undo)}>
+      <Icon name={icons.undo_2}/><span>"Undo"</span>
+    </button>
+    <button class="ghost" disabled={not easel.status.can_redo} on.click={easel.send(:redo)}>
+      <Icon name={icons.redo_2}/><span>"Redo"</span>
+    </button>
+    <button class="ghost end" on.click={easel.send(:fresh_sheet)}>
+      <Icon name={icons.file}/>"Fresh sheet"
+    </button>
+    <button
+      class="ghost"
+      disabled={easel.status.reading.is_blank()}
+      on.click={await download_picture()}
+    >
+      <Icon name={icons.download}/><span>"Save picture"</span>
+    </button>
+  </div>
+}
+
+fn download_picture() {
+  canvas = document.element("canvas#paper")
+  if await canvas.blob("image/png") is some(picture) {
+    Files.download(File([picture], "coffee-rings.png"))
+  } else {
+    toasts.show("This browser couldn't make the picture.", kind: :error)
+  }
+}

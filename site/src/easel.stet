@@ -1,5 +1,6 @@
 // The page's state, and the loop that joins it to the studio and the canvas.
 import browser
+import ./drawer
 import ./gesture { Brush, Tool }
 import ./splash { Liquid }
 import ./studio { Air, Command, Status, Studio, ticks_a_second }
@@ -25,31 +26,46 @@ pub fn send(command: Command) { @commands.push(command) }
 
 pub fn run(canvas: HTMLCanvasElement) {
   pen = canvas.get_context("2d") else return
-  var state = studio.open(Random.below(1_000_000_000)), owed_ticks = 0.0
-  var last_frame = await Window.next_frame()
+  kept = await drawer.fetch()
+  var state = studio.open(kept, Random.below(1_000_000_000))
+  _ = draw(edit state, pen)
+  var last_frame = await Window.next_frame(), owed_ticks = 0.0, unkept_since: F64? = none
   loop {
-    if not @commands.is_empty() {
-      for command in replace(edit @commands, []) { studio.obey(edit state, command) }
-    }
-
-    while owed_ticks >= 1.0 {
-      studio.tick(edit state, @air)
-      owed_ticks -= 1.0
-    }
-
-    draw(edit state, pen)
     now = await Window.next_frame()
     owed_ticks += min((now - last_frame) / tick_ms, most_ticks_a_frame)
     last_frame = now
+    advance(edit state, edit owed_ticks)
+    if draw(edit state, pen) { unkept_since = unkept_since else now }
+    if unkept_since is some(since) and is_time_to_keep(now - since) {
+      drawer.keep(studio.pack(state))
+      unkept_since = none
+    }
   }
 }
 
-fn draw(edit state: Studio, pen: CanvasRenderingContext2D) {
+fn advance(edit state: Studio, edit owed_ticks: F64) {
+  if not @commands.is_empty() {
+    for command in replace(edit @commands, []) { studio.obey(edit state, command) }
+  }
+
+  while owed_ticks >= 1.0 {
+    studio.tick(edit state, @air)
+    owed_ticks -= 1.0
+  }
+}
+
+// Returns false if nothing has changed.
+fn draw(edit state: Studio, pen: CanvasRenderingContext2D) -> Bool {
   patches = studio.redraw(edit state)
-  if patches.is_empty() { return }
-  @status = studio.status_of(state)
+  if patches.is_empty() { return false }
   for patch in patches {
     image = ImageData(Uint8ClampedArray(patch.pixels), patch.bounds.width())
     pen.put_image_data(image, patch.bounds.left, patch.bounds.top)
   }
+
+  @status = studio.status_of(state)
+  true
 }
+
+// A dry sheet is kept at once. A wet one changes in every tick, so it's kept only now and then.
+fn is_time_to_keep(unkept_ms: F64) -> Bool { @status.reading.pools == 0 or unkept_ms > 3000.0 }

@@ -7,6 +7,7 @@ import ./gesture { Brush, Gesture }
 import ./picture { Patch, Picture }
 import ./reading { Reading }
 import ./sheet { Sheet }
+import ./sheet_file
 import ./splash { Splash }
 
 pub const ticks_a_second = 30
@@ -34,9 +35,12 @@ pub unique type Studio {
   has_changed: Bool = true,
 }
 
-export fn open(seed: Int) -> Studio {
-  Studio { sheet: Sheet(), picture: Picture(), rng: random.new(seed) }
+// `kept` is what `pack` gave on an earlier visit.
+export fn open(kept: [u8], seed: Int) -> Studio {
+  Studio { sheet: sheet_file.decode(kept) else Sheet(), picture: Picture(), rng: random.new(seed) }
 }
+
+export fn pack(studio: Studio) -> List<u8> { sheet_file.encode(studio.sheet) }
 
 export fn obey(edit studio: Studio, command: Command) {
   match command {

@@ -1,0 +1,35 @@
+// Keeps the painting in the browser between visits.
+import widgets/toasts
+
+const key = "painting"
+
+// If the last painting couldn't be fetched, it may still be there, so it isn't written over.
+var may_write = false
+var has_warned = false
+
+// Returns no bytes if there's no painting.
+pub fn fetch() -> List<u8> {
+  bytes: List<u8>? = match await Storage.get_file(key) {
+    :found(file) => await Files.read_bytes(file)
+    :missing => some([])
+    :failed(_) => none
+  }
+
+  @may_write = bytes is not none
+  bytes else []
+}
+
+pub action keep(bytes: List<u8>) {
+  queue if running
+
+  file = Files.from_bytes(key, "application/octet-stream", bytes)
+  is_kept = @may_write and await Storage.set_file(key, file)
+  if not is_kept and not @has_warned {
+    toasts.show(
+      "This browser can't keep your painting. Save the picture before you leave.",
+      kind: :warning,
+    )
+  }
+
+  @has_warned = not is_kept
+}

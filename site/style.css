@@ -4,7 +4,7 @@
 
 :root {
   --roast: #261810;
-  --latte: #cbb59a;
+  --latte: #d8c4aa;
   --crema: #e3bd85;
   --cream: #f9f4e8;
   --font-heading: "Iowan Old Style", "Palatino Linotype", Palatino, Georgia, "Liberation Serif", serif;

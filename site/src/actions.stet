@@ -1,8 +1,10 @@
 // The buttons above the paper.
 import browser
 import icons { Icon }
+import widgets/menus
 import widgets/toasts
 import ./easel
+import ./studies { Study }
 
 pub view Actions() {
   <div class="actions row">
@@ -12,7 +14,13 @@ pub view Actions() {
     <button class="ghost" disabled={not easel.status.can_redo} on.click={easel.send(:redo)}>
       <Icon name={icons.redo_2}/><span>"Redo"</span>
     </button>
-    <button class="ghost end" on.click={easel.send(:fresh_sheet)}>
+    <menus.Menu class="ghost end">
+      view label() { <Icon name={icons.play}/>"Watch" }
+      for study in Study.all {
+        <menus.MenuItem on.click={easel.watch(study)}>{study.label}</menus.MenuItem>
+      }
+    </menus.Menu>
+    <button class="ghost" on.click={easel.send(:fresh_sheet)}>
       <Icon name={icons.file}/>"Fresh sheet"
     </button>
     <button

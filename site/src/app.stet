@@ -20,7 +20,13 @@ view Page() {
     <Actions/>
     <div class="table">
       <Paper/>
-      <p class="hint">{hint(easel.brush.tool, easel.brush.liquid)}</p>
+      <p class="hint">
+        if easel.status.study is some(study) {
+          "Now pouring: {study.label}. Touch the paper to take over, or start a fresh sheet."
+        } else {
+          {hint(easel.brush.tool, easel.brush.liquid)}
+        }
+      </p>
     </div>
     <Controls/>
     <toasts.ToastList/>

@@ -1,4 +1,4 @@
-import test_tabs { css, wait }
+import test_tabs { css, open_tab, wait }
 import ./sketcher { aim, dab, dries_within, figures, is_bare, open_cafe, paleness, settle }
 
 with test_tabs
@@ -84,4 +84,17 @@ test "the page fits a phone, where a finger paints in the right place" {
   tab.tap(css("canvas"))
   settle()
   expect not is_bare(tab, 560, 420)
+}
+
+test "a first visit opens on a study, which a touch of the paper stops" {
+  tab = open_tab("/")
+  tab.set_frame_rate(10)
+  wait(400ms)
+  expect tab.has_text(css(".hint"), "Now pouring: Poppies") and not is_bare(tab, 420, 160)
+  dab(tab, 60, 60)
+  expect tab.has_text(css(".hint"), "Hold to spread") and not is_bare(tab, 420, 160)
+
+  // The study would have gone on to put a petal here.
+  tab.click("Hair dryer")
+  expect dries_within(tab, 10s) and is_bare(tab, 290, 170)
 }

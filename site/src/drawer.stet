@@ -28,6 +28,7 @@ pub action keep(bytes: List<u8>) {
     toasts.show(
       "This browser can't keep your painting. Save the picture before you leave.",
       kind: :warning,
+      duration: 0s,
     )
   }
 

@@ -26,7 +26,7 @@ test "coffee that was wet at a reload comes back as a stain" {
   tab = open_cafe()
   tab.click("Paused")
   dab(tab, 300, 200)
-  wait(4s)
+  wait(300ms)
   tab.reload()
   wait(500ms)
   expect figures(tab)[0] == "0" and paleness(tab, 300, 200) < 120
@@ -47,4 +47,19 @@ test "the sketcher is told once that storage is full" {
   dab(tab, 300, 200)
   wait(7s)
   expect tab.count(css(".toast"), showing: "can't keep your painting") == 1
+}
+
+test "watching a study, even from a pause, loses nothing of the painting" {
+  set_time_limit(3m)
+  tab = open_cafe()
+  tab.click("Paused")
+  dab(tab, 100, 600)
+  wait(300ms)
+  tab.click("Watch")
+  tab.click("Night owl")
+  wait(6s)
+  expect is_bare(tab, 100, 600) and not is_bare(tab, 520, 545)
+  if each(true, false) { tab.click("Undo") } else { tab.reload() }
+  wait(500ms)
+  expect not is_bare(tab, 100, 600) and is_bare(tab, 520, 545)
 }

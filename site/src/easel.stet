@@ -4,6 +4,7 @@ import ./drawer
 import ./gesture { Brush, Tool }
 import ./splash { Liquid }
 import ./studio { Air, Command, Status, Studio, ticks_a_second }
+import ./studies { Study }
 
 const tick_ms = 1000.0 / F64(ticks_a_second)
 
@@ -24,21 +25,27 @@ pub fn choose_air(chosen: Air) { @air = chosen }
 
 pub fn send(command: Command) { @commands.push(command) }
 
+pub fn watch(study: Study) {
+  if @air == :paused { @air = :room }
+  send(:watch(study))
+}
+
 pub fn run(canvas: HTMLCanvasElement) {
   pen = canvas.get_context("2d") else return
   kept = await drawer.fetch()
   var state = studio.open(kept, Random.below(1_000_000_000))
   _ = draw(edit state, pen)
-  var last_frame = await Window.next_frame(), owed_ticks = 0.0, unkept_since: F64? = none
+  var last_frame = await Window.next_frame(), owed_ticks = 0.0, kept_at = last_frame
   loop {
     now = await Window.next_frame()
     owed_ticks += min((now - last_frame) / tick_ms, most_ticks_a_frame)
     last_frame = now
+    ends_edit = @commands.any(command => command is :hand(:lift) | :undo | :redo)
     advance(edit state, edit owed_ticks)
-    if draw(edit state, pen) { unkept_since = unkept_since else now }
-    if unkept_since is some(since) and is_time_to_keep(now - since) {
+    has_changed = draw(edit state, pen) or ends_edit
+    if has_changed and is_time_to_keep(ends_edit, now - kept_at) {
       drawer.keep(studio.pack(state))
-      unkept_since = none
+      kept_at = now
     }
   }
 }
@@ -57,15 +64,18 @@ fn advance(edit state: Studio, edit owed_ticks: F64) {
 // Returns false if nothing has changed.
 fn draw(edit state: Studio, pen: CanvasRenderingContext2D) -> Bool {
   patches = studio.redraw(edit state)
-  if patches.is_empty() { return false }
   for patch in patches {
     image = ImageData(Uint8ClampedArray(patch.pixels), patch.bounds.width())
     pen.put_image_data(image, patch.bounds.left, patch.bounds.top)
   }
 
-  @status = studio.status_of(state)
-  true
+  latest = studio.status_of(state)
+  if latest != @status { @status = latest }
+  not patches.is_empty()
 }
 
-// A dry sheet is kept at once. A wet one changes in every tick, so it's kept only now and then.
-fn is_time_to_keep(unkept_ms: F64) -> Bool { @status.reading.pools == 0 or unkept_ms > 3000.0 }
+// A wet sheet changes in every tick, so it's kept only after each edit, and now and then as it
+// dries. Watching a study never replaces the painting that's kept.
+fn is_time_to_keep(ends_edit: Bool, since_kept_ms: F64) -> Bool {
+  @status.is_sketchers_own and (ends_edit or @status.reading.pools == 0 or since_kept_ms > 5000.0)
+}

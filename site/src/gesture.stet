@@ -29,6 +29,8 @@ const widest_stream = 3.0
 // The water that a stream adds to a spot that it was already on.
 const trickle = 8
 
+pub type Motion = press(Brush, Point) | move(Point) | lift
+
 // A press, with whatever follows it until the hand lifts.
 pub type Gesture {
   brush: Brush,

@@ -12,18 +12,18 @@ pub view Paper() {
   fn press(event: PointerEvent) {
     if event.button != 0 or @pointer is not none { return }
     @pointer = event.id
-    easel.send(:press(easel.brush, place_of(event)))
+    easel.send(:hand(:press(easel.brush, place_of(event))))
   }
 
   fn move(event: PointerEvent) {
     @aim = place_of(event)
-    if @pointer == event.id { easel.send(:move(place_of(event))) }
+    if @pointer == event.id { easel.send(:hand(:move(place_of(event)))) }
   }
 
   fn lift(event: PointerEvent) {
     if @pointer != event.id { return }
     @pointer = none
-    easel.send(:lift)
+    easel.send(:hand(:lift))
   }
 
   <div class="paper">

@@ -7,7 +7,8 @@ import ./cells { sheet_width }
 pub fn open_cafe() -> BrowserTab {
   tab = open_tab("/")
   tab.set_frame_rate(10)
-  settle()
+  tab.click("Fresh sheet")
+  wait(400ms)
   tab
 }
 

@@ -2,15 +2,17 @@
 // only a handle to the Studio.
 import random { Rng }
 import extra/undo { History }
-import ./blot { Point }
-import ./gesture { Brush, Gesture }
+import ./gesture { Gesture, Motion }
 import ./picture { Patch, Picture }
 import ./reading { Reading }
+import ./score { Score }
 import ./sheet { Sheet }
 import ./sheet_file
 import ./splash { Splash }
+import ./studies { Study }
 
 pub const ticks_a_second = 30
+const head_start = 6 * ticks_a_second
 
 // Each step keeps a whole sheet, which is about 8 MB when it's dry.
 const undo_steps = 12
@@ -22,9 +24,17 @@ pub table Air | label: Str   | pace: Int {
   dryer       | "Hair dryer" | 4
 }
 
-pub type Command = press(Brush, Point) | move(Point) | lift | undo | redo | fresh_sheet
+pub type Command = hand(Motion) | undo | redo | fresh_sheet | watch(Study)
 
-pub data Status { reading: Reading = Reading {}, can_undo: Bool = false, can_redo: Bool = false }
+pub data Status {
+  reading: Reading = Reading {},
+  can_undo: Bool = false,
+  can_redo: Bool = false,
+  study: Study? = none,            // The one that's being poured now.
+  is_sketchers_own: Bool = false,  // This is false of a study, until the sketcher adds to it.
+}
+
+data Demonstration { study: Study, score: Score }
 
 pub unique type Studio {
   sheet: Sheet,
@@ -32,35 +42,51 @@ pub unique type Studio {
   rng: Rng,
   history: History<Sheet> = History<Sheet>.new(max_steps: undo_steps),
   gesture: Gesture? = none,
+  demonstration: Demonstration? = none,
   has_changed: Bool = true,
 }
 
-// `kept` is what `pack` gave on an earlier visit.
+// `kept` is what `pack` gave on an earlier visit. Without one, the page opens on a study that's
+// already under way.
 export fn open(kept: [u8], seed: Int) -> Studio {
-  Studio { sheet: sheet_file.decode(kept) else Sheet(), picture: Picture(), rng: random.new(seed) }
+  var studio = Studio { sheet: Sheet(), picture: Picture(), rng: random.new(seed) }
+  if sheet_file.decode(kept) is some(sheet) {
+    studio.sheet = sheet
+  } else {
+    obey(edit studio, :watch(:poppies))
+    for _ in 0..head_start { tick(edit studio, :room) }
+  }
+
+  studio
 }
 
 export fn pack(studio: Studio) -> List<u8> { sheet_file.encode(studio.sheet) }
 
 export fn obey(edit studio: Studio, command: Command) {
   match command {
-    :press(brush, point) => {
+    :hand(:press(brush, point)) => {
+      studio.demonstration = none
       studio.history.record(studio.sheet)
-      studio.gesture = Gesture(brush, point, studio.rng.next())
-      studio.pour_by((edit gesture) => gesture.press())
+      studio.follow(:press(brush, point))
     }
-    :move(point) => studio.pour_by((edit gesture) => gesture.move_to(point))
-    :lift => studio.gesture = none
+    :hand(motion) => if studio.demonstration is none { studio.follow(motion) }
     :undo => if studio.history.undo(edit studio.sheet) { studio.show_other_sheet() }
     :redo => if studio.history.redo(edit studio.sheet) { studio.show_other_sheet() }
     :fresh_sheet => studio.take_fresh_sheet()
+    :watch(study) => {
+      studio.take_fresh_sheet()
+      studio.demonstration = Demonstration { study, score: study.score() }
+    }
   }
 }
 
+// The sketcher's own hand moves in real time. A study keeps pace with the drying, since what it
+// paints depends on when each pour lands.
 export fn tick(edit studio: Studio, air: Air) {
-  studio.pour_by((edit gesture) => gesture.linger())
+  if studio.demonstration is none { studio.linger() }
   for _ in 0..air.pace {
-    if studio.sheet.puddles.is_empty() { return }
+    studio.demonstrate()
+    if studio.sheet.puddles.is_empty() { continue }
     studio.sheet.dry(edit studio.rng)
     studio.has_changed = true
   }
@@ -71,6 +97,12 @@ export fn status_of(studio: Studio) -> Status {
     reading: Reading.of(studio.sheet),
     can_undo: studio.history.can_undo(),
     can_redo: studio.history.can_redo(),
+    study: if studio.demonstration is some(it) and not it.score.is_over() {
+      it.study
+    } else {
+      none
+    },
+    is_sketchers_own: studio.demonstration is none,
   }
 }
 
@@ -85,12 +117,38 @@ fn Studio.take_fresh_sheet(edit self) {
   @show_other_sheet()
 }
 
-// A gesture never carries over from one sheet to another.
+// Neither a gesture nor a study carries over from one sheet to another.
 fn Studio.show_other_sheet(edit self) {
   @gesture = none
+  @demonstration = none
   @picture.mark_all_stale()
   @has_changed = true
 }
+
+// Plays one tick of the study, if there is one.
+fn Studio.demonstrate(edit self) {
+  loop {
+    cue = if edit @demonstration is some(playing) { playing.score.next() } else { return }
+    match cue {
+      some(:hand(motion)) => @follow(motion)
+      some(:rest) => return @linger()
+      none => return
+    }
+  }
+}
+
+fn Studio.follow(edit self, motion: Motion) {
+  match motion {
+    :press(brush, point) => {
+      @gesture = Gesture(brush, point, @rng.next())
+      @pour_by((edit gesture) => gesture.press())
+    }
+    :move(point) => @pour_by((edit gesture) => gesture.move_to(point))
+    :lift => @gesture = none
+  }
+}
+
+fn Studio.linger(edit self) { @pour_by((edit gesture) => gesture.linger()) }
 
 fn Studio.pour_by(edit self, act: fn(edit Gesture) -> List<Splash>) {
   splashes = if edit @gesture is some(gesture) { act(edit gesture) } else { return }

@@ -11,6 +11,10 @@ pub type Row = Int where 0 <= it < sheet_height
 pub type Depth = Int where 1 <= it <= max_depth
 pub type Pull = Int where 0 <= it <= full_pull
 
+// A place on the sheet or near it. The range lets the compiler leave out its tests for overflow,
+// which are slow in Wasm.
+pub type Coordinate = Int where -4096 <= it <= 4096
+
 // Water and grounds are counted in whole units, so that rounding can't lose any.
 pub type Units = Int where it >= 0
 
@@ -28,7 +32,7 @@ pub fn Cell.spot(self) -> Int { @y * sheet_width + @x }
 pub spec fn grounds_in(cells: [Cell]) -> Int { cells.sum(cell => cell.grounds) }
 
 // A rectangle of spots, which may reach past the sheet. It stops short of `right` and `bottom`.
-pub data Bounds { left: Int, top: Int, right: Int, bottom: Int }
+pub data Bounds { left: Coordinate, top: Coordinate, right: Coordinate, bottom: Coordinate }
 
 pub fn Bounds.around(cells: [Cell]) -> Bounds {
   first = cells.first() else return Bounds { left: 0, top: 0, right: 0, bottom: 0 }
@@ -43,8 +47,8 @@ pub fn Bounds.around(cells: [Cell]) -> Bounds {
   Bounds { left, top, right: right + 1, bottom: bottom + 1 }
 }
 
-pub fn Bounds.width(self) -> Int { @right - @left }
-pub fn Bounds.height(self) -> Int { @bottom - @top }
+pub fn Bounds.width(self) -> Coordinate { @right - @left }
+pub fn Bounds.height(self) -> Coordinate { @bottom - @top }
 pub fn Bounds.has(self, x: Int, y: Int) -> Bool { @left <= x < @right and @top <= y < @bottom }
 
 pub fn Bounds.grown(self, margin: Int) -> Bounds {

@@ -1,5 +1,5 @@
 // Finds a puddle's cells by where they are, and works out which of them are joined.
-import ./cells { Bounds, Cell }
+import ./cells { Bounds, Cell, Coordinate }
 
 const dry = -1
 
@@ -19,7 +19,7 @@ pub fn Chart.new(cells: [Cell]) -> Chart {
 }
 
 // Returns the index of the cell that's at this place, if there is one.
-pub inline fn Chart.find(self, x: Int, y: Int) -> Int? {
+pub inline fn Chart.find(self, x: Coordinate, y: Coordinate) -> Int? {
   if not @bounds.has(x, y) { return none }
   index: Int = @indexes[(y - @bounds.top) * @bounds.width() + x - @bounds.left]
   if index == dry { none } else { index }

@@ -10,6 +10,7 @@ const tick_ms = 1000.0 / F64(ticks_a_second)
 
 // A slow or hidden page lets the coffee dry more slowly, and doesn't try to catch up.
 const most_ticks_a_frame = 3.0
+const time_for_ticks = 15ms
 
 pub var brush = Brush { tool: :spill, liquid: :filter, size: 4 }
 pub var air = Air.room
@@ -55,8 +56,9 @@ fn advance(edit state: Studio, edit owed_ticks: F64) {
     for command in replace(edit @commands, []) { studio.obey(edit state, command) }
   }
 
+  deadline = Clock.monotonic() + time_for_ticks
   while owed_ticks >= 1.0 {
-    studio.tick(edit state, @air)
+    if Clock.monotonic() < deadline { studio.tick(edit state, @air) }
     owed_ticks -= 1.0
   }
 }

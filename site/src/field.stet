@@ -1,5 +1,5 @@
 // A quantity that varies smoothly over a part of the sheet, such as how much liquid is near.
-import ./cells { Bounds, Cell }
+import ./cells { Bounds, Cell, Coordinate }
 
 // A field keeps a value for each square block of spots. Coarse blocks are quicker to blur widely.
 pub table Grain | shift: u8 | side: Int {
@@ -7,7 +7,13 @@ pub table Grain | shift: u8 | side: Int {
   coarse        | 2         | 4
 }
 
-pub type Field { bounds: Bounds, grain: Grain, columns: Int, rows: Int, values: List<F64> }
+pub type Field {
+  bounds: Bounds,
+  grain: Grain,
+  columns: Coordinate,
+  rows: Coordinate,
+  values: List<F64>,
+}
 
 pub fn Field.new(bounds: Bounds, grain: Grain) -> Field {
   columns = bounds.width().ceil_div(grain.side)
@@ -39,17 +45,19 @@ pub fn Field.wetness(cells: [Cell], grain: Grain, margin: Int) -> Field {
   field
 }
 
-inline fn Field.index(self, x: Int, y: Int) -> Int {
+inline fn Field.index(self, x: Coordinate, y: Coordinate) -> Int {
   ((y - @bounds.top) >> @grain.shift) * @columns + ((x - @bounds.left) >> @grain.shift)
 }
 
-pub inline fn Field.add(edit self, x: Int, y: Int, amount: F64) { @values[@index(x, y)] += amount }
+pub inline fn Field.add(edit self, x: Coordinate, y: Coordinate, amount: F64) {
+  @values[@index(x, y)] += amount
+}
 
 // The value of the block that the spot is in.
-pub inline fn Field.at(self, x: Int, y: Int) -> F64 { @values[@index(x, y)] }
+pub inline fn Field.at(self, x: Coordinate, y: Coordinate) -> F64 { @values[@index(x, y)] }
 
 // A blend of the four nearest blocks. The spot has to be a block or more inside the bounds.
-pub fn Field.smooth_at(self, x: Int, y: Int) -> F64 {
+pub fn Field.smooth_at(self, x: Coordinate, y: Coordinate) -> F64 {
   side = F64(@grain.side)
   across = (F64(x - @bounds.left) + 0.5) / side - 0.5
   down = (F64(y - @bounds.top) + 0.5) / side - 0.5
@@ -75,16 +83,16 @@ pub fn Field.blurred(take self, radius: Size) -> Field {
   self
 }
 
+// This adds up shifted copies of each line, which is quicker than a running sum for a small radius.
 fn average_across(from: [F64], edit to: [F64], columns: Int, radius: Size) {
   scale = 1.0 / F64(2 * radius + 1)
   for start in 0..from.size by columns {
-    line = from[start..start + columns]
-    var sum = 0.0
-    for value in line[..min(radius, columns)] { sum += value }
-    for column in 0..columns {
-      if column + radius < columns { sum += line[column + radius] }
-      to[start + column] = sum * scale
-      if column >= radius { sum -= line[column - radius] }
+    end = start + columns
+    to[start..end].fill(0.0)
+    add_line(edit to[start..end], from[start..], scale)
+    for shift in 1..=min(radius, columns) {
+      add_line(edit to[start + shift..end], from[start..], scale)
+      add_line(edit to[start..end - shift], from[start + shift..], scale)
     }
   }
 }

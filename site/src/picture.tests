@@ -1,3 +1,4 @@
+import random
 import ./helpers { square_splash }
 
 fn paste(edit canvas: [u8], patches: [Patch]) {
@@ -35,7 +36,7 @@ test "redrawing only the stale tiles gives the same picture as drawing it all" {
   paste(edit canvas, picture.update(sheet))
 
   // This ends exactly at a tile's edge, so its shadow falls on tiles that are dry.
-  sheet.pour(square_splash(:espresso, 42, 42, 70))
+  sheet.pour(square_splash(:espresso, 50, 50, 70))
   while not sheet.puddles.is_empty() {
     picture.mark_puddles_stale(sheet)
     for _ in 0..40 { sheet.dry(edit rng) }

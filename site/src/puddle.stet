@@ -33,7 +33,10 @@ pub fn Puddle.split(take self) -> List<Puddle> {
   claim total_water(result) == @water
   claim total_grounds(result) == grounds_in(@cells)
 
-  pools = separate(@cells)
+  (numbers, count) = number_pools(@cells)
+  if count == 1 { return [self] }
+
+  pools = separate(@cells, numbers, count)
   waters = share(@water, pools.map(pool => volume(pool)))
   var puddles = List<Puddle>()
   for index, cells in pools {
@@ -46,10 +49,9 @@ pub fn Puddle.split(take self) -> List<Puddle> {
   puddles
 }
 
-fn separate(cells: [Cell]) -> List<List<Cell>> {
+fn separate(cells: [Cell], numbers: [Int], count: Size) -> List<List<Cell>> {
   claim result.sum(pool => grounds_in(pool)) == grounds_in(cells)
 
-  (numbers, count) = number_pools(cells)
   var pools = List.filled(count, List<Cell>())
   for index, cell in cells {
     invariant pools.sum(pool => grounds_in(pool)) == grounds_in(cells[..index])

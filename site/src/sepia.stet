@@ -1,11 +1,11 @@
 // The color of paper that has a given amount of grounds on it.
-import ./field { blend }
+import ./cells { Units }
 
-pub data Color { red: F64, green: F64, blue: F64 }
+pub data Color { red: u8, green: u8, blue: u8 }
 
 data Stop { grounds: Int, color: Color }
 
-const darkest = 9000
+pub const darkest = 9000
 
 // Colors are worked out ahead for every this many units of grounds.
 const step = 4
@@ -22,25 +22,25 @@ const stops = [
 
 const colors = List.filled_by(darkest / step, index => between_stops(index * step))
 
-pub inline fn color_of(grounds: F64) -> Color {
-  colors[(grounds / F64(step)).to_int_clamped(0, darkest / step - 1)]
-}
+pub inline fn color_of(grounds: Units) -> Color { colors[min(grounds, darkest - 1) / step] }
 
-fn rgb(red: Int, green: Int, blue: Int) -> Color {
-  Color { red: F64(red), green: F64(green), blue: F64(blue) }
-}
+fn rgb(red: u8, green: u8, blue: u8) -> Color { Color { red, green, blue } }
 
 fn between_stops(grounds: Int) -> Color {
   next = stops.partition_point(stop => stop.grounds <= grounds)
   (pale, dark) = (stops[next - 1], stops[next])
-  share = F64(grounds - pale.grounds) / F64(dark.grounds - pale.grounds)
+  (part, whole) = (grounds - pale.grounds, dark.grounds - pale.grounds)
   Color {
-    red: blend(pale.color.red, dark.color.red, share),
-    green: blend(pale.color.green, dark.color.green, share),
-    blue: blend(pale.color.blue, dark.color.blue, share),
+    red: between(pale.color.red, dark.color.red, part, whole),
+    green: between(pale.color.green, dark.color.green, part, whole),
+    blue: between(pale.color.blue, dark.color.blue, part, whole),
   }
 }
 
-expect color_of(0.0) == rgb(249, 244, 232)
-expect color_of(2700.0).red == 118.0
-expect color_of(1e12).red.is_near(50.0, 0.1)
+fn between(from: Int, to: Int, part: Int, whole: Int) -> u8 {
+  u8(from + (to - from) * part / whole)
+}
+
+expect color_of(0) == rgb(249, 244, 232)
+expect color_of(2700).red == 118
+expect color_of(1_000_000_000_000) == rgb(51, 30, 18)

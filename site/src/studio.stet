@@ -12,7 +12,7 @@ import ./splash { Splash }
 import ./studies { Study }
 
 pub const ticks_a_second = 30
-const head_start = 6 * ticks_a_second
+const head_start = 4 * ticks_a_second
 
 // Each step keeps a whole sheet, which is about 8 MB when it's dry.
 const undo_steps = 12

@@ -4,13 +4,14 @@ import ./actions { Actions }
 import ./controls { Controls }
 import ./easel
 import ./gesture { Tool }
+import ./keys
 import ./paper { Paper }
 import ./splash { Liquid }
 
 const config = site.Config { wasm: ["site/src/studio"] }
 
 view Page() {
-  <main class="cafe dark">
+  <main class="cafe dark" on.keydown={keys.press(event)}>
     <header>
       <h1><small>"Painting with "</small>"Coffee Rings"</h1>
       <p>

@@ -1,6 +1,7 @@
 // The panel beside the paper.
 import ./easel
 import ./gesture { Tool }
+import ./help { Help }
 import ./splash { Liquid }
 import ./studio { Air }
 
@@ -55,6 +56,7 @@ pub view Controls() {
       <div><dt>"Water left"</dt><dd>{easel.status.reading.milliliters()}</dd></div>
       <div><dt>"Grounds settled"</dt><dd>{easel.status.reading.settled()}</dd></div>
     </dl>
+    <Help/>
   </div>
 }
 

@@ -35,8 +35,8 @@
 
 .cafe > header { grid-area: title; padding: 0.5rem 0 0.9rem }
 .cafe > .controls { grid-area: controls }
-.cafe > .actions { grid-area: actions; flex-wrap: nowrap; gap: 0.15rem }
-.cafe > .table { grid-area: sheet }
+.cafe > .actions { grid-area: actions; container-type: inline-size; flex-wrap: nowrap; gap: 0.15rem }
+.cafe > .table { grid-area: sheet; position: sticky; top: 0.6rem; align-self: start }
 
 h1 { margin: 0; font-size: 2.6rem; font-weight: 400; line-height: 1.05 }
 h1 small { display: block; color: var(--crema); font-size: 1.25rem; font-style: italic; letter-spacing: 0 }
@@ -49,20 +49,26 @@ header p { margin: 0.7rem 0 0; color: var(--latte); font-size: 0.9rem }
   text-align: center;
 }
 
-@media (max-width: 40rem), (orientation: portrait) {
-  .cafe {
-    grid-template: "title" "actions" "sheet" "controls" / minmax(0, 1fr);
-    align-content: start;
-    padding: 0.6rem 0.7rem 1.5rem;
-  }
+/* Where the buttons don't fit, some words are left for screen readers and the icon stands alone. */
+@container (max-width: 32rem) {
+  .actions > button { padding-inline: 0.5rem }
+  .actions > button > span { position: absolute; width: 1px; overflow: hidden; clip-path: inset(50%) }
+}
 
+@media (max-width: 44rem), (max-height: 40rem), (orientation: portrait) {
   .cafe > header { padding: 0 }
   h1 { font-size: 1.6rem }
   h1 small { display: inline }
   header p { display: none }
-  .actions button { padding-inline: 0.5rem }
-
-  /* These words are left for screen readers, and the icon stands for them. */
-  .actions button > span { position: absolute; width: 1px; overflow: hidden; clip-path: inset(50%) }
   .hint { min-height: 2lh; font-size: 0.95rem }
+}
+
+@media (max-width: 44rem), (orientation: portrait) {
+  .cafe {
+    grid-template: "title" "actions" "sheet" "controls" / minmax(0, 120dvh);
+    align-content: start;
+    padding: 0.6rem 0.7rem 1.5rem;
+  }
+
+  .cafe > .table { position: static }
 }

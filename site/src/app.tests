@@ -79,8 +79,11 @@ test "nothing dries while it's paused, and the hair dryer is quicker than the ro
 
 test "the page fits a phone, where a finger paints in the right place" {
   tab = open_cafe()
-  tab.resize(360, 740)
-  expect not tab.overflows_horizontally(css("html"))
+  for (width, height) in [(820, 390), (360, 740)] {
+    tab.resize(width, height)
+    expect not tab.overflows_horizontally(css("html, .actions"))
+  }
+
   tab.tap(css("canvas"))
   settle()
   expect not is_bare(tab, 560, 420)
@@ -97,4 +100,9 @@ test "a first visit opens on a study, which a touch of the paper stops" {
   // The study would have gone on to put a petal here.
   tab.click("Hair dryer")
   expect dries_within(tab, 10s) and is_bare(tab, 290, 170)
+}
+
+test "clicking and typing at random breaks nothing" {
+  set_time_limit(5m)
+  open_cafe().run_random_steps(30)
 }

@@ -63,3 +63,15 @@ test "puddles stay whole and apart, and dry only where they were poured" (steps:
 
   expect dried == sheet.grounds_poured and sheet.evaporated == sheet.water_poured
 }
+
+test "espresso that's added late darkens only what was still wet" {
+  var sheet = Sheet(), rng = random.new(1)
+  sheet.pour(square_splash(:weak, 0, 0, 60))
+  while sheet.puddles.sum(puddle => puddle.cells.size) > 1800 { sheet.dry(edit rng) }
+
+  sheet.pour(square_splash(:espresso, 25, 25, 10))
+  before = copy sheet.stain
+  wet = Set.of(sheet.puddles.flat_map(puddle => puddle.cells.map(cell => cell.spot())))
+  dry_out(edit sheet)
+  for spot, grounds in sheet.stain { expect (grounds > before[spot]) == wet.has(spot) }
+}

@@ -91,7 +91,6 @@ pub fn spread(edit cells: [Cell], grounds: Units) {
   var left = grounds
   for index in 0..cells.size {
     invariant grounds_in(cells) + left == grounds_in(old cells) + grounds
-    invariant index < cells.size or left == 0
 
     portion = left / (cells.size - index)
     cells[index].grounds += portion

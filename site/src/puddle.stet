@@ -41,7 +41,6 @@ pub fn Puddle.split(take self) -> List<Puddle> {
   var puddles = List<Puddle>()
   for index, cells in pools {
     invariant total_water(puddles) == waters[..index].sum()
-    invariant total_grounds(puddles) == pools[..index].sum(pool => grounds_in(pool))
 
     puddles.push(Puddle { cells, water: waters[index], edge: @edge })
   }

@@ -1,4 +1,5 @@
 import ./blot { Point }
+import ./gesture { Brush }
 
 test "each study paints a good part of the sheet, and is dry within a minute" {
   set_time_limit(2m)
@@ -20,4 +21,15 @@ test "a hand that was already down when a study began doesn't steer it" {
   }
 
   expect nudged.sheet == left_alone.sheet
+}
+
+test "a speck that dries between two frames is still drawn" {
+  var studio = open(sheet_file.encode(Sheet()), 1)
+  _ = redraw(edit studio)
+  spoon = Brush { tool: :spoon, liquid: :espresso, size: 1 }
+  obey(edit studio, :hand(:press(spoon, Point { x: 300.0, y: 100.0 })))
+  obey(edit studio, :hand(:lift))
+  while not studio.sheet.puddles.is_empty() { tick(edit studio, :dryer) }
+
+  expect redraw(edit studio).any(patch => patch.bounds.has(300, 100))
 }

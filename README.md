@@ -16,7 +16,7 @@ It's written in Stet, whose pages are experimental, and has been tried only in C
 - **Paused** and **Hair dryer** stop and hurry the drying. **Tips and keys** has the shortcuts, and how to paint from the keyboard.
 - **Watch** plays one of three studies, which come out differently each time. A first visit opens on one, and touching the paper takes it over.
 - **Undo** goes back up to 12 steps, including a fresh sheet or a study. It returns to the moment before that step, so what was wet then dries again.
-- **Save picture** downloads a PNG. The browser also keeps your latest painting, from whichever tab changed it last. Coffee that was still wet comes back as a flat stain. A study is kept only once you've added to it.
+- **Save picture** downloads a PNG. The browser also keeps your latest painting, from whichever tab changed it last. Coffee that was still wet comes back as a flat stain. Just watching a study doesn't replace it.
 
 If much of the sheet is wet at once, the page slows down and the coffee takes longer to dry.
 

@@ -1,5 +1,5 @@
 import ./cells { Cell, sheet_width, spot_count }
-import ./helpers { cells_where, dumbbell, is_within }
+import ./helpers { Flask, cells_where, dumbbell, is_within }
 
 fn filled(take cells: List<Cell>) -> Puddle { Puddle { water: 1000 * cells.size, cells } }
 
@@ -43,6 +43,43 @@ test "a neck dries first, and the pools at its ends finish separately" {
   })
 
   expect has_parted
+}
+
+// A spill's radius is from 12 to 252, and a spoon's trail is about 3 to 25 wide.
+const flasks = [
+  Flask { large: 36, small: 12, width: 5, length: 30 },
+  Flask { large: 84, small: 12, width: 5, length: 40 },
+  Flask { large: 84, small: 20, width: 7, length: 40, is_slanted: true },
+  Flask { large: 84, small: 84, width: 30, length: 100 },
+  Flask { large: 150, small: 12, width: 5, length: 40, is_slanted: true },
+  Flask { large: 150, small: 20, width: 7, length: 20 },
+  Flask { large: 150, small: 36, width: 13, length: 30 },
+  Flask { large: 150, small: 36, width: 32, length: 120 },
+  Flask { large: 250, small: 20, width: 7, length: 40 },
+  Flask { large: 250, small: 84, width: 32, length: 100, is_slanted: true },
+  Flask { large: 250, small: 250, width: 75, length: 60 },
+]
+
+// Dries a flask until no one puddle has a tenth of each end, and returns the percentage of each
+// that's still wet. No edge moves while it holds, so this cuts each hold short.
+fn dry_until_parted(flask: Flask, seed: Int) -> (Int, Int) {
+  var stain = List<Units>.filled(spot_count, 0), rng = random.new(seed)
+  var joined = Puddle { ..filled(flask.cells()), edge: :spreading(0) }
+  (large, small) = flask.count_ends(joined.cells)
+  loop {
+    if joined.edge is :holding(_) { joined.edge = :holding(Int.max_value()) }
+    pools = dry(joined, edit stain, edit rng)
+    ends = pools.map(pool => flask.count_ends(pool.cells))
+    index = ends.find_where(end => 10 * end.0 > large and 10 * end.1 > small)
+      else return (100 * ends.sum(end => end.0) / large, 100 * ends.sum(end => end.1) / small)
+    joined = pools[index]
+  }
+}
+
+test "a neck parts while over a third of each pool is wet, however large or uneven they are" {
+  set_time_limit(2m)
+  (large, small) = dry_until_parted(flasks[each(0..flasks.size)], each(0..6))
+  expect large > 33 and small > 33
 }
 
 test "an edge only moves while it slips, and only from where it's thinnest" {

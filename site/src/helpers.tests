@@ -1,4 +1,4 @@
-import ./cells { Cell }
+import ./cells { Cell, sheet_height, sheet_width }
 import ./splash { Drop, Liquid, Splash }
 
 // Reads a drawing in which a digit is a cell's depth and a dot is dry paper.
@@ -35,6 +35,48 @@ pub fn dumbbell() -> List<Cell> {
       or is_within(x - 140, y - 40, 28)
       or (40 < x < 140 and 37 < y < 43)
   })
+}
+
+// Two round pools with these radii, and a straight neck between their edges. It runs to the right,
+// or down and to the right if it's slanted.
+pub data Flask { large: Int, small: Int, width: Int, length: Int, is_slanted: Bool = false }
+
+// How far a cell is from the large pool's middle, along the neck and across it.
+fn Flask.offset(self, cell: Cell) -> (Int, Int) {
+  (dx, dy) = (cell.x - @large, cell.y - @large)
+  if not @is_slanted { return (dx, dy) }
+  ((4 * dx + 3 * dy).floor_div(5), (4 * dy - 3 * dx).floor_div(5))
+}
+
+fn Flask.span(self) -> Int { @large + @length + @small }
+
+fn Flask.is_in_large(self, cell: Cell) -> Bool {
+  (along, across) = @offset(cell)
+  is_within(along, across, @large)
+}
+
+fn Flask.is_in_small(self, cell: Cell) -> Bool {
+  (along, across) = @offset(cell)
+  is_within(along - @span(), across, @small)
+}
+
+// How many of the cells are in the large pool, and how many in the small one.
+pub fn Flask.count_ends(self, cells: [Cell]) -> (Int, Int) {
+  (cells.count(cell => @is_in_large(cell)), cells.count(cell => @is_in_small(cell)))
+}
+
+pub fn Flask.cells(self) -> List<Cell> {
+  var cells = List<Cell>()
+  for y in 0..sheet_height {
+    for x in 0..sheet_width {
+      cell = Cell { x, y, grounds: 500 }
+      (along, across) = @offset(cell)
+      is_in_neck = 0 < along < @span() and 0 <= across + @width / 2 < @width
+      if is_in_neck or @is_in_large(cell) or @is_in_small(cell) { cells.push(cell) }
+    }
+  }
+
+  cells
 }
 
 pub fn square_splash(liquid: Liquid, left: Int, top: Int, side: Int) -> Splash {

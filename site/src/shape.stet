@@ -10,14 +10,23 @@ pub fn depths(cells: [Cell], seed: u64) -> List<Depth> {
   // A larger puddle has a wider dome.
   dome = (F64(cells.size).sqrt() / 18.0).to_int_clamped(3, 24)
   wetness = Field.wetness(cells, :coarse, 4 * dome)
+  close = wetness.blurred(1)
   near = wetness.blurred(2)
+  midway = wetness.blurred(max(2, dome / 3))
   far = wetness.blurred(dome)
   buckles = Noise { grid_spacing: 210.0, seed, octaves: 5, gain: 0.36 }
   hills = Field.sampled(Bounds.around(cells).grown(4), (x, y) => buckles.sample(x, y))
   cells.map(cell => {
     (x, y) = (cell.x, cell.y)
-    depth =
-      0.2 + 0.2 * near.smooth_at(x, y) + 0.4 * far.smooth_at(x, y) - 0.14 * hills.smooth_at(x, y)
+    wide_dome = far.smooth_at(x, y)
+
+    // A small pool on the outskirts of a large one has a dome of its own, and hardly feels the
+    // large one's buckles. Without that it would be as thin as its neck, and would dry with it.
+    own_dome =
+      0.5 * ramp(close.smooth_at(x, y), 0.3, 0.7) + 0.2 * ramp(midway.smooth_at(x, y), 0.5, 1.0)
+    height = max(wide_dome, own_dome)
+    hill = hills.smooth_at(x, y) * (wide_dome / height).powi(3)
+    depth = 0.2 + 0.2 * near.smooth_at(x, y) + 0.4 * height - 0.14 * hill
     (depth * F64(max_depth)).to_int_clamped(1, max_depth)
   })
 }

@@ -1,9 +1,21 @@
 import ./blot { Point }
 import ./gesture { Brush }
 
+fn blank_studio(seed: Int) -> Studio {
+  Studio { sheet: Sheet(), picture: Picture(), rng: random.new(seed) }
+}
+
+// Presses at the first of the columns and drags through the rest, halfway down the sheet.
+fn drag(edit studio: Studio, brush: Brush, columns: [Int]) {
+  points = columns.map(x => Point { x: F64(x), y: 420.0 })
+  obey(edit studio, :hand(:press(brush, points[0])))
+  for point in points[1..] { obey(edit studio, :hand(:move(point))) }
+  obey(edit studio, :hand(:lift))
+}
+
 test "each study paints a good part of the sheet, and is dry within a minute" {
   set_time_limit(2m)
-  var studio = Studio { sheet: Sheet(), picture: Picture(), rng: random.new(3) }
+  var studio = blank_studio(3)
   obey(edit studio, :watch(Study.all[each(0..Study.all.size)]))
   for _ in 0..60 * ticks_a_second { tick(edit studio, :room) }
 
@@ -32,4 +44,29 @@ test "a speck that dries between two frames is still drawn" {
   while not studio.sheet.puddles.is_empty() { tick(edit studio, :dryer) }
 
   expect redraw(edit studio).any(patch => patch.bounds.has(300, 100))
+}
+
+test "the smallest spill, led into a wide one by the spoon, parts from it and finishes first" {
+  set_time_limit(2m)
+  var studio = blank_studio(each(0..4))
+  for x in [150, 250, 350, 450] {
+    drag(edit studio, Brush { tool: :spill, liquid: :weak, size: 10 }, [x])
+  }
+
+  drag(edit studio, Brush { tool: :spill, liquid: :espresso, size: 1 }, [600])
+  drag(edit studio, Brush { tool: :spoon, liquid: :filter, size: 2 }, [600, 560, 500])
+  expect studio.sheet.puddles.size == 1
+  while studio.sheet.puddles.any(
+    it => it.cells.size > 5000 and it.cells.any(cell => cell.x == 600)
+  ) {
+    tick(edit studio, :room)
+  }
+
+  // It was poured on about 450 spots.
+  expect studio.sheet.puddles.any(it => it.cells.count(cell => cell.x > 585) > 150)
+  while studio.sheet.puddles.any(it => it.cells.any(cell => cell.x > 585)) {
+    tick(edit studio, :room)
+  }
+
+  expect studio.sheet.puddles.any(it => it.cells.size > 5000)
 }

@@ -2,7 +2,7 @@
 import extra/perlin { Noise }
 import ./cells { Bounds, Units, sheet_height, sheet_width }
 import ./field { blend }
-import ./splash { Drop }
+import ./splash { Drop, are_on_separate_spots }
 
 // A place on the sheet, or off it, measured in spots.
 pub data Point { x: F64, y: F64 }
@@ -60,6 +60,8 @@ fn nearest_share(from: Point, to: Point, point: Point) -> F64 {
 
 // Gives a drop for each spot that the blot covers. What misses the paper is never poured.
 pub fn Blot.drops(self, wobble: Noise, water_at: fn(Point) -> Units) -> List<Drop> {
+  claim are_on_separate_spots(result)
+
   bounds = match self {
     :streak(from, to) => span(from.center, to.center, (1.0 + wander) * max(from.radius, to.radius))
     :ring(disc, half_width, _) =>
@@ -68,7 +70,12 @@ pub fn Blot.drops(self, wobble: Noise, water_at: fn(Point) -> Units) -> List<Dro
 
   var drops = List<Drop>()
   for y in bounds.top..bounds.bottom {
+    invariant are_on_separate_spots(drops) and every drop in drops { drop.y < y }
+
     for x in bounds.left..bounds.right {
+      invariant are_on_separate_spots(drops)
+      invariant every drop in drops { drop.y < y or (drop.y == y and drop.x < x) }
+
       point = Point { x: F64(x), y: F64(y) }
       if @covers(point, wobble) { drops.push(Drop { x, y, water: water_at(point) }) }
     }

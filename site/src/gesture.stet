@@ -108,7 +108,7 @@ fn Gesture.flow_to(edit self, radius: F64) -> Splash {
 
   @mark = end
   @stream = streak
-  Splash { liquid: @brush.liquid, drops }
+  Splash(@brush.liquid, drops)
 }
 
 // One drip lands under the hand, and throws a few small ones around it.
@@ -133,5 +133,5 @@ fn Gesture.set_cup_down(edit self) -> Splash {
 }
 
 fn Gesture.stamp(self, blot: Blot, wobble: Noise) -> Splash {
-  Splash { liquid: @brush.liquid, drops: blot.drops(wobble, _ => @brush.tool.film) }
+  Splash(@brush.liquid, blot.drops(wobble, _ => @brush.tool.film))
 }

@@ -82,5 +82,5 @@ pub fn Flask.cells(self) -> List<Cell> {
 pub fn square_splash(liquid: Liquid, left: Int, top: Int, side: Int) -> Splash {
   drops =
     List.filled_by(side * side, at => Drop { x: left + at % side, y: top + at / side, water: 1000 })
-  Splash { liquid, drops }
+  Splash(liquid, drops)
 }

@@ -14,8 +14,16 @@ pub data Drop { x: Column, y: Row, water: Units }
 
 pub fn Drop.spot(self) -> Int { @y * sheet_width + @x }
 
-// No two of the drops are on the same spot.
-pub data Splash { liquid: Liquid, drops: List<Drop> }
+pub spec fn are_on_separate_spots(drops: [Drop]) -> Bool { drops.all_distinct(drop => drop.spot()) }
+
+pub type Splash { pub readonly liquid: Liquid, pub readonly drops: List<Drop> }
+  claim are_on_separate_spots(@drops)
+
+pub fn Splash.new(liquid: Liquid, take drops: List<Drop>) -> Splash {
+  proved require are_on_separate_spots(drops)
+
+  Splash { liquid, drops }
+}
 
 pub fn Liquid.grounds_with(self, water: Units) -> Units { water * @strength / 1000 }
 

@@ -31,6 +31,9 @@ pub fn Cell.spot(self) -> Int { @y * sheet_width + @x }
 
 pub spec fn grounds_in(cells: [Cell]) -> Int { cells.sum(cell => cell.grounds) }
 
+// How many of the cells are on this spot.
+pub spec fn cells_on(cells: [Cell], spot: Int) -> Int { cells.count(cell => cell.spot() == spot) }
+
 // A rectangle of spots, which may reach past the sheet. It stops short of `right` and `bottom`.
 pub data Bounds { left: Coordinate, top: Coordinate, right: Coordinate, bottom: Coordinate }
 

@@ -1,6 +1,6 @@
 // One body of liquid, and the ways that it divides.
 import sorted
-import ./cells { Cell, Units, grounds_in }
+import ./cells { Cell, Units, cells_on, grounds_in }
 import ./chart { number_pools }
 import ./shares { share }
 
@@ -26,21 +26,46 @@ pub spec fn total_grounds(puddles: [Puddle]) -> Int {
   puddles.sum(puddle => grounds_in(puddle.cells))
 }
 
+// How many times this spot is in the puddles, which is 0 if it's dry.
+pub spec fn times_wet(puddles: [Puddle], spot: Int) -> Int {
+  puddles.sum(puddle => cells_on(puddle.cells, spot))
+}
+
+spec fn total_depth(cells: [Cell]) -> Int { cells.sum(cell => cell.depth) }
+
+// Whether the piece's water is less than one unit away from its exact share of the whole's.
+spec fn has_its_share(piece: Puddle, whole: Puddle) -> Bool {
+  excess = piece.water * total_depth(whole.cells) - whole.water * total_depth(piece.cells)
+  -total_depth(whole.cells) < excess < total_depth(whole.cells)
+}
+
 // Divides a puddle into its separate pools. Each gets the grounds that float in it, and water in
 // proportion to how much it holds, which is the sum of its depths.
 pub fn Puddle.split(take self) -> List<Puddle> {
   require not @cells.is_empty()
   claim total_water(result) == @water
   claim total_grounds(result) == grounds_in(@cells)
+  claim every piece in result { has_its_share(piece, self) and piece.edge == @edge }
+
+  // Each cell goes to just one piece, with its grounds and its depth, and no cell is made up.
+  claim every cell: Cell {
+    result.sum(piece => piece.cells.count_of(cell)) == @cells.count_of(cell)
+  }
+
+  claim every spot: Int { times_wet(result, spot) == cells_on(@cells, spot) }
 
   (numbers, count) = number_pools(@cells)
   if count == 1 { return [self] }
 
   pools = separate(@cells, numbers, count)
-  waters = share(@water, pools.map(pool => volume(pool)))
+  volumes = pools.map(pool => volume(pool))
+  prove every index, pool in pools { volumes[index] == total_depth(pool) }
+  prove volumes.sum() == total_depth(@cells)
+  waters = share(@water, volumes)
   var puddles = List<Puddle>()
   for index, cells in pools {
     invariant total_water(puddles) == waters[..index].sum()
+    invariant every piece in puddles { has_its_share(piece, self) }
 
     puddles.push(Puddle { cells, water: waters[index], edge: @edge })
   }
@@ -50,6 +75,14 @@ pub fn Puddle.split(take self) -> List<Puddle> {
 
 fn separate(cells: [Cell], numbers: [Int], count: Size) -> List<List<Cell>> {
   claim result.sum(pool => grounds_in(pool)) == grounds_in(cells)
+  claim result.sum(pool => total_depth(pool)) == total_depth(cells)
+  claim every cell: Cell {
+    result.sum(pool => pool.count_of(cell)) == cells.count_of(cell)
+  }
+
+  claim every spot: Int {
+    result.sum(pool => cells_on(pool, spot)) == cells_on(cells, spot)
+  }
 
   var pools = List.filled(count, List<Cell>())
   for index, cell in cells {
@@ -61,7 +94,11 @@ fn separate(cells: [Cell], numbers: [Int], count: Size) -> List<List<Cell>> {
   pools
 }
 
-fn volume(cells: [Cell]) -> Units { cells.sum(cell => cell.depth) }
+fn volume(cells: [Cell]) -> Units {
+  claim result == total_depth(cells)
+
+  cells.sum(cell => cell.depth)
+}
 
 // Lets go of up to `count` cells, where the liquid is thinnest, and returns them.
 pub fn Puddle.let_go(edit self, count: Size) -> List<Cell> {

@@ -38,6 +38,8 @@ pub spec fn cells_on(cells: [Cell], spot: Int) -> Int { cells.count(cell => cell
 pub data Bounds { left: Coordinate, top: Coordinate, right: Coordinate, bottom: Coordinate }
 
 pub fn Bounds.around(cells: [Cell]) -> Bounds {
+  claim every cell in cells { result.has(cell.x, cell.y) }
+
   first = cells.first() else return Bounds { left: 0, top: 0, right: 0, bottom: 0 }
   var left: Int = first.x, top: Int = first.y, right: Int = first.x, bottom: Int = first.y
   for cell in cells {

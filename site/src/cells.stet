@@ -34,6 +34,10 @@ pub spec fn grounds_in(cells: [Cell]) -> Int { cells.sum(cell => cell.grounds) }
 // How many of the cells are on this spot.
 pub spec fn cells_on(cells: [Cell], spot: Int) -> Int { cells.count(cell => cell.spot() == spot) }
 
+pub spec fn on_same_spots(before: [Cell], after: [Cell]) -> Bool {
+  every spot: Int { cells_on(after, spot) == cells_on(before, spot) }
+}
+
 // A rectangle of spots, which may reach past the sheet. It stops short of `right` and `bottom`.
 pub data Bounds { left: Coordinate, top: Coordinate, right: Coordinate, bottom: Coordinate }
 

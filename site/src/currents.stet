@@ -1,7 +1,7 @@
 // The ways that grounds move inside a puddle, and out of it onto the paper. `stain` has the dried
 // grounds for each spot of the sheet, and nothing here takes any away from it.
 import random { Rng }
-import ./cells { Cell, Units, full_pull, grounds_in }
+import ./cells { Cell, Units, cells_on, full_pull, grounds_in, on_same_spots }
 import ./chart { Chart }
 
 // An eddy joins two cells that are up to this far apart, each way.
@@ -20,9 +20,15 @@ pub spec fn only_grew(before: [Units], after: [Units]) -> Bool {
   after.size == before.size and every spot in 0..before.size { after[spot] >= before[spot] }
 }
 
+pub spec fn changed_only_on(cells: [Cell], before: [Units], after: [Units]) -> Bool {
+  after.size == before.size
+    and every spot in 0..before.size { after[spot] == before[spot] or cells_on(cells, spot) > 0 }
+}
+
 // Each cell evens out its grounds with another that's picked at random nearby.
 pub fn stir(edit cells: [Cell], edit rng: Rng) {
   claim grounds_in(cells) == grounds_in(old cells)
+  claim on_same_spots(old cells, cells)
 
   chart = Chart(cells)
   for index in 0..cells.size {
@@ -40,6 +46,7 @@ fn eddy_offset(byte: u8) -> Int {
 fn even_out(edit cells: [Cell], first: Int, second: Int) {
   require first != second
   claim grounds_in(cells) == grounds_in(old cells)
+  claim on_same_spots(old cells, cells)
 
   both = cells[first].grounds + cells[second].grounds
   outward = (cells[second].depth - cells[first].depth).clamp(-1, 1)
@@ -52,6 +59,8 @@ fn even_out(edit cells: [Cell], first: Int, second: Int) {
 pub fn build_rim(edit cells: [Cell], edit stain: [Units], rate: Rate) {
   claim grounds_in(cells) + stain.sum() == grounds_in(old cells) + (old stain).sum()
   claim only_grew(old stain, stain)
+  claim changed_only_on(old cells, old stain, stain)
+  claim on_same_spots(old cells, cells)
 
   for edit cell in cells {
     if cell.pull == 0 { continue }
@@ -65,6 +74,7 @@ pub fn build_rim(edit cells: [Cell], edit stain: [Units], rate: Rate) {
 pub fn leave_wash(cells: [Cell], edit stain: [Units]) -> Units {
   claim result + stain.sum() == grounds_in(cells) + (old stain).sum()
   claim only_grew(old stain, stain)
+  claim changed_only_on(cells, old stain, stain)
 
   var swept: Units = 0
   for cell in cells {
@@ -79,6 +89,7 @@ pub fn leave_wash(cells: [Cell], edit stain: [Units]) -> Units {
 pub fn leave_everything(cells: [Cell], edit stain: [Units]) {
   claim stain.sum() == grounds_in(cells) + (old stain).sum()
   claim only_grew(old stain, stain)
+  claim changed_only_on(cells, old stain, stain)
 
   for cell in cells { stain[cell.spot()] += cell.grounds }
 }
@@ -87,6 +98,7 @@ pub fn leave_everything(cells: [Cell], edit stain: [Units]) {
 pub fn spread(edit cells: [Cell], grounds: Units) {
   require not cells.is_empty()
   claim grounds_in(cells) == grounds_in(old cells) + grounds
+  claim on_same_spots(old cells, cells)
 
   var left = grounds
   for index in 0..cells.size {

@@ -1,9 +1,9 @@
 // One tick in the life of a puddle. Its edge holds while it grows thin, and then slips inward,
 // which gathers the liquid up again. Each hold leaves a ring.
 import random { Rng }
-import ./cells { Units, full_pull, grounds_in }
-import ./currents { Rate, only_grew }
-import ./puddle { Puddle, total_grounds, total_water }
+import ./cells { Units, cells_on, full_pull, grounds_in, on_same_spots }
+import ./currents { Rate, changed_only_on, only_grew }
+import ./puddle { Puddle, times_wet, total_grounds, total_water }
 import ./shape
 
 // The first edge holds until the puddle is down to this percentage of its thickness.
@@ -18,6 +18,8 @@ pub fn dry(take puddle: Puddle, edit stain: [Units], edit rng: Rng) -> List<Pudd
   claim total_water(result) == old puddle.water - evaporation(old puddle)
   claim total_grounds(result) + stain.sum() == grounds_in(old puddle.cells) + (old stain).sum()
   claim only_grew(old stain, stain)
+  claim changed_only_on(old puddle.cells, old stain, stain)
+  claim every spot: Int { times_wet(result, spot) <= cells_on(old puddle.cells, spot) }
 
   vapor = evaporation(puddle)
   if vapor == puddle.water {
@@ -68,6 +70,7 @@ fn rim_rate(puddle: Puddle, vapor: Units) -> Rate {
 fn update_edge(edit puddle: Puddle, edit rng: Rng) {
   claim puddle.water == old puddle.water
   claim grounds_in(puddle.cells) == grounds_in(old puddle.cells)
+  claim on_same_spots(old puddle.cells, puddle.cells)
 
   thickness = puddle.thickness()
   match puddle.edge {
@@ -94,6 +97,7 @@ fn pick_slip(edit rng: Rng) -> Size { (5.0 + 15.0 * rng.float().powi(2)).to_int_
 fn measure_depths(edit puddle: Puddle, seed: u64) {
   claim puddle.water == old puddle.water
   claim grounds_in(puddle.cells) == grounds_in(old puddle.cells)
+  claim on_same_spots(old puddle.cells, puddle.cells)
 
   for index, depth in shape.depths(puddle.cells, seed) { puddle.cells[index].depth = depth }
 }
@@ -101,6 +105,7 @@ fn measure_depths(edit puddle: Puddle, seed: u64) {
 fn measure_pulls(edit puddle: Puddle, seed: u64) {
   claim puddle.water == old puddle.water
   claim grounds_in(puddle.cells) == grounds_in(old puddle.cells)
+  claim on_same_spots(old puddle.cells, puddle.cells)
 
   for index, pull in shape.pulls(puddle.cells, seed) { puddle.cells[index].pull = pull }
 }

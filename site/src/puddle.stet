@@ -108,6 +108,10 @@ pub fn Puddle.let_go(edit self, count: Size) -> List<Cell> {
 
   claim is_permutation(result + @cells, old @cells)
   claim grounds_in(result) + grounds_in(@cells) == grounds_in(old @cells)
+  claim every spot: Int {
+    cells_on(result, spot) + cells_on(@cells, spot) == cells_on(old @cells, spot)
+  }
+
   claim @water == old @water
 
   level = tide_level(@cells, count)

@@ -4,7 +4,7 @@ import ./cells { Bounds, Cell, Units, grounds_in, spot_count }
 import ./chart { Chart }
 import ./currents { only_grew }
 import ./drying
-import ./puddle { Puddle, total_grounds, total_water }
+import ./puddle { Puddle, times_wet, total_grounds, total_water }
 import ./splash { Splash }
 
 pub type Sheet {
@@ -26,16 +26,27 @@ pub fn Sheet.stained(take stain: List<Units>) -> Sheet {
   Sheet { grounds_poured: stain.sum(), stain }
 }
 
+spec fn is_wet(puddles: [Puddle], spot: Int) -> Bool { times_wet(puddles, spot) > 0 }
+
 // Lets one tick pass.
 pub fn Sheet.dry(edit self, edit rng: Rng) {
   claim only_grew(old @stain, @stain)
   claim @water_poured == old @water_poured and @grounds_poured == old @grounds_poured
+
+  // No puddle spreads, and a dry spot is left exactly as it was.
+  claim every spot: Int { times_wet(@puddles, spot) <= times_wet(old @puddles, spot) }
+  claim every spot, grounds in old @stain {
+    is_wet(old @puddles, spot) or @stain.get(spot) == grounds
+  }
 
   for index, puddle in take replace(edit @puddles, []) {
     invariant total_water(@puddles) + @evaporated
       == total_water((old @puddles)[..index]) + old @evaporated
     invariant total_grounds(@puddles) + @stain.sum()
       == total_grounds((old @puddles)[..index]) + (old @stain).sum()
+    invariant every spot: Int {
+      times_wet(@puddles, spot) <= times_wet((old @puddles)[..index], spot)
+    }
 
     @evaporated += drying.evaporation(puddle)
     @puddles.append(drying.dry(puddle, edit @stain, edit rng))

@@ -1,6 +1,6 @@
 // A sheet of paper, with its puddles and its stain. It changes only by `pour` and `dry`.
 import random { Rng }
-import ./cells { Bounds, Cell, Units, grounds_in, spot_count }
+import ./cells { Bounds, Cell, Units, cells_on, grounds_in, spot_count }
 import ./chart { Chart }
 import ./currents { only_grew }
 import ./drying
@@ -17,6 +17,8 @@ pub type Sheet {
   // Every unit that was ever poured is accounted for.
   claim @water_poured == total_water(@puddles) + @evaporated
   claim @grounds_poured == total_grounds(@puddles) + @stain.sum()
+  // No spot is in two puddles, or twice in one.
+  claim every spot: Int { times_wet(@puddles, spot) <= 1 }
 
 pub fn Sheet.new() -> Sheet { Sheet.stained(List.filled(spot_count, 0)) }
 
@@ -58,29 +60,47 @@ pub fn Sheet.pour(edit self, splash: Splash) {
   claim @grounds_poured == old @grounds_poured + splash.grounds()
   claim @evaporated == old @evaporated
   claim changed_only_under(splash, old @stain, @stain)
+  claim every spot: Int {
+    is_wet(@puddles, spot) == (is_wet(old @puddles, spot) or splash.covers(spot))
+  }
+
+  // Dried grounds have moved only where a puddle now lies.
+  claim every spot, grounds in old @stain { @stain.get(spot) == grounds or is_wet(@puddles, spot) }
 
   if splash.drops.is_empty() { return }
   @water_poured += splash.water()
   @grounds_poured += splash.grounds()
   poured = Puddle { cells: land(splash, edit @stain), water: splash.water() }
-  for pool in take poured.split() { join(edit @puddles, pool) }
+  pools = poured.split()
+  spec all_pools = pools
+  for index, pool in take pools {
+    invariant every spot: Int {
+      times_wet(@puddles, spot)
+        == max(times_wet(old @puddles, spot), times_wet(all_pools[..index], spot))
+    }
+
+    join(edit @puddles, pool)
+  }
 }
 
 spec fn changed_only_under(splash: Splash, before: [Units], after: [Units]) -> Bool {
-  after.size == before.size and every spot in 0..before.size {
-    after[spot] == before[spot] or any drop in splash.drops { drop.spot() == spot }
-  }
+  after.size == before.size
+    and every spot in 0..before.size { after[spot] == before[spot] or splash.covers(spot) }
 }
 
 // Turns a splash into cells, each of which lifts some of the dried grounds that it covers.
 fn land(splash: Splash, edit stain: [Units]) -> List<Cell> {
   claim grounds_in(result) + stain.sum() == splash.grounds() + (old stain).sum()
   claim changed_only_under(splash, old stain, stain)
+  claim every spot: Int { cells_on(result, spot) == Int(splash.covers(spot)) }
 
   var cells = List<Cell>()
   for index, drop in splash.drops {
     invariant grounds_in(cells) + stain.sum() - (old stain).sum()
       == splash.drops[..index].sum(landed => splash.liquid.grounds_with(landed.water))
+    invariant every spot: Int {
+      cells_on(cells, spot) == Int(any landed in splash.drops[..index] { landed.spot() == spot })
+    }
 
     lifted = stain[drop.spot()] * drop.water / (drop.water + splash.liquid.soak)
     stain[drop.spot()] -= lifted
@@ -96,12 +116,24 @@ fn land(splash: Splash, edit stain: [Units]) -> List<Cell> {
 
 // Adds a pool to the puddles. Any that it touches become part of it.
 fn join(edit puddles: List<Puddle>, take pool: Puddle) {
+  proved require every spot: Int {
+    times_wet(puddles, spot) <= 1 and cells_on(pool.cells, spot) <= 1
+  }
+
   claim total_water(puddles) == total_water(old puddles) + old pool.water
   claim total_grounds(puddles) == total_grounds(old puddles) + grounds_in(old pool.cells)
+  claim every spot: Int {
+    times_wet(puddles, spot) == max(times_wet(old puddles, spot), cells_on(old pool.cells, spot))
+  }
 
   chart = Chart(pool.cells)
   reach = Bounds.around(pool.cells).grown(1)
-  for puddle in take replace(edit puddles, []) {
+  for index, puddle in take replace(edit puddles, []) {
+    invariant every spot: Int {
+      times_wet(puddles, spot) + cells_on(pool.cells, spot)
+        == max(times_wet((old puddles)[..index], spot), cells_on(chart.cells, spot))
+    }
+
     if puddle.cells.any(cell => reach.has(cell.x, cell.y) and chart.touches(cell)) {
       pool.water += puddle.water
       absorb(edit pool.cells, chart, puddle.cells)
@@ -116,6 +148,10 @@ fn join(edit puddles: List<Puddle>, take pool: Puddle) {
 // `chart` only needs the newly poured cells, since the older puddles don't overlap each other.
 fn absorb(edit cells: List<Cell>, chart: Chart, others: [Cell]) {
   claim grounds_in(cells) == grounds_in(old cells) + grounds_in(others)
+  claim every spot: Int {
+    added = if cells_on(chart.cells, spot) == 0 { cells_on(others, spot) } else { 0 }
+    cells_on(cells, spot) == cells_on(old cells, spot) + added
+  }
 
   for other in others {
     if chart.find(other.x, other.y) is some(index) {

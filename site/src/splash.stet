@@ -27,5 +27,9 @@ pub fn Splash.new(liquid: Liquid, take drops: List<Drop>) -> Splash {
 
 pub fn Liquid.grounds_with(self, water: Units) -> Units { water * @strength / 1000 }
 
+pub spec fn Splash.covers(self, spot: Int) -> Bool {
+  any drop in @drops { drop.spot() == spot }
+}
+
 pub fn Splash.water(self) -> Units { @drops.sum(drop => drop.water) }
 pub fn Splash.grounds(self) -> Units { @drops.sum(drop => @liquid.grounds_with(drop.water)) }

@@ -38,6 +38,17 @@ pub spec fn on_same_spots(before: [Cell], after: [Cell]) -> Bool {
   every spot: Int { cells_on(after, spot) == cells_on(before, spot) }
 }
 
+// Whether each cell is where it was, and as deep.
+pub spec fn have_same_shape(before: [Cell], after: [Cell]) -> Bool {
+  on_same_spots(before, after) and after.size == before.size and every index, cell in before {
+    after[index].spot() == cell.spot() and after[index].depth == cell.depth
+  }
+}
+
+pub spec fn has_no_spot_twice(cells: [Cell]) -> Bool {
+  every spot: Int { cells_on(cells, spot) <= 1 }
+}
+
 // A rectangle of spots, which may reach past the sheet. It stops short of `right` and `bottom`.
 pub data Bounds { left: Coordinate, top: Coordinate, right: Coordinate, bottom: Coordinate }
 

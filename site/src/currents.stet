@@ -1,7 +1,7 @@
 // The ways that grounds move inside a puddle, and out of it onto the paper. `stain` has the dried
 // grounds for each spot of the sheet, and nothing here takes any away from it.
 import random { Rng }
-import ./cells { Cell, Units, cells_on, full_pull, grounds_in, on_same_spots }
+import ./cells { Cell, Units, cells_on, full_pull, grounds_in, have_same_shape }
 import ./chart { Chart }
 
 // An eddy joins two cells that are up to this far apart, each way.
@@ -28,7 +28,7 @@ pub spec fn changed_only_on(cells: [Cell], before: [Units], after: [Units]) -> B
 // Each cell evens out its grounds with another that's picked at random nearby.
 pub fn stir(edit cells: [Cell], edit rng: Rng) {
   claim grounds_in(cells) == grounds_in(old cells)
-  claim on_same_spots(old cells, cells)
+  claim have_same_shape(old cells, cells)
 
   chart = Chart(cells)
   for index in 0..cells.size {
@@ -46,7 +46,7 @@ fn eddy_offset(byte: u8) -> Int {
 fn even_out(edit cells: [Cell], first: Int, second: Int) {
   require first != second
   claim grounds_in(cells) == grounds_in(old cells)
-  claim on_same_spots(old cells, cells)
+  claim have_same_shape(old cells, cells)
 
   both = cells[first].grounds + cells[second].grounds
   outward = (cells[second].depth - cells[first].depth).clamp(-1, 1)
@@ -60,7 +60,7 @@ pub fn build_rim(edit cells: [Cell], edit stain: [Units], rate: Rate) {
   claim grounds_in(cells) + stain.sum() == grounds_in(old cells) + (old stain).sum()
   claim only_grew(old stain, stain)
   claim changed_only_on(old cells, old stain, stain)
-  claim on_same_spots(old cells, cells)
+  claim have_same_shape(old cells, cells)
 
   for edit cell in cells {
     if cell.pull == 0 { continue }
@@ -98,7 +98,7 @@ pub fn leave_everything(cells: [Cell], edit stain: [Units]) {
 pub fn spread(edit cells: [Cell], grounds: Units) {
   require not cells.is_empty()
   claim grounds_in(cells) == grounds_in(old cells) + grounds
-  claim on_same_spots(old cells, cells)
+  claim have_same_shape(old cells, cells)
 
   var left = grounds
   for index in 0..cells.size {

@@ -1,9 +1,11 @@
 // One tick in the life of a puddle. Its edge holds while it grows thin, and then slips inward,
 // which gathers the liquid up again. Each hold leaves a ring.
 import random { Rng }
-import ./cells { Units, cells_on, full_pull, grounds_in, on_same_spots }
+import ./cells {
+  Units, cells_on, full_pull, grounds_in, has_no_spot_twice, have_same_shape, on_same_spots,
+}
 import ./currents { Rate, changed_only_on, only_grew }
-import ./puddle { Puddle, times_wet, total_grounds, total_water }
+import ./puddle { Puddle, dried_thinnest_first, is_wet, times_wet, total_grounds, total_water }
 import ./shape
 
 // The first edge holds until the puddle is down to this percentage of its thickness.
@@ -15,11 +17,18 @@ const shortest_hold = 95
 
 // Returns what's left of the puddle, which may be nothing or several pools.
 pub fn dry(take puddle: Puddle, edit stain: [Units], edit rng: Rng) -> List<Puddle> {
+  proved require has_no_spot_twice(puddle.cells)
   claim total_water(result) == old puddle.water - evaporation(old puddle)
   claim total_grounds(result) + stain.sum() == grounds_in(old puddle.cells) + (old stain).sum()
   claim only_grew(old stain, stain)
   claim changed_only_on(old puddle.cells, old stain, stain)
   claim every spot: Int { times_wet(result, spot) <= cells_on(old puddle.cells, spot) }
+  claim dried_thinnest_first(old puddle.cells, result)
+
+  // Until the last water goes, an edge moves only while it's slipping.
+  claim every piece in result {
+    piece.edge is :slipping(_, _) or on_same_spots(old puddle.cells, piece.cells)
+  }
 
   vapor = evaporation(puddle)
   if vapor == puddle.water {
@@ -33,7 +42,10 @@ pub fn dry(take puddle: Puddle, edit stain: [Units], edit rng: Rng) -> List<Pudd
   update_edge(edit puddle, edit rng)
   if puddle.edge is not :slipping(_, _) { return [puddle] }
 
+  prove have_same_shape(old puddle.cells, puddle.cells)
+  prove has_no_spot_twice(puddle.cells)
   left_dry = puddle.let_go(slip_size(puddle))
+  prove dried_thinnest_first(old puddle.cells, [puddle])
   currents.spread(edit puddle.cells, currents.leave_wash(left_dry, edit stain))
   puddle.split()
 }
@@ -71,6 +83,8 @@ fn update_edge(edit puddle: Puddle, edit rng: Rng) {
   claim puddle.water == old puddle.water
   claim grounds_in(puddle.cells) == grounds_in(old puddle.cells)
   claim on_same_spots(old puddle.cells, puddle.cells)
+  claim old puddle.edge is :spreading(0) or have_same_shape(old puddle.cells, puddle.cells)
+  claim if puddle.edge is :slipping(_, _) { old puddle.edge is not :spreading(_) }
 
   thickness = puddle.thickness()
   match puddle.edge {
@@ -105,7 +119,7 @@ fn measure_depths(edit puddle: Puddle, seed: u64) {
 fn measure_pulls(edit puddle: Puddle, seed: u64) {
   claim puddle.water == old puddle.water
   claim grounds_in(puddle.cells) == grounds_in(old puddle.cells)
-  claim on_same_spots(old puddle.cells, puddle.cells)
+  claim have_same_shape(old puddle.cells, puddle.cells)
 
   for index, pull in shape.pulls(puddle.cells, seed) { puddle.cells[index].pull = pull }
 }

@@ -1,6 +1,6 @@
 // One body of liquid, and the ways that it divides.
 import sorted
-import ./cells { Cell, Units, cells_on, grounds_in }
+import ./cells { Cell, Units, cells_on, grounds_in, has_no_spot_twice }
 import ./chart { number_pools }
 import ./shares { share }
 
@@ -29,6 +29,18 @@ pub spec fn total_grounds(puddles: [Puddle]) -> Int {
 // How many times this spot is in the puddles, which is 0 if it's dry.
 pub spec fn times_wet(puddles: [Puddle], spot: Int) -> Int {
   puddles.sum(puddle => cells_on(puddle.cells, spot))
+}
+
+pub spec fn is_wet(puddles: [Puddle], spot: Int) -> Bool { times_wet(puddles, spot) > 0 }
+
+// Of the cells that a puddle had, each that has since dried was thinner than all that are still
+// wet.
+pub spec fn dried_thinnest_first(had: [Cell], now: [Puddle]) -> Bool {
+  every gone in had {
+    every kept in had {
+      if not is_wet(now, gone.spot()) and is_wet(now, kept.spot()) { gone.depth < kept.depth }
+    }
+  }
 }
 
 spec fn total_depth(cells: [Cell]) -> Int { cells.sum(cell => cell.depth) }
@@ -106,6 +118,7 @@ pub fn Puddle.let_go(edit self, count: Size) -> List<Cell> {
     every kept in @cells { gone.depth < kept.depth }
   }
 
+  claim if has_no_spot_twice(old @cells) { dried_thinnest_first(old @cells, [self]) }
   claim is_permutation(result + @cells, old @cells)
   claim grounds_in(result) + grounds_in(@cells) == grounds_in(old @cells)
   claim every spot: Int {
@@ -118,6 +131,14 @@ pub fn Puddle.let_go(edit self, count: Size) -> List<Cell> {
   var gone = List<Cell>(), kept = List<Cell>()
   for cell in @cells {
     if cell.depth < level { gone.push(cell) } else { kept.push(cell) }
+  }
+
+  prove every cell in @cells {
+    if cell.depth < level {
+      cells_on(gone, cell.spot()) > 0
+    } else {
+      cells_on(kept, cell.spot()) > 0
+    }
   }
 
   @cells = kept

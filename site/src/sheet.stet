@@ -4,7 +4,7 @@ import ./cells { Bounds, Cell, Units, cells_on, grounds_in, spot_count }
 import ./chart { Chart }
 import ./currents { only_grew }
 import ./drying
-import ./puddle { Puddle, times_wet, total_grounds, total_water }
+import ./puddle { Puddle, dried_thinnest_first, is_wet, times_wet, total_grounds, total_water }
 import ./splash { Splash }
 
 pub type Sheet {
@@ -28,12 +28,11 @@ pub fn Sheet.stained(take stain: List<Units>) -> Sheet {
   Sheet { grounds_poured: stain.sum(), stain }
 }
 
-spec fn is_wet(puddles: [Puddle], spot: Int) -> Bool { times_wet(puddles, spot) > 0 }
-
 // Lets one tick pass.
 pub fn Sheet.dry(edit self, edit rng: Rng) {
   claim only_grew(old @stain, @stain)
   claim @water_poured == old @water_poured and @grounds_poured == old @grounds_poured
+  claim every puddle in old @puddles { dried_thinnest_first(puddle.cells, @puddles) }
 
   // No puddle spreads, and a dry spot is left exactly as it was.
   claim every spot: Int { times_wet(@puddles, spot) <= times_wet(old @puddles, spot) }
@@ -50,8 +49,32 @@ pub fn Sheet.dry(edit self, edit rng: Rng) {
       times_wet(@puddles, spot) <= times_wet((old @puddles)[..index], spot)
     }
 
+    invariant every done in 0..index { dried_thinnest_first((old @puddles)[done].cells, @puddles) }
+
     @evaporated += drying.evaporation(puddle)
-    @puddles.append(drying.dry(puddle, edit @stain, edit rng))
+    pools = drying.dry(puddle, edit @stain, edit rng)
+    proof puddles_dry_separately(old @puddles, index, @puddles, pools)
+    @puddles.append(pools)
+  }
+}
+
+// Since puddles don't overlap, what's left of one can't wet a spot that another has let go of.
+proof fn puddles_dry_separately(before: [Puddle], index: Int, earlier: [Puddle], pools: [Puddle]) {
+  require 0 <= index < before.size
+  require every spot: Int { times_wet(before, spot) <= 1 }
+  require every spot: Int { times_wet(earlier, spot) <= times_wet(before[..index], spot) }
+  require every spot: Int {
+    times_wet(pools, spot) <= cells_on(before[index].cells, spot)
+  }
+
+  claim every done in 0..index {
+    every cell in before[done].cells { times_wet(pools, cell.spot()) == 0 }
+  }
+
+  claim every cell in before[index].cells { times_wet(earlier, cell.spot()) == 0 }
+
+  prove every spot: Int {
+    times_wet(before[..index], spot) + cells_on(before[index].cells, spot) <= 1
   }
 }
 

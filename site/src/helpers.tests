@@ -84,3 +84,8 @@ pub fn square_splash(liquid: Liquid, left: Int, top: Int, side: Int) -> Splash {
     List.filled_by(side * side, at => Drop { x: left + at % side, y: top + at / side, water: 1000 })
   Splash(liquid, drops)
 }
+
+// A splash on the spots in the sheet's top left corner that pass the test.
+pub fn splash_where(liquid: Liquid, is_wet: fn(Int, Int) -> Bool) -> Splash {
+  Splash(liquid, cells_where(is_wet).map(cell => Drop { x: cell.x, y: cell.y, water: 1000 }))
+}

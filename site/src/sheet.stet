@@ -87,6 +87,9 @@ pub fn Sheet.pour(edit self, splash: Splash) {
     is_wet(@puddles, spot) == (is_wet(old @puddles, spot) or splash.covers(spot))
   }
 
+  // A puddle that the pour changes spreads again, so it's measured afresh before it can slip.
+  claim every puddle in @puddles { (old @puddles).has(puddle) or puddle.edge is :spreading(_) }
+
   // Dried grounds have moved only where a puddle now lies.
   claim every spot, grounds in old @stain { @stain.get(spot) == grounds or is_wet(@puddles, spot) }
 
@@ -148,6 +151,8 @@ fn join(edit puddles: List<Puddle>, take pool: Puddle) {
   claim every spot: Int {
     times_wet(puddles, spot) == max(times_wet(old puddles, spot), cells_on(old pool.cells, spot))
   }
+
+  claim every puddle in puddles { (old puddles).has(puddle) or puddle.edge == old pool.edge }
 
   chart = Chart(pool.cells)
   reach = Bounds.around(pool.cells).grown(1)

@@ -1,5 +1,6 @@
+import ./cells { sheet_width }
 import ./chart { number_pools }
-import ./helpers { square_splash }
+import ./helpers { is_within, splash_where, square_splash }
 import ./splash { Liquid }
 
 fn dry_out(edit sheet: Sheet) {
@@ -74,4 +75,88 @@ test "espresso that's added late darkens only what was still wet" {
   wet = Set.of(sheet.puddles.flat_map(puddle => puddle.cells.map(cell => cell.spot())))
   dry_out(edit sheet)
   for spot, grounds in sheet.stain { expect (grounds > before[spot]) == wet.has(spot) }
+}
+
+type Outline = disc | ring | cross | wedge
+
+fn outlined(outline: Outline, liquid: Liquid, middle: Int) -> Splash {
+  splash_where(liquid, (x, y) => {
+    (dx, dy) = (x - middle, y - 30)
+    is_within(dx, dy, 24) and match outline {
+      :disc => true
+      :ring => not is_within(dx, dy, 15)
+      :cross => dx.abs() < 3 or dy.abs() < 7
+      :wedge => dy.abs() < dx
+    }
+  })
+}
+
+// Lets a tick pass, and returns how many spots were let go by puddles that are still wet.
+fn dry_thinnest_first(edit sheet: Sheet, edit rng: Rng) -> Int {
+  before = copy sheet.puddles
+  sheet.dry(edit rng)
+  wet = Set.of(sheet.puddles.flat_map(puddle => puddle.cells.map(cell => cell.spot())))
+  var slipped = 0
+  for puddle in before {
+    kept = puddle.cells.filter(cell => wet.has(cell.spot()))
+    thinnest = kept.map(cell => cell.depth).min() else continue
+    expect kept.size == puddle.cells.count(cell => cell.depth >= thinnest)
+    slipped += puddle.cells.size - kept.size
+  }
+
+  slipped
+}
+
+test "edges do slip, and thinnest first, before and after a second pour" (
+  first: Outline,
+  second: Outline,
+  offset: Near,
+  delay: Near,
+  seed: u32,
+) {
+  set_time_limit(2m)
+  var sheet = Sheet(), rng = random.new(seed)
+  sheet.pour(outlined(first, :weak, 20))
+  for _ in 0..4 * delay { _ = dry_thinnest_first(edit sheet, edit rng) }
+
+  sheet.pour(outlined(second, :espresso, 20 + 2 * offset))
+  area = sheet.puddles.sum(puddle => puddle.cells.size)
+  var slipped = 0
+  while not sheet.puddles.is_empty() { slipped += dry_thinnest_first(edit sheet, edit rng) }
+
+  expect 4 * slipped > area
+}
+
+// The index of the puddle that's on this spot.
+fn puddle_at(sheet: Sheet, x: Int, y: Int) -> Int? {
+  sheet.puddles.find_where(puddle => puddle.cells.any(cell => cell.spot() == y * sheet_width + x))
+}
+
+test "a neck that a second pour has flooded is no longer the thinnest part" {
+  var sheet = Sheet(), rng = random.new(each(0..5))
+  sheet.pour(splash_where(:filter, (x, y) => {
+    is_within(x - 30, y - 60, 20)
+      or is_within(x - 170, y - 60, 20)
+      or (30 < x < 170 and 57 < y < 63)
+  }))
+
+  while sheet.puddles[0].edge is not :holding(_) { sheet.dry(edit rng) }
+  sheet.pour(splash_where(:water, (x, y) => is_within(x - 100, y - 60, 30)))
+  while puddle_at(sheet, 60, 60) is not none or puddle_at(sheet, 140, 60) is not none {
+    sheet.dry(edit rng)
+  }
+
+  expect Set.of([30, 100, 170].filter_map(x => puddle_at(sheet, x, 60))).size == 3
+}
+
+test "a neck that's poured between two shrinking pools dries before they do" {
+  var sheet = Sheet(), rng = random.new(each(0..5))
+  sheet.pour(splash_where(:filter, (x, y) => is_within(x % 100 - 50, y - 60, 35)))
+  while sheet.puddles.sum(puddle => puddle.cells.size) > 6000 { sheet.dry(edit rng) }
+
+  sheet.pour(splash_where(:espresso, (x, y) => 50 < x < 150 and 57 < y < 63))
+  expect puddle_at(sheet, 50, 60) == puddle_at(sheet, 150, 60)
+  while puddle_at(sheet, 100, 60) is not none { sheet.dry(edit rng) }
+
+  expect Set.of([50, 150].filter_map(x => puddle_at(sheet, x, 60))).size == 2
 }

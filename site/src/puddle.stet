@@ -1,7 +1,7 @@
 // One body of liquid, and the ways that it divides.
 import sorted
 import ./cells { Cell, Units, cells_on, grounds_in, has_no_spot_twice }
-import ./chart { number_pools }
+import ./chart { is_clean_cut, number_pools, share_a_side }
 import ./shares { share }
 
 // A new puddle waits this many ticks before it pins its edge, in case more is about to be poured.
@@ -51,10 +51,31 @@ spec fn has_its_share(piece: Puddle, whole: Puddle) -> Bool {
   -total_depth(whole.cells) < excess < total_depth(whole.cells)
 }
 
+spec fn has_its_neighbors(piece: [Cell], whole: [Cell]) -> Bool {
+  every cell in piece {
+    every other in whole {
+      if share_a_side(cell, other) { piece.has(other) }
+    }
+  }
+}
+
+// No clean cut of the whole goes through the piece, so a path of neighbors joins any two of its
+// cells.
+spec fn is_joined(piece: [Cell], whole: [Cell]) -> Bool {
+  every spots: Set<Int> {
+    if is_clean_cut(spots, whole) {
+      every a in piece {
+        every b in piece { spots.has(a.spot()) == spots.has(b.spot()) }
+      }
+    }
+  }
+}
+
 // Divides a puddle into its separate pools. Each gets the grounds that float in it, and water in
 // proportion to how much it holds, which is the sum of its depths.
 pub fn Puddle.split(take self) -> List<Puddle> {
   require not @cells.is_empty()
+  proved require has_no_spot_twice(@cells)
   claim total_water(result) == @water
   claim total_grounds(result) == grounds_in(@cells)
   claim every piece in result { has_its_share(piece, self) and piece.edge == @edge }
@@ -66,10 +87,21 @@ pub fn Puddle.split(take self) -> List<Puddle> {
 
   claim every spot: Int { times_wet(result, spot) == cells_on(@cells, spot) }
 
+  // The pieces are exactly the separate pools. Neighbors stay together, and no piece could be
+  // divided any further without parting two of them.
+  claim every piece in result {
+    not piece.cells.is_empty() and has_its_neighbors(piece.cells, @cells)
+  }
+
+  claim every piece in result { is_joined(piece.cells, @cells) }
+
   (numbers, count) = number_pools(@cells)
   if count == 1 { return [self] }
 
   pools = separate(@cells, numbers, count)
+  prove every pool in pools { not pool.is_empty() }
+  prove every pool in pools { has_its_neighbors(pool, @cells) }
+  prove every pool in pools { is_joined(pool, @cells) }
   volumes = pools.map(pool => volume(pool))
   prove every index, pool in pools { volumes[index] == total_depth(pool) }
   prove volumes.sum() == total_depth(@cells)
@@ -94,6 +126,17 @@ fn separate(cells: [Cell], numbers: [Int], count: Size) -> List<List<Cell>> {
 
   claim every spot: Int {
     result.sum(pool => cells_on(pool, spot)) == cells_on(cells, spot)
+  }
+
+  claim result.size == count
+  claim every index, cell in cells {
+    numbers.get(index) is some(number) and result.get(number) is some(pool) and pool.has(cell)
+  }
+
+  claim every number, pool in result {
+    every cell in pool {
+      any index in 0..cells.size { cells[index] == cell and numbers.get(index) == number }
+    }
   }
 
   var pools = List.filled(count, List<Cell>())

@@ -5,7 +5,7 @@ import ./chart { Chart }
 import ./currents { only_grew }
 import ./drying
 import ./puddle { Puddle, dried_thinnest_first, is_wet, times_wet, total_grounds, total_water }
-import ./splash { Splash }
+import ./splash { Drop, Liquid, Splash, lifted_by }
 
 pub type Sheet {
   pub readonly stain: List<Units>,  // The dried grounds on each spot.
@@ -83,6 +83,7 @@ pub fn Sheet.pour(edit self, splash: Splash) {
   claim @grounds_poured == old @grounds_poured + splash.grounds()
   claim @evaporated == old @evaporated
   claim changed_only_under(splash, old @stain, @stain)
+  claim every drop in splash.drops { has_lifted(splash.liquid, drop, old @stain, @stain) }
   claim every spot: Int {
     is_wet(@puddles, spot) == (is_wet(old @puddles, spot) or splash.covers(spot))
   }
@@ -114,10 +115,17 @@ spec fn changed_only_under(splash: Splash, before: [Units], after: [Units]) -> B
     and every spot in 0..before.size { after[spot] == before[spot] or splash.covers(spot) }
 }
 
+spec fn has_lifted(liquid: Liquid, drop: Drop, before: [Units], after: [Units]) -> Bool {
+  before.get(drop.spot()) is some(dried)
+    and after.get(drop.spot()) is some(left)
+    and dried - left == lifted_by(liquid, dried, drop.water)
+}
+
 // Turns a splash into cells, each of which lifts some of the dried grounds that it covers.
 fn land(splash: Splash, edit stain: [Units]) -> List<Cell> {
   claim grounds_in(result) + stain.sum() == splash.grounds() + (old stain).sum()
   claim changed_only_under(splash, old stain, stain)
+  claim every drop in splash.drops { has_lifted(splash.liquid, drop, old stain, stain) }
   claim every spot: Int { cells_on(result, spot) == Int(splash.covers(spot)) }
 
   var cells = List<Cell>()

@@ -27,6 +27,16 @@ test "water lifts the dried grounds that it covers, and lays them down again" {
   expect sheet.stain.sum() == 170 * spot_count and sheet.stain[20] == 170
 }
 
+test "every liquid lifts some dried grounds, and the weaker it is the more it lifts" {
+  lifted = [Liquid.water, :weak, :filter, :espresso].map(liquid => {
+    var sheet = Sheet.stained(List.filled(spot_count, 1020))
+    sheet.pour(square_splash(liquid, 0, 0, 3))
+    1020 - sheet.stain[1]
+  })
+
+  expect lifted == [600, 340, 255, 204]
+}
+
 test "pouring into a puddle that has begun to shrink starts a new ring" {
   var sheet = Sheet(), rng = random.new(1)
   sheet.pour(square_splash(:weak, 0, 0, 40))

@@ -27,6 +27,15 @@ pub fn Splash.new(liquid: Liquid, take drops: List<Drop>) -> Splash {
 
 pub fn Liquid.grounds_with(self, water: Units) -> Units { water * @strength / 1000 }
 
+// How many of a spot's dried grounds come loose when this much of the liquid lands on it.
+pub spec fn lifted_by(liquid: Liquid, dried: Units, water: Units) -> Int {
+  dried * water / (water + liquid.soak)
+}
+
+pub proof fn water_lifts_the_most(liquid: Liquid, dried: Units, water: Units) {
+  claim 0 <= lifted_by(liquid, dried, water) <= lifted_by(:water, dried, water) <= dried
+}
+
 pub spec fn Splash.covers(self, spot: Int) -> Bool {
   any drop in @drops { drop.spot() == spot }
 }

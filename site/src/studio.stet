@@ -54,6 +54,7 @@ export fn open(kept: [u8], seed: Int) -> Studio {
     studio.sheet = sheet
   } else {
     obey(edit studio, :watch(:poppies))
+    studio.history.clear()
     for _ in 0..head_start { tick(edit studio, :room) }
   }
 
@@ -74,7 +75,8 @@ export fn obey(edit studio: Studio, command: Command) {
     :redo => if studio.history.redo(edit studio.sheet) { studio.show_other_sheet() }
     :fresh_sheet => studio.take_fresh_sheet()
     :watch(study) => {
-      studio.take_fresh_sheet()
+      studio.history.record(replace(edit studio.sheet, Sheet()))
+      studio.show_other_sheet()
       studio.demonstration = Demonstration { study, score: study.score() }
     }
   }

@@ -70,3 +70,82 @@ test "the smallest spill, led into a wide one by the spoon, parts from it and fi
 
   expect studio.sheet.puddles.any(it => it.cells.size > 5000)
 }
+
+type Step = dab | fresh_sheet | watch | wait | undo | redo
+type Steps = List<Step> where it.size <= 20
+
+fn carry_out(edit studio: Studio, step: Step) {
+  match step {
+    :dab => drag(edit studio, Brush { tool: :spill, liquid: :filter, size: 1 }, [100])
+    :fresh_sheet => obey(edit studio, :fresh_sheet)
+    :watch => {
+      obey(edit studio, :watch(:poppies))
+      tick(edit studio, :room)
+    }
+    :wait => for _ in 0..10 { tick(edit studio, :room) }
+    :undo => obey(edit studio, :undo)
+    :redo => obey(edit studio, :redo)
+  }
+}
+
+test "Undo goes back 12 steps and no further, each to the very moment before it" {
+  var studio = blank_studio(1), moments = List<Sheet>()
+  for index in 0..14 {
+    moments.push(studio.sheet)
+    carry_out(edit studio, [Step.dab, :dab, :watch, :dab, :fresh_sheet][index % 5])
+    carry_out(edit studio, :wait)
+  }
+
+  moments.push(studio.sheet)
+  for moment in reverse moments[2..14] {
+    expect status_of(studio).can_undo
+    obey(edit studio, :undo)
+    expect studio.sheet == moment
+  }
+
+  expect not status_of(studio).can_undo
+  obey(edit studio, :undo)
+  for moment in moments[2..] {
+    expect studio.sheet == moment
+    obey(edit studio, :redo)
+  }
+
+  expect not status_of(studio).can_redo and studio.sheet == moments[14]
+}
+
+test "a study that's watched on a blank sheet can be undone, but the opening one is no step" {
+  var studio = blank_studio(1)
+  carry_out(edit studio, :watch)
+  obey(edit studio, :undo)
+  expect status_of(studio).reading.is_blank()
+  expect not status_of(open([], 1)).can_undo
+}
+
+test "Undo and Redo agree with two plain lists of sheets" (steps: Steps) {
+  set_time_limit(3m)
+  var studio = blank_studio(1), past = List<Sheet>(), future = List<Sheet>()
+  for step in steps {
+    before = copy studio.sheet
+    carry_out(edit studio, step)
+    match step {
+      :wait => {}
+      :fresh_sheet if before.puddles.is_empty() and before.grounds_poured == 0 => {}
+      :dab | :fresh_sheet | :watch => {
+        past.push(before)
+        if past.size > 12 { past.remove(0) }
+        future.clear()
+      }
+      :undo => {
+        if not past.is_empty() { future.push(before) }
+        expect studio.sheet == (past.pop() else before)
+      }
+      :redo => {
+        if not future.is_empty() { past.push(before) }
+        expect studio.sheet == (future.pop() else before)
+      }
+    }
+
+    status = status_of(studio)
+    expect status.can_undo != past.is_empty() and status.can_redo != future.is_empty()
+  }
+}

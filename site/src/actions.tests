@@ -1,5 +1,9 @@
 import test_tabs { becomes_true, wait }
-import ./sketcher { aim, dab, figures, is_bare, open_cafe, settle }
+import ./cells { sheet_width }
+import ./helpers { drawn_afresh }
+import ./png_reader { pixels_of }
+import ./sheet_file
+import ./sketcher { aim, dab, dries_within, figures, is_bare, open_cafe, settle }
 
 with test_tabs
 
@@ -46,6 +50,7 @@ test "Undo in the middle of a drag ends it" {
 }
 
 test "the saved picture is a PNG of the whole sheet, as it is at that moment" {
+  set_time_limit(2m)
   tab = open_cafe()
   expect tab.is_disabled("Save picture")
   for count in 1..=2 {
@@ -58,4 +63,32 @@ test "the saved picture is a PNG of the whole sheet, as it is at that moment" {
   expect first.name == "coffee-rings.png" and first.body[1..4] == "PNG".bytes
   expect first.body.be32(16) == 1120 and first.body.be32(20) == 840
   expect first.body != second.body
+  expect coffee_in(first.body) == [true, false, false]
+  expect coffee_in(second.body) == [true, true, false]
+}
+
+// Whether the picture is as dark as wet coffee at three places along row 200.
+fn coffee_in(file: [u8]) -> List<Bool> {
+  pixels = pixels_of(file)
+  [300, 600, 900].map(x => pixels[4 * (200 * sheet_width + x) + 2] < 140)
+}
+
+test "each pixel of the saved picture is the painting's, with nothing that was undone" {
+  set_time_limit(2m)
+  tab = open_cafe()
+  tab.click("Hair dryer")
+  for (x, y) in [(10, 10), (400, 600), (1110, 830), (800, 200)] { dab(tab, x, y) }
+  tab.click("Undo")
+  settle()
+  expect dries_within(tab, 10s)
+  tab.click("Save picture")
+  expect becomes_true(5s, () => tab.downloads().size == 1)
+
+  wait(200ms)
+  kept = tab.stored_file("painting") else panic("a dry painting is kept")
+  sheet = sheet_file.decode(kept.body) else panic("the page wrote it")
+  expect sheet.stain[600 * sheet_width + 400] > 0 and sheet.stain[200 * sheet_width + 800] == 0
+  (saved, drawn) = (pixels_of(tab.downloads()[0].body), drawn_afresh(sheet))
+  expect saved.size == drawn.size
+  for index, byte in saved { expect byte == drawn[index] }
 }

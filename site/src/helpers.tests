@@ -1,4 +1,6 @@
-import ./cells { Cell, sheet_height, sheet_width }
+import ./cells { Cell, sheet_height, sheet_width, spot_count }
+import ./picture { Patch, Picture }
+import ./sheet { Sheet }
 import ./splash { Drop, Liquid, Splash }
 
 // Reads a drawing in which a digit is a cell's depth and a dot is dry paper.
@@ -88,4 +90,20 @@ pub fn square_splash(liquid: Liquid, left: Int, top: Int, side: Int) -> Splash {
 // A splash on the spots in the sheet's top left corner that pass the test.
 pub fn splash_where(liquid: Liquid, is_wet: fn(Int, Int) -> Bool) -> Splash {
   Splash(liquid, cells_where(is_wet).map(cell => Drop { x: cell.x, y: cell.y, water: 1000 }))
+}
+
+pub fn paste(edit canvas: [u8], patches: [Patch]) {
+  for patch in patches {
+    line = 4 * patch.bounds.width()
+    for row in 0..patch.bounds.height() {
+      start = 4 * ((patch.bounds.top + row) * sheet_width + patch.bounds.left)
+      canvas[start..start + line].copy_from(patch.pixels[row * line..][..line])
+    }
+  }
+}
+
+pub fn drawn_afresh(sheet: Sheet) -> List<u8> {
+  var canvas = List.filled(4 * spot_count, u8(0)), picture = Picture()
+  paste(edit canvas, picture.update(sheet))
+  canvas
 }

@@ -1,21 +1,5 @@
 import random
-import ./helpers { square_splash }
-
-fn paste(edit canvas: [u8], patches: [Patch]) {
-  for patch in patches {
-    line = 4 * patch.bounds.width()
-    for row in 0..patch.bounds.height() {
-      start = 4 * ((patch.bounds.top + row) * sheet_width + patch.bounds.left)
-      canvas[start..start + line].copy_from(patch.pixels[row * line..][..line])
-    }
-  }
-}
-
-fn drawn_afresh(sheet: Sheet) -> List<u8> {
-  var canvas = List.filled(4 * spot_count, u8(0)), picture = Picture()
-  paste(edit canvas, picture.update(sheet))
-  canvas
-}
+import ./helpers { drawn_afresh, paste, square_splash }
 
 test "wet and dried grounds show where they are, and darker for more" {
   var sheet = Sheet.stained(List.filled_by(spot_count, spot => if spot / sheet_width == 300 {

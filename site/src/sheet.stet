@@ -19,6 +19,16 @@ pub type Sheet {
   claim @grounds_poured == total_grounds(@puddles) + @stain.sum()
   // No spot is in two puddles, or twice in one.
   claim every spot: Int { times_wet(@puddles, spot) <= 1 }
+  // Dried grounds leave a spot only when more is poured and a puddle then covers it. Any method
+  // that's added later has to keep to that too.
+  claim every method { lifted_only_under_puddles(old self, self) }
+
+spec fn lifted_only_under_puddles(before: Sheet, after: Sheet) -> Bool {
+  after.stain.size == before.stain.size and every spot in 0..before.stain.size {
+    after.stain[spot] >= before.stain[spot]
+      or (is_wet(after.puddles, spot) and after.water_poured > before.water_poured)
+  }
+}
 
 pub fn Sheet.new() -> Sheet { Sheet.stained(List.filled(spot_count, 0)) }
 
@@ -98,6 +108,11 @@ pub fn Sheet.pour(edit self, splash: Splash) {
   @water_poured += splash.water()
   @grounds_poured += splash.grounds()
   poured = Puddle { cells: land(splash, edit @stain), water: splash.water() }
+  prove every drop in splash.drops { drop.water <= splash.water() }
+  prove every drop in splash.drops {
+    drop.water > 0 or @stain.get(drop.spot()) == (old @stain).get(drop.spot())
+  }
+
   pools = poured.split()
   spec all_pools = pools
   for index, pool in take pools {

@@ -1,4 +1,4 @@
-import test_tabs { css, wait }
+import test_tabs { css, open_tab, wait }
 import ./sketcher { dab, dries_within, figures, is_bare, open_cafe, paleness }
 
 with test_tabs
@@ -30,6 +30,45 @@ test "coffee that was wet at a reload comes back as a stain" {
   tab.reload()
   wait(500ms)
   expect figures(tab)[0] == "0" and paleness(tab, 300, 200) < 120
+}
+
+test "what Undo took back stays gone after a reload" {
+  tab = open_cafe()
+  tab.click("Paused")
+  dab(tab, 300, 200)
+  dab(tab, 700, 200)
+  tab.click("Undo")
+  wait(300ms)
+  tab.reload()
+  wait(500ms)
+  expect not is_bare(tab, 300, 200) and is_bare(tab, 700, 200)
+}
+
+test "of two tabs, the one that changed its painting last is kept" {
+  set_time_limit(2m)
+  tabs = [open_cafe(), open_cafe()]
+  for tab in tabs { tab.click("Paused") }
+  last = each(0, 1)
+  dab(tabs[1 - last], 300, 200)
+  dab(tabs[last], 700, 200)
+  wait(6s)
+  tabs[0].reload()
+  wait(500ms)
+  expect is_bare(tabs[0], 300, 200) and not is_bare(tabs[0], 700, 200)
+}
+
+test "the opening study is kept only once it's been touched" {
+  tab = open_tab("/")
+  tab.set_frame_rate(10)
+  wait(400ms)
+  tab.click("Paused")
+  wait(6s)
+  tab.click("Room air")
+  wait(400ms)
+  expect tab.stored_file(key) is none
+  dab(tab, 60, 60)
+  wait(300ms)
+  expect tab.stored_file(key) is not none
 }
 
 test "a damaged painting doesn't stop the page" {

@@ -23,6 +23,15 @@ test "each study paints a good part of the sheet, and is dry within a minute" {
   expect studio.sheet.stain.count(grounds => grounds > 0) > 100_000
 }
 
+test "a study comes out differently each time" {
+  var studio = blank_studio(1)
+  carry_out(edit studio, :watch)
+  first = copy studio.sheet
+  carry_out(edit studio, :watch)
+  expect studio.sheet != first
+  expect open([], 1).sheet != open([], 2).sheet
+}
+
 test "a hand that was already down when a study began doesn't steer it" {
   var left_alone = open([], 1), nudged = open([], 1)
   for _ in 0..60 {

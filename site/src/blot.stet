@@ -73,7 +73,6 @@ pub fn Blot.drops(self, wobble: Noise, water_at: fn(Point) -> Units) -> List<Dro
     invariant are_on_separate_spots(drops) and every drop in drops { drop.y < y }
 
     for x in bounds.left..bounds.right {
-      invariant are_on_separate_spots(drops)
       invariant every drop in drops { drop.y < y or (drop.y == y and drop.x < x) }
 
       point = Point { x: F64(x), y: F64(y) }

@@ -89,11 +89,7 @@ proof fn spots_differ(cells: [Cell]) {
   require has_no_spot_twice(cells)
   claim cells.all_distinct(cell => cell.spot())
 
-  prove every later, cell in cells { cells_on(cells[..later], cell.spot()) == 0 } by {
-    prove cells_on(cells[later..], cell.spot()) > 0
-    prove cells_on(cells[..later], cell.spot()) + cells_on(cells[later..], cell.spot())
-      == cells_on(cells, cell.spot())
-  }
+  prove every later, cell in cells { cells_on(cells[..later], cell.spot()) == 0 }
 }
 
 // Numbers the separate pools from 0. Returns each cell's number, and how many pools there are.
@@ -108,6 +104,7 @@ pub fn number_pools(cells: [Cell]) -> (List<Int>, Size) {
   chart = Chart(cells)
   var numbers = List.filled(cells.size, dry), count: Size = 0, reached = List<Int>()
   for start in 0..cells.size {
+    // Each pool that has been numbered is whole, and joined.
     invariant reached.is_empty() and each_number_is_joined(cells, numbers)
     invariant every number in 0..count { numbers.has(number) }
     invariant every i, number in numbers {
@@ -123,6 +120,7 @@ pub fn number_pools(cells: [Cell]) -> (List<Int>, Size) {
     reached.push(start)
     spec before = numbers
     while reached.pop() is some(index) {
+      // The pool grows outward from `start`. Only the cells in `reached` may have neighbors to add.
       invariant each_number_is_joined(cells, numbers)
       invariant every i, number in numbers {
         number == before[i] or (before[i] == dry and number == count)

@@ -43,7 +43,6 @@ pub fn dry(take puddle: Puddle, edit stain: [Units], edit rng: Rng) -> List<Pudd
   if puddle.edge is not :slipping(_, _) { return [puddle] }
 
   prove have_same_shape(old puddle.cells, puddle.cells)
-  prove has_no_spot_twice(puddle.cells)
   left_dry = puddle.let_go(slip_size(puddle))
   prove dried_thinnest_first(old puddle.cells, [puddle])
   currents.spread(edit puddle.cells, currents.leave_wash(left_dry, edit stain))

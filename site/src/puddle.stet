@@ -100,14 +100,13 @@ pub fn Puddle.split(take self) -> List<Puddle> {
 
   pools = separate(@cells, numbers, count)
   prove every pool in pools { not pool.is_empty() }
-  prove every pool in pools { has_its_neighbors(pool, @cells) }
   prove every pool in pools { is_joined(pool, @cells) }
   volumes = pools.map(pool => volume(pool))
   prove every index, pool in pools { volumes[index] == total_depth(pool) }
-  prove volumes.sum() == total_depth(@cells)
   waters = share(@water, volumes)
   var puddles = List<Puddle>()
   for index, cells in pools {
+    // Each piece so far has the water that `share` gave its pool.
     invariant total_water(puddles) == waters[..index].sum()
     invariant every piece in puddles { has_its_share(piece, self) }
 
@@ -182,6 +181,11 @@ pub fn Puddle.let_go(edit self, count: Size) -> List<Cell> {
     } else {
       cells_on(kept, cell.spot()) > 0
     }
+  }
+
+  // So a spot is still wet exactly if its cell is as deep as the tide level.
+  prove if has_no_spot_twice(@cells) {
+    every cell in @cells { (cells_on(kept, cell.spot()) > 0) == (cell.depth >= level) }
   }
 
   @cells = kept

@@ -55,6 +55,8 @@ pub fn Sheet.dry(edit self, edit rng: Rng) {
       == total_water((old @puddles)[..index]) + old @evaporated
     invariant total_grounds(@puddles) + @stain.sum()
       == total_grounds((old @puddles)[..index]) + (old @stain).sum()
+
+    // What's left of the puddles so far lies within them, on their thickest spots.
     invariant every spot: Int {
       times_wet(@puddles, spot) <= times_wet((old @puddles)[..index], spot)
     }
@@ -108,7 +110,6 @@ pub fn Sheet.pour(edit self, splash: Splash) {
   @water_poured += splash.water()
   @grounds_poured += splash.grounds()
   poured = Puddle { cells: land(splash, edit @stain), water: splash.water() }
-  prove every drop in splash.drops { drop.water <= splash.water() }
   prove every drop in splash.drops {
     drop.water > 0 or @stain.get(drop.spot()) == (old @stain).get(drop.spot())
   }

@@ -22,22 +22,29 @@ If much of the sheet is wet at once, the page slows down and the coffee takes lo
 
 ## The rules
 
-The sheet is a grid of 1,120 by 840 spots. The proofs are about the functions that pour on it and dry it, for every call that returns. Undo, a fresh sheet and a reload replace the whole sheet.
+The sheet is a grid of 1,120 by 840 spots. The proofs are about the functions that pour on it and dry it, for every call that returns. Undo, a fresh sheet, a study and a reload replace the whole sheet.
 
 **When a puddle splits, its whole units of water and grounds are shared among the pieces, with none lost.**
-- Proved: the pieces' water and grounds add up to the puddle's (`Puddle.split`). On any sheet, all the water that was poured is in a puddle or has evaporated, and all the grounds are afloat or dried (`Sheet`).
-- Only tested: that the pieces are exactly the separate pools, and that each gets its own grounds, and water by its volume.
+- Proved of each split (`Puddle.split`): the pieces are exactly the separate pools. Each spot goes to just one of them, with its grounds. Their water adds up to the puddle's, and each one's is less than a unit away from its share by volume.
+- Proved of any sheet (`Sheet`): all the water that was poured is in a puddle or has evaporated, and all the grounds are afloat or dried. No spot is in two puddles, or twice in one, and no splash has two drops on one spot (`Splash`).
+- Only tested: that a puddle is split as soon as it comes apart, and that a pour joins the puddles that it touches and no others.
 
 **An edge lets go first where the liquid is thinnest.**
-- Proved: each spot that a slip lets go of is thinner than every spot that it keeps (`Puddle.let_go`).
-- Only tested: that edges do slip, that they move in no other way until the last water goes, and that a neck is measured as thinner than the pools that it joins.
+- Proved of every tick (`Sheet.dry`): each spot of a puddle that goes dry was thinner than all of that puddle's spots that stay wet, and no dry spot gets wet.
+- Also proved: a puddle that outlasts a tick keeps all its spots unless it's slipping (`drying.dry`), and one that a pour changes goes back to spreading (`Sheet.pour`).
+- Those proofs stop at each spot's depth, which is measured when its puddle stops spreading (`shape.depths`). Only tested: that it's measured well, and again after a second pour; that edges do slip; and that necks dry first. Necks are tried between pools with radii from 12 to 250 spots, even and uneven, and have to part while over a third of each pool is wet.
+- Depth is measured in blocks of four spots by four. So a pool that's smaller than the smallest spill can dry along with its neck, and now and then so does that spill, on a very short neck to a large puddle.
 - Wet paper buckles, so a wide puddle can be thinnest in its middle. It then opens a dry island there, which has an edge of its own.
 
 **Dried grounds move again only if a new puddle covers them.**
-- Proved: drying never takes dried grounds from any spot (`Sheet.dry`), and a pour changes them only on the spots that it lands on (`Sheet.pour`).
-- Only tested: that a pour does lift them, that it lands under the pointer, and that grounds settle only where the paper is wet.
+- Proved of every method that changes a sheet (`Sheet`): dried grounds leave a spot only when liquid is poured and a puddle then covers that spot.
+- Proved of drying (`Sheet.dry`): it takes dried grounds from no spot, and leaves a dry spot exactly as it was.
+- Proved of a pour (`Sheet.pour`): it wets all the spots that it lands on and no others, and changes the dried grounds only there. It lifts the amount that `lifted_by` gives, and no liquid lifts more than the same amount of water would (`water_lifts_the_most`).
+- Only tested: that a pour lands under the pointer, and that at a spill's usual thickness every liquid lifts some grounds, and a weaker one more.
 
-The rest is only tested: that rims and tide lines form, that puddles finish drying, the tools' shapes, the drawing, the figures as they're shown, Undo, saving and the handlers. The downloaded PNG is checked for its size and for changing with the painting, but its pixels aren't read.
+The rest is only tested: that rims and tide lines form, that puddles finish drying, the tools' shapes, the drawing, the figures as they're shown, Undo and its 12 steps, keeping the painting and the handlers. A downloaded PNG of a dry painting is compared with the sheet's drawing at every pixel, and one of a wet painting at a few.
+
+It isn't proved that the code never panics. Indexes, overflow and each plain `require` are checked at run time, wherever the compiler couldn't show that they're safe.
 
 ## The code
 

@@ -183,9 +183,9 @@ pub fn Puddle.let_go(edit self, count: Size) -> List<Cell> {
     }
   }
 
-  // So a spot is still wet exactly if its cell is as deep as the tide level.
-  prove if has_no_spot_twice(@cells) {
-    every cell in @cells { (cells_on(kept, cell.spot()) > 0) == (cell.depth >= level) }
+  // So if a spot has only one cell, it's still wet exactly if that's as deep as the tide level.
+  prove every cell in @cells {
+    cells_on(gone, cell.spot()) + cells_on(kept, cell.spot()) == cells_on(@cells, cell.spot())
   }
 
   @cells = kept

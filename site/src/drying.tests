@@ -82,6 +82,16 @@ test "a neck parts while over a third of each pool is wet, however large or unev
   expect large > 33 and small > 33
 }
 
+test "a drip parts from a spill, and so does a pool on a short neck" {
+  flask = each(
+    Flask { large: 36, small: 5, width: 3, length: 10 },
+    Flask { large: 84, small: 12, width: 4, length: 4 },
+  )
+
+  (large, small) = dry_until_parted(flask, 1)
+  expect large > 33 and small > 33
+}
+
 test "an edge only moves while it slips, and only from where it's thinnest" {
   _ = dry_out(filled(dumbbell()), 7, (before, pools) => {
     wet = pools.flat_map(pool => pool.cells)

@@ -92,6 +92,50 @@ test "a drip parts from a spill, and so does a pool on a short neck" {
   expect large > 33 and small > 33
 }
 
+type Radius = Int where 4 <= it <= 64
+type Gap = Int where 2 <= it <= 60
+
+test "any narrow neck parts while three quarters of each pool is wet" (
+  first: Radius,
+  second: Radius,
+  narrowing: u8,
+  length: Gap,
+  is_slanted: Bool,
+  seed: u32,
+) {
+  set_time_limit(2m)
+  (large, small) = (max(first, second), min(first, second))
+
+  // The neck is from a third of the small pool's width down to the spoon's finest trail.
+  widest = max(3, 2 * small / 3)
+  width = widest - narrowing % (widest - 2)
+  wet = dry_until_parted(Flask { large, small, width, length, is_slanted }, seed)
+  expect wet.0 > 75 and wet.1 > 75
+}
+
+test "four pools that are joined in a loop all part at the first slip" (sizes: (u8, u8, u8, u8)) {
+  set_time_limit(2m)
+  radii = [sizes.0, sizes.1, sizes.2, sizes.3].map(size => 6 + Int(size) % 22)
+  centers = [(30, 30), (90, 30), (30, 90), (90, 90)]
+  var pools: List<Puddle> = [
+    filled(cells_where((x, y) => {
+      is_on_loop = 29 <= max((x - 60).abs(), (y - 60).abs()) <= 31
+      is_on_loop or any i, (cx, cy) in centers { is_within(x - cx, y - cy, radii[i]) }
+    })),
+  ]
+
+  var stain = List<Units>.filled(spot_count, 0), rng = random.new(1)
+  pools[0].edge = :spreading(0)
+  pools = dry(pools[0], edit stain, edit rng)
+  pools[0].edge = :holding(Int.max_value())
+  pools = dry(pools[0], edit stain, edit rng)
+  homes = centers.filter_map(((x, y)) => {
+    pools.find_where(pool => pool.cells.any(cell => cell.x == x and cell.y == y))
+  })
+
+  expect Set.of(homes).size == 4
+}
+
 test "an edge only moves while it slips, and only from where it's thinnest" {
   _ = dry_out(filled(dumbbell()), 7, (before, pools) => {
     wet = pools.flat_map(pool => pool.cells)

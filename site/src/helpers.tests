@@ -69,8 +69,9 @@ pub fn Flask.count_ends(self, cells: [Cell]) -> (Int, Int) {
 
 pub fn Flask.cells(self) -> List<Cell> {
   var cells = List<Cell>()
-  for y in 0..sheet_height {
-    for x in 0..sheet_width {
+  extent = @large + @span() + @small + 2
+  for y in 0..min(extent, sheet_height) {
+    for x in 0..min(extent, sheet_width) {
       cell = Cell { x, y, grounds: 500 }
       (along, across) = @offset(cell)
       is_in_neck = 0 < along < @span() and 0 <= across + @width / 2 < @width

@@ -32,8 +32,8 @@ The sheet is a grid of 1,120 by 840 spots. The proofs are about the functions th
 **An edge lets go first where the liquid is thinnest.**
 - Proved of every tick (`Sheet.dry`): each spot of a puddle that goes dry was thinner than all of that puddle's spots that stay wet, and no dry spot gets wet.
 - Also proved: a puddle that outlasts a tick keeps all its spots unless it's slipping (`drying.dry`), and one that a pour changes goes back to spreading (`Sheet.pour`).
-- Those proofs stop at each spot's depth, which is measured when its puddle stops spreading (`shape.depths`). Only tested: that it's measured well, and again after a second pour; that edges do slip; and that necks dry first. Necks are tried between pools with radii from 12 to 250 spots, even and uneven, and have to part while over a third of each pool is wet.
-- Depth is measured in blocks of four spots by four. So a pool that's smaller than the smallest spill can dry along with its neck, and now and then so does that spill, on a very short neck to a large puddle.
+- Those proofs stop at each spot's depth, which is measured when its puddle stops spreading (`shape.depths`). Only tested: that it's measured well, and again after a second pour; that edges do slip; and that necks dry first.
+- A neck is narrow if it's at most half as wide as the pools on both sides of it, and at most 80 spots wide. Narrow necks part at a puddle's first slip, before any other edge moves. They're tried at up to about a third of the smaller pool's width, between pools with radii from 4 to 250 spots. A broader waist dries along with its pools, and may outlast one.
 - Wet paper buckles, so a wide puddle can be thinnest in its middle. It then opens a dry island there, which has an edge of its own.
 
 **Dried grounds move again only if a new puddle covers them.**
@@ -53,7 +53,7 @@ It's all in site/src, and each file's tests are beside it.
 | | |
 |-|-|
 | The rules | sheet, puddle, drying, currents, shares |
-| Measuring a puddle | cells, chart, shape, field |
+| Measuring a puddle | cells, chart, shape, necks, field |
 | The hand | gesture, blot, splash, and score and studies for the pictures that paint themselves |
 | Pixels | picture, look, sepia |
 | What the page calls, as Wasm | studio, reading, sheet_file |

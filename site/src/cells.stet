@@ -3,6 +3,7 @@
 pub const sheet_width = 1120
 pub const sheet_height = 840
 pub const spot_count = sheet_width * sheet_height
+pub const neck_depth = 1
 pub const max_depth = 1_000_000
 pub const full_pull = 1024
 

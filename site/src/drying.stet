@@ -2,7 +2,8 @@
 // which gathers the liquid up again. Each hold leaves a ring.
 import random { Rng }
 import ./cells {
-  Units, cells_on, full_pull, grounds_in, has_no_spot_twice, have_same_shape, on_same_spots,
+  Units, cells_on, full_pull, grounds_in, has_no_spot_twice, have_same_shape, neck_depth,
+  on_same_spots,
 }
 import ./currents { Rate, changed_only_on, only_grew }
 import ./puddle { Puddle, dried_thinnest_first, is_wet, times_wet, total_grounds, total_water }
@@ -67,6 +68,9 @@ fn edge_length(puddle: Puddle) -> Size {
 // How many cells a slipping edge lets go of in one tick. A speck lets go of none, and dries in
 // place.
 fn slip_size(puddle: Puddle) -> Size {
+  // Necks go by themselves, since a wide puddle's usual slip would take a small pool with them.
+  in_necks = puddle.cells.count(cell => cell.depth == neck_depth)
+  if in_necks > 0 { return in_necks }
   min(edge_length(puddle) * 2 / 3 + puddle.cells.size / 200, puddle.cells.size / 12)
 }
 

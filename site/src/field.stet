@@ -53,6 +53,10 @@ pub inline fn Field.add(edit self, x: Coordinate, y: Coordinate, amount: F64) {
   @values[@index(x, y)] += amount
 }
 
+pub inline fn Field.raise_to(edit self, x: Coordinate, y: Coordinate, value: F64) {
+  @values[@index(x, y)] = max(@at(x, y), value)
+}
+
 // The value of the block that the spot is in.
 pub inline fn Field.at(self, x: Coordinate, y: Coordinate) -> F64 { @values[@index(x, y)] }
 
@@ -115,6 +119,26 @@ fn add_line(edit sums: [F64], line: [F64], scale: F64) {
   require line.size >= sums.size
 
   for column in 0..sums.size { sums[column] += line[column] * scale }
+}
+
+// About how many spots it is from each place to the nearest dry paper.
+pub fn Field.inland(cells: [Cell]) -> Field {
+  var field = Field(Bounds.around(cells).grown(1), :fine)
+  for cell in cells { field.add(cell.x, cell.y, F64(field.columns)) }
+
+  // One sweep finds the ways out that lead up or left, and another those that lead down or right.
+  (columns, size) = (field.columns, field.values.size)
+  for index in 0..size { shorten(edit field.values, index, -1, -columns) }
+  for index in reverse 0..size { shorten(edit field.values, index, 1, columns) }
+
+  field
+}
+
+inline fn shorten(edit distances: [F64], index: Int, across: Int, down: Int) {
+  if distances[index] == 0.0 { return }
+  straight = min(distances[index + across], distances[index + down]) + 1.0
+  slanted = min(distances[index + down - 1], distances[index + down + 1]) + 1.4
+  distances[index] = min(distances[index], min(straight, slanted))
 }
 
 pub inline fn blend(from: F64, to: F64, share: F64) -> F64 { from + (to - from) * share }

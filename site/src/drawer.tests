@@ -102,3 +102,18 @@ test "watching a study, even from a pause, loses nothing of the painting" {
   wait(500ms)
   expect not is_bare(tab, 100, 600) and is_bare(tab, 520, 545)
 }
+
+test "a study that Redo brings back doesn't replace the painting" {
+  set_time_limit(2m)
+  tab = open_cafe()
+  dab(tab, 100, 600)
+  tab.click("Watch")
+  for step in ["Night owl", "Undo", "Redo"] {
+    tab.click(step)
+    wait(300ms)
+  }
+
+  tab.reload()
+  wait(500ms)
+  expect not is_bare(tab, 100, 600)
+}

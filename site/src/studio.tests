@@ -1,4 +1,5 @@
 import ./blot { Point }
+import ./cells { sheet_width }
 import ./gesture { Brush }
 
 fn blank_studio(seed: Int) -> Studio {
@@ -157,4 +158,24 @@ test "Undo and Redo agree with two plain lists of sheets" (steps: Steps) {
     status = status_of(studio)
     expect status.can_undo != past.is_empty() and status.can_redo != future.is_empty()
   }
+}
+
+// A study begins far to the right of the place where `carry_out` dabs.
+fn has_study_on_it(sheet: Sheet) -> Bool {
+  any spot, grounds in sheet.stain { grounds > 0 and spot % sheet_width > 200 }
+}
+
+type Browsing = List<Step> where it.size <= 8
+
+test "until the paper is touched again, no steps put a study into what's kept" (steps: Browsing) {
+  set_time_limit(3m)
+  var studio = blank_studio(1)
+  carry_out(edit studio, :dab)
+  carry_out(edit studio, :watch)
+  carry_out(edit studio, :undo)
+  for step in steps.filter(it => it != :dab) { carry_out(edit studio, step) }
+
+  kept = sheet_file.decode(pack(studio)) else panic("the studio packed it")
+  expect not has_study_on_it(kept)
+  expect kept.grounds_poured > 0 or steps.has(:fresh_sheet)
 }

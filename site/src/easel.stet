@@ -77,7 +77,7 @@ fn draw(edit state: Studio, pen: CanvasRenderingContext2D) -> Bool {
 }
 
 // A wet sheet changes in every tick, so it's kept only after each edit, and now and then as it
-// dries. Watching a study never replaces the painting that's kept.
+// dries.
 fn is_time_to_keep(ends_edit: Bool, since_kept_ms: F64) -> Bool {
-  @status.is_sketchers_own and (ends_edit or @status.reading.pools == 0 or since_kept_ms > 5000.0)
+  ends_edit or (@status.is_sketchers_own and (@status.reading.pools == 0 or since_kept_ms > 5000.0))
 }

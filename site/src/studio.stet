@@ -2,6 +2,7 @@
 // only a handle to the Studio.
 import random { Rng }
 import extra/undo { History }
+import ./board { Board }
 import ./gesture { Gesture, Motion }
 import ./picture { Patch, Picture }
 import ./reading { Reading }
@@ -37,10 +38,10 @@ pub data Status {
 data Demonstration { study: Study, score: Score }
 
 pub unique type Studio {
-  sheet: Sheet,
+  board: Board,
   picture: Picture,
   rng: Rng,
-  history: History<Sheet> = History<Sheet>.new(max_steps: undo_steps),
+  history: History<Board> = History<Board>.new(max_steps: undo_steps),
   gesture: Gesture? = none,
   demonstration: Demonstration? = none,
   has_changed: Bool = true,
@@ -49,11 +50,12 @@ pub unique type Studio {
 // `kept` is what `pack` gave on an earlier visit. Without one, the page opens on a study that's
 // already under way.
 export fn open(kept: [u8], seed: Int) -> Studio {
-  var studio = Studio { sheet: Sheet(), picture: Picture(), rng: random.new(seed) }
+  var studio = Studio { board: Board { sheet: Sheet() }, picture: Picture(), rng: random.new(seed) }
   if sheet_file.decode(kept) is some(sheet) {
-    studio.sheet = sheet
+    studio.board.sheet = sheet
   } else {
     obey(edit studio, :watch(:poppies))
+    studio.board.set_aside = copy kept
     studio.history.clear()
     for _ in 0..head_start { tick(edit studio, :room) }
   }
@@ -61,21 +63,23 @@ export fn open(kept: [u8], seed: Int) -> Studio {
   studio
 }
 
-export fn pack(studio: Studio) -> List<u8> { sheet_file.encode(studio.sheet) }
+export fn pack(studio: Studio) -> List<u8> { studio.board.pack() }
 
 export fn obey(edit studio: Studio, command: Command) {
   match command {
     :hand(:press(brush, point)) => {
       studio.demonstration = none
-      studio.history.record(studio.sheet)
+      studio.history.record(studio.board)
+      studio.board.set_aside = none
       studio.follow(:press(brush, point))
     }
     :hand(motion) => if studio.demonstration is none { studio.follow(motion) }
-    :undo => if studio.history.undo(edit studio.sheet) { studio.show_other_sheet() }
-    :redo => if studio.history.redo(edit studio.sheet) { studio.show_other_sheet() }
+    :undo => if studio.history.undo(edit studio.board) { studio.show_other_sheet() }
+    :redo => if studio.history.redo(edit studio.board) { studio.show_other_sheet() }
     :fresh_sheet => studio.take_fresh_sheet()
     :watch(study) => {
-      studio.history.record(replace(edit studio.sheet, Sheet()))
+      for_study = Board { sheet: Sheet(), set_aside: studio.board.pack() }
+      studio.history.record(replace(edit studio.board, for_study))
       studio.show_other_sheet()
       studio.demonstration = Demonstration { study, score: study.score() }
     }
@@ -88,15 +92,15 @@ export fn tick(edit studio: Studio, air: Air) {
   if studio.demonstration is none { studio.linger() }
   for _ in 0..air.pace {
     studio.demonstrate()
-    if studio.sheet.puddles.is_empty() { continue }
-    studio.sheet.dry(edit studio.rng)
+    if studio.board.sheet.puddles.is_empty() { continue }
+    studio.board.sheet.dry(edit studio.rng)
     studio.has_changed = true
   }
 }
 
 export fn status_of(studio: Studio) -> Status {
   Status {
-    reading: Reading.of(studio.sheet),
+    reading: Reading.of(studio.board.sheet),
     can_undo: studio.history.can_undo(),
     can_redo: studio.history.can_redo(),
     study: if studio.demonstration is some(it) and not it.score.is_over() {
@@ -104,18 +108,22 @@ export fn status_of(studio: Studio) -> Status {
     } else {
       none
     },
-    is_sketchers_own: studio.demonstration is none,
+    is_sketchers_own: studio.board.is_sketchers_own(),
   }
 }
 
 // Returns the parts of the picture that have changed since the last call.
 export fn redraw(edit studio: Studio) -> List<Patch> {
   if not replace(edit studio.has_changed, false) { return [] }
-  studio.picture.update(studio.sheet)
+  studio.picture.update(studio.board.sheet)
 }
 
 fn Studio.take_fresh_sheet(edit self) {
-  if not Reading.of(@sheet).is_blank() { @history.record(replace(edit @sheet, Sheet())) }
+  is_fresh = @board.is_sketchers_own() and Reading.of(@board.sheet).is_blank()
+  if not is_fresh {
+    @history.record(replace(edit @board, Board { sheet: Sheet() }))
+  }
+
   @show_other_sheet()
 }
 
@@ -155,8 +163,8 @@ fn Studio.linger(edit self) { @pour_by((edit gesture) => gesture.linger()) }
 fn Studio.pour_by(edit self, act: fn(edit Gesture) -> List<Splash>) {
   splashes = if edit @gesture is some(gesture) { act(edit gesture) } else { return }
   if splashes.is_empty() { return }
-  for splash in splashes { @sheet.pour(splash) }
+  for splash in splashes { @board.sheet.pour(splash) }
 
-  @picture.mark_puddles_stale(@sheet)
+  @picture.mark_puddles_stale(@board.sheet)
   @has_changed = true
 }

@@ -3,7 +3,7 @@ import ./cells { sheet_width }
 import ./gesture { Brush }
 
 fn blank_studio(seed: Int) -> Studio {
-  Studio { sheet: Sheet(), picture: Picture(), rng: random.new(seed) }
+  Studio { board: Board { sheet: Sheet() }, picture: Picture(), rng: random.new(seed) }
 }
 
 // Presses at the first of the columns and drags through the rest, halfway down the sheet.
@@ -20,17 +20,17 @@ test "each study paints a good part of the sheet, and is dry within a minute" {
   obey(edit studio, :watch(Study.all[each(0..Study.all.size)]))
   for _ in 0..60 * ticks_a_second { tick(edit studio, :room) }
 
-  expect status_of(studio).study is none and studio.sheet.puddles.is_empty()
-  expect studio.sheet.stain.count(grounds => grounds > 0) > 100_000
+  expect status_of(studio).study is none and studio.board.sheet.puddles.is_empty()
+  expect studio.board.sheet.stain.count(grounds => grounds > 0) > 100_000
 }
 
 test "a study comes out differently each time" {
   var studio = blank_studio(1)
   carry_out(edit studio, :watch)
-  first = copy studio.sheet
+  first = copy studio.board.sheet
   carry_out(edit studio, :watch)
-  expect studio.sheet != first
-  expect open([], 1).sheet != open([], 2).sheet
+  expect studio.board.sheet != first
+  expect open([], 1).board.sheet != open([], 2).board.sheet
 }
 
 test "a hand that was already down when a study began doesn't steer it" {
@@ -42,7 +42,7 @@ test "a hand that was already down when a study began doesn't steer it" {
     tick(edit left_alone, :room)
   }
 
-  expect nudged.sheet == left_alone.sheet
+  expect nudged.board.sheet == left_alone.board.sheet
 }
 
 test "a speck that dries between two frames is still drawn" {
@@ -51,7 +51,7 @@ test "a speck that dries between two frames is still drawn" {
   spoon = Brush { tool: :spoon, liquid: :espresso, size: 1 }
   obey(edit studio, :hand(:press(spoon, Point { x: 300.0, y: 100.0 })))
   obey(edit studio, :hand(:lift))
-  while not studio.sheet.puddles.is_empty() { tick(edit studio, :dryer) }
+  while not studio.board.sheet.puddles.is_empty() { tick(edit studio, :dryer) }
 
   expect redraw(edit studio).any(patch => patch.bounds.has(300, 100))
 }
@@ -65,20 +65,20 @@ test "the smallest spill, led into a wide one by the spoon, parts from it and fi
 
   drag(edit studio, Brush { tool: :spill, liquid: :espresso, size: 1 }, [600])
   drag(edit studio, Brush { tool: :spoon, liquid: :filter, size: 2 }, [600, 560, 500])
-  expect studio.sheet.puddles.size == 1
-  while studio.sheet.puddles.any(
+  expect studio.board.sheet.puddles.size == 1
+  while studio.board.sheet.puddles.any(
     it => it.cells.size > 5000 and it.cells.any(cell => cell.x == 600)
   ) {
     tick(edit studio, :room)
   }
 
   // It was poured on about 450 spots.
-  expect studio.sheet.puddles.any(it => it.cells.count(cell => cell.x > 585) > 150)
-  while studio.sheet.puddles.any(it => it.cells.any(cell => cell.x > 585)) {
+  expect studio.board.sheet.puddles.any(it => it.cells.count(cell => cell.x > 585) > 150)
+  while studio.board.sheet.puddles.any(it => it.cells.any(cell => cell.x > 585)) {
     tick(edit studio, :room)
   }
 
-  expect studio.sheet.puddles.any(it => it.cells.size > 5000)
+  expect studio.board.sheet.puddles.any(it => it.cells.size > 5000)
 }
 
 type Step = dab | fresh_sheet | watch | wait | undo | redo
@@ -101,26 +101,26 @@ fn carry_out(edit studio: Studio, step: Step) {
 test "Undo goes back 12 steps and no further, each to the very moment before it" {
   var studio = blank_studio(1), moments = List<Sheet>()
   for index in 0..14 {
-    moments.push(studio.sheet)
+    moments.push(studio.board.sheet)
     carry_out(edit studio, [Step.dab, :dab, :watch, :dab, :fresh_sheet][index % 5])
     carry_out(edit studio, :wait)
   }
 
-  moments.push(studio.sheet)
+  moments.push(studio.board.sheet)
   for moment in reverse moments[2..14] {
     expect status_of(studio).can_undo
     obey(edit studio, :undo)
-    expect studio.sheet == moment
+    expect studio.board.sheet == moment
   }
 
   expect not status_of(studio).can_undo
   obey(edit studio, :undo)
   for moment in moments[2..] {
-    expect studio.sheet == moment
+    expect studio.board.sheet == moment
     obey(edit studio, :redo)
   }
 
-  expect not status_of(studio).can_redo and studio.sheet == moments[14]
+  expect not status_of(studio).can_redo and studio.board.sheet == moments[14]
 }
 
 test "a study that's watched on a blank sheet can be undone, but the opening one is no step" {
@@ -135,7 +135,7 @@ test "Undo and Redo agree with two plain lists of sheets" (steps: Steps) {
   set_time_limit(3m)
   var studio = blank_studio(1), past = List<Sheet>(), future = List<Sheet>()
   for step in steps {
-    before = copy studio.sheet
+    before = copy studio.board.sheet
     carry_out(edit studio, step)
     match step {
       :wait => {}
@@ -147,11 +147,11 @@ test "Undo and Redo agree with two plain lists of sheets" (steps: Steps) {
       }
       :undo => {
         if not past.is_empty() { future.push(before) }
-        expect studio.sheet == (past.pop() else before)
+        expect studio.board.sheet == (past.pop() else before)
       }
       :redo => {
         if not future.is_empty() { past.push(before) }
-        expect studio.sheet == (future.pop() else before)
+        expect studio.board.sheet == (future.pop() else before)
       }
     }
 
@@ -171,6 +171,7 @@ test "until the paper is touched again, no steps put a study into what's kept" (
   set_time_limit(3m)
   var studio = blank_studio(1)
   carry_out(edit studio, :dab)
+  studio.history.clear()
   carry_out(edit studio, :watch)
   carry_out(edit studio, :undo)
   for step in steps.filter(it => it != :dab) { carry_out(edit studio, step) }
@@ -178,4 +179,15 @@ test "until the paper is touched again, no steps put a study into what's kept" (
   kept = sheet_file.decode(pack(studio)) else panic("the studio packed it")
   expect not has_study_on_it(kept)
   expect kept.grounds_poured > 0 or steps.has(:fresh_sheet)
+}
+
+test "undoing a touch of a study goes back to keeping the painting from before it" {
+  var studio = blank_studio(1)
+  carry_out(edit studio, :dab)
+  painting = pack(studio)
+  carry_out(edit studio, :watch)
+  carry_out(edit studio, :dab)
+  expect pack(studio) != painting
+  carry_out(edit studio, :undo)
+  expect pack(studio) == painting
 }

@@ -1,5 +1,5 @@
 import test_tabs { css, open_tab, wait }
-import ./sketcher { dab, dries_within, figures, is_bare, open_cafe, paleness }
+import ./sketcher { aim, dab, dries_within, figures, is_bare, open_cafe, paleness }
 
 with test_tabs
 
@@ -116,4 +116,32 @@ test "a study that Redo brings back doesn't replace the painting" {
   tab.reload()
   wait(500ms)
   expect not is_bare(tab, 100, 600)
+}
+
+test "a rim that had dried before a pause is still there after a reload" {
+  set_time_limit(2m)
+  tab = open_cafe()
+  dab(tab, 300, 200)
+  wait(3500ms)
+  tab.click("Paused")
+  wait(300ms)
+  rim = List.filled_by(20, x => paleness(tab, 255 + x, 200)).min()
+  tab.reload()
+  wait(500ms)
+  expect List.filled_by(20, x => paleness(tab, 255 + x, 200)).min() == rim
+}
+
+test "a stroke that was under way when the tab was hidden is there at the next visit" {
+  set_time_limit(2m)
+  tab = open_cafe()
+  aim(tab, 200, 200)
+  tab.pointer_down()
+  aim(tab, 600, 200)
+  wait(300ms)
+  tab.hide()
+  wait(300ms)
+  tab.close()
+  next = open_tab("/")
+  wait(500ms)
+  expect not is_bare(next, 400, 200)
 }

@@ -1,4 +1,6 @@
 import test_tabs { css, open_tab, wait }
+import ./cells { sheet_width }
+import ./sheet_file
 import ./sketcher { aim, dab, dries_within, figures, is_bare, open_cafe, paleness }
 
 with test_tabs
@@ -144,4 +146,34 @@ test "a stroke that was under way when the tab was hidden is there at the next v
   next = open_tab("/")
   wait(500ms)
   expect not is_bare(next, 400, 200)
+}
+
+type Interruption = pause | hide | watch
+
+test "whatever brings the painting to a stop, all that was on the paper is kept" {
+  set_time_limit(4m)
+  interruption = Interruption.all[each(0..Interruption.all.size)]
+  is_in_stroke = interruption != :pause and each(false, true)
+  tab = open_cafe()
+  dab(tab, 300, 200)
+  wait(2s)
+  if is_in_stroke {
+    aim(tab, 200, 600)
+    tab.pointer_down()
+    aim(tab, 600, 600)
+  }
+
+  match interruption {
+    :pause => tab.press("p")
+    :hide => tab.hide()
+    :watch => for target in ["Watch", "Night owl"] { tab.press_in(target, "enter") }
+  }
+
+  wait(300ms)
+  kept = tab.stored_file(key) else panic("the dab was kept")
+  sheet = sheet_file.decode(kept.body) else panic("the page wrote it")
+
+  // Filter coffee lands with 750 grounds on a spot, so only a rim has twice that.
+  expect sheet.stain[200 * sheet_width..][..sheet_width].any(grounds => grounds > 1500)
+  expect (sheet.stain[600 * sheet_width + 600] > 0) == is_in_stroke
 }

@@ -12,6 +12,8 @@ const tick_ms = 1000.0 / F64(ticks_a_second)
 const most_ticks_a_frame = 3.0
 const time_for_ticks = 15ms
 
+const keep_every_ms = 5000.0
+
 pub var brush = Brush { tool: :spill, liquid: :filter, size: 4 }
 pub var air = Air.room
 pub var status = Status {}
@@ -35,20 +37,33 @@ pub fn run(canvas: HTMLCanvasElement) {
   pen = canvas.get_context("2d") else return
   kept = await drawer.fetch()
   var state = studio.open(kept, Random.below(1_000_000_000))
-  _ = draw(edit state, pen)
+  draw(edit state, pen)
   var last_frame = await Window.next_frame(), owed_ticks = 0.0, kept_at = last_frame
   loop {
-    now = await Window.next_frame()
+    frame = await frame_unless_hidden()
+    now = frame else last_frame
     owed_ticks += min((now - last_frame) / tick_ms, most_ticks_a_frame)
     last_frame = now
     ends_edit = @commands.any(command => command is :hand(:lift) | :undo | :redo)
     advance(edit state, edit owed_ticks)
-    has_changed = draw(edit state, pen) or ends_edit
-    if has_changed and is_time_to_keep(ends_edit, now - kept_at) {
-      drawer.keep(studio.pack(state))
+
+    // A wet sheet changes in every tick, which is too often to keep it.
+    has_stopped = frame is none or studio.is_at_rest(state, @air)
+    if studio.is_unkept(state) and (has_stopped or ends_edit or now - kept_at > keep_every_ms) {
+      drawer.keep(studio.pack(edit state))
       kept_at = now
     }
+
+    draw(edit state, pen)
   }
+}
+
+// Returns none if the tab is hidden or shown first. A hidden tab gets no frames, and may be closed.
+fn frame_unless_hidden() -> F64? {
+  await race(() => some(await Window.next_frame()), () => {
+    await Window.wait_for(["visibilitychange"])
+    none
+  })
 }
 
 fn advance(edit state: Studio, edit owed_ticks: F64) {
@@ -63,21 +78,12 @@ fn advance(edit state: Studio, edit owed_ticks: F64) {
   }
 }
 
-// Returns false if nothing has changed.
-fn draw(edit state: Studio, pen: CanvasRenderingContext2D) -> Bool {
-  patches = studio.redraw(edit state)
-  for patch in patches {
+fn draw(edit state: Studio, pen: CanvasRenderingContext2D) {
+  for patch in studio.redraw(edit state) {
     image = ImageData(Uint8ClampedArray(patch.pixels), patch.bounds.width())
     pen.put_image_data(image, patch.bounds.left, patch.bounds.top)
   }
 
   latest = studio.status_of(state)
   if latest != @status { @status = latest }
-  not patches.is_empty()
-}
-
-// A wet sheet changes in every tick, so it's kept only after each edit, and now and then as it
-// dries.
-fn is_time_to_keep(ends_edit: Bool, since_kept_ms: F64) -> Bool {
-  ends_edit or (@status.is_sketchers_own and (@status.reading.pools == 0 or since_kept_ms > 5000.0))
 }

@@ -31,8 +31,7 @@ pub data Status {
   reading: Reading = Reading {},
   can_undo: Bool = false,
   can_redo: Bool = false,
-  study: Study? = none,            // The one that's being poured now.
-  is_sketchers_own: Bool = false,  // This is false of a study, until the sketcher adds to it.
+  study: Study? = none,  // The one that's being poured now.
 }
 
 data Demonstration { study: Study, score: Score }
@@ -44,7 +43,8 @@ pub unique type Studio {
   history: History<Board> = History<Board>.new(max_steps: undo_steps),
   gesture: Gesture? = none,
   demonstration: Demonstration? = none,
-  has_changed: Bool = true,
+  has_changed: Bool = true,  // Since it was last drawn.
+  is_unkept: Bool = false,
 }
 
 // `kept` is what `pack` gave on an earlier visit. Without one, the page opens on a study that's
@@ -63,7 +63,19 @@ export fn open(kept: [u8], seed: Int) -> Studio {
   studio
 }
 
-export fn pack(studio: Studio) -> List<u8> { studio.board.pack() }
+export fn pack(edit studio: Studio) -> List<u8> {
+  studio.is_unkept = false
+  studio.board.pack()
+}
+
+// Whether the sketcher's own painting has changed since it was last packed.
+export fn is_unkept(studio: Studio) -> Bool { studio.is_unkept }
+
+// Whether that painting will stay as it is until the sketcher does something.
+export fn is_at_rest(studio: Studio, air: Air) -> Bool {
+  is_drying = air.pace > 0 and not studio.board.sheet.puddles.is_empty()
+  not studio.board.is_sketchers_own() or (studio.gesture is none and not is_drying)
+}
 
 export fn obey(edit studio: Studio, command: Command) {
   match command {
@@ -74,8 +86,8 @@ export fn obey(edit studio: Studio, command: Command) {
       studio.follow(:press(brush, point))
     }
     :hand(motion) => if studio.demonstration is none { studio.follow(motion) }
-    :undo => if studio.history.undo(edit studio.board) { studio.show_other_sheet() }
-    :redo => if studio.history.redo(edit studio.board) { studio.show_other_sheet() }
+    :undo => studio.retrace((edit history, edit board) => history.undo(edit board))
+    :redo => studio.retrace((edit history, edit board) => history.redo(edit board))
     :fresh_sheet => studio.take_fresh_sheet()
     :watch(study) => {
       for_study = Board { sheet: Sheet(), set_aside: studio.board.pack() }
@@ -94,7 +106,7 @@ export fn tick(edit studio: Studio, air: Air) {
     studio.demonstrate()
     if studio.board.sheet.puddles.is_empty() { continue }
     studio.board.sheet.dry(edit studio.rng)
-    studio.has_changed = true
+    studio.note_change()
   }
 }
 
@@ -108,7 +120,6 @@ export fn status_of(studio: Studio) -> Status {
     } else {
       none
     },
-    is_sketchers_own: studio.board.is_sketchers_own(),
   }
 }
 
@@ -118,10 +129,17 @@ export fn redraw(edit studio: Studio) -> List<Patch> {
   studio.picture.update(studio.board.sheet)
 }
 
+fn Studio.retrace(edit self, step: fn(edit History<Board>, edit Board) -> Bool) {
+  if not step(edit @history, edit @board) { return }
+  @show_other_sheet()
+  @is_unkept = true
+}
+
 fn Studio.take_fresh_sheet(edit self) {
   is_fresh = @board.is_sketchers_own() and Reading.of(@board.sheet).is_blank()
   if not is_fresh {
     @history.record(replace(edit @board, Board { sheet: Sheet() }))
+    @note_change()
   }
 
   @show_other_sheet()
@@ -166,5 +184,10 @@ fn Studio.pour_by(edit self, act: fn(edit Gesture) -> List<Splash>) {
   for splash in splashes { @board.sheet.pour(splash) }
 
   @picture.mark_puddles_stale(@board.sheet)
+  @note_change()
+}
+
+fn Studio.note_change(edit self) {
   @has_changed = true
+  if @board.is_sketchers_own() { @is_unkept = true }
 }

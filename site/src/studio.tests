@@ -176,7 +176,7 @@ test "until the paper is touched again, no steps put a study into what's kept" (
   carry_out(edit studio, :undo)
   for step in steps.filter(it => it != :dab) { carry_out(edit studio, step) }
 
-  kept = sheet_file.decode(pack(studio)) else panic("the studio packed it")
+  kept = sheet_file.decode(pack(edit studio)) else panic("the studio packed it")
   expect not has_study_on_it(kept)
   expect kept.grounds_poured > 0 or steps.has(:fresh_sheet)
 }
@@ -184,10 +184,10 @@ test "until the paper is touched again, no steps put a study into what's kept" (
 test "undoing a touch of a study goes back to keeping the painting from before it" {
   var studio = blank_studio(1)
   carry_out(edit studio, :dab)
-  painting = pack(studio)
+  painting = pack(edit studio)
   carry_out(edit studio, :watch)
   carry_out(edit studio, :dab)
-  expect pack(studio) != painting
+  expect pack(edit studio) != painting
   carry_out(edit studio, :undo)
-  expect pack(studio) == painting
+  expect pack(edit studio) == painting
 }

@@ -177,3 +177,28 @@ test "whatever brings the painting to a stop, all that was on the paper is kept"
   expect sheet.stain[200 * sheet_width..][..sheet_width].any(grounds => grounds > 1500)
   expect (sheet.stain[600 * sheet_width + 600] > 0) == is_in_stroke
 }
+
+// Paints at (700, 200) in a new tab, and closes it.
+fn paint_in_another_tab() {
+  other = open_tab("/")
+  other.set_frame_rate(10)
+  wait(400ms)
+  dab(other, 700, 200)
+  wait(200ms)
+  other.close()
+}
+
+test "an old tab that goes on drying doesn't replace a newer painting" {
+  set_time_limit(2m)
+  tab = open_cafe()
+  dab(tab, 300, 200)
+  tab.click("Hair dryer")
+  tab.hide()
+  paint_in_another_tab()
+  tab.show()
+  expect dries_within(tab, 5s)
+  wait(200ms)
+  tab.reload()
+  wait(500ms)
+  expect not is_bare(tab, 700, 200)
+}

@@ -1,7 +1,7 @@
 import test_tabs { css, open_tab, wait }
 import ./cells { sheet_width }
 import ./sheet_file
-import ./sketcher { aim, dab, dries_within, figures, is_bare, open_cafe, paleness }
+import ./sketcher { aim, dab, dries_within, figures, is_bare, open_cafe, paleness, settle }
 
 with test_tabs
 
@@ -201,4 +201,38 @@ test "an old tab that goes on drying doesn't replace a newer painting" {
   tab.reload()
   wait(500ms)
   expect not is_bare(tab, 700, 200)
+}
+
+type Idling = drying | empty_redo | study_undone | leaving
+
+test "nothing short of changing its painting lets an old tab replace a newer one" {
+  set_time_limit(4m)
+  tab = open_cafe()
+  dab(tab, 300, 200)
+  tab.click("Paused")
+  paint_in_another_tab()
+  newer = tab.stored_file(key)
+  tab.click("Room air")
+  settle()
+  match Idling.all[each(0..Idling.all.size)] {
+    :drying => wait(6s)
+    :empty_redo => tab.press("ctrl+shift+z")
+    :study_undone => for target in ["Watch", "Night owl", "Undo"] {
+      tab.click(target)
+      settle()
+    }
+    :leaving => {
+      tab.hide()
+      tab.show()
+    }
+  }
+
+  wait(300ms)
+  is_untouched = tab.stored_file(key) == newer
+  expect is_untouched
+
+  dab(tab, 500, 500)
+  wait(200ms)
+  is_replaced = tab.stored_file(key) != newer
+  expect is_replaced
 }

@@ -49,8 +49,9 @@ pub fn run(canvas: HTMLCanvasElement) {
 
     // A wet sheet changes in every tick, which is too often to keep it.
     has_stopped = frame is none or studio.is_at_rest(state, @air)
-    if studio.is_unkept(state) and (has_stopped or ends_edit or now - kept_at > keep_every_ms) {
-      drawer.keep(studio.pack(edit state))
+    unkept = studio.unkept(state)
+    if unkept != :nothing and (has_stopped or ends_edit or now - kept_at > keep_every_ms) {
+      drawer.keep(studio.pack(edit state), is_edited: unkept == :edits)
       kept_at = now
     }
 

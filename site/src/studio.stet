@@ -34,6 +34,9 @@ pub data Status {
   study: Study? = none,  // The one that's being poured now.
 }
 
+// The most that has happened to the sketcher's own painting since it was last packed.
+pub type Unkept = nothing | drying | edits
+
 data Demonstration { study: Study, score: Score }
 
 pub unique type Studio {
@@ -44,7 +47,7 @@ pub unique type Studio {
   gesture: Gesture? = none,
   demonstration: Demonstration? = none,
   has_changed: Bool = true,  // Since it was last drawn.
-  is_unkept: Bool = false,
+  unkept: Unkept = :nothing,
 }
 
 // `kept` is what `pack` gave on an earlier visit. Without one, the page opens on a study that's
@@ -64,14 +67,13 @@ export fn open(kept: [u8], seed: Int) -> Studio {
 }
 
 export fn pack(edit studio: Studio) -> List<u8> {
-  studio.is_unkept = false
+  studio.unkept = :nothing
   studio.board.pack()
 }
 
-// Whether the sketcher's own painting has changed since it was last packed.
-export fn is_unkept(studio: Studio) -> Bool { studio.is_unkept }
+export fn unkept(studio: Studio) -> Unkept { studio.unkept }
 
-// Whether that painting will stay as it is until the sketcher does something.
+// Whether the sketcher's own painting will stay as it is until they do something.
 export fn is_at_rest(studio: Studio, air: Air) -> Bool {
   is_drying = air.pace > 0 and not studio.board.sheet.puddles.is_empty()
   not studio.board.is_sketchers_own() or (studio.gesture is none and not is_drying)
@@ -106,7 +108,7 @@ export fn tick(edit studio: Studio, air: Air) {
     studio.demonstrate()
     if studio.board.sheet.puddles.is_empty() { continue }
     studio.board.sheet.dry(edit studio.rng)
-    studio.note_change()
+    studio.note_change(:drying)
   }
 }
 
@@ -130,16 +132,18 @@ export fn redraw(edit studio: Studio) -> List<Patch> {
 }
 
 fn Studio.retrace(edit self, step: fn(edit History<Board>, edit Board) -> Bool) {
-  if not step(edit @history, edit @board) { return }
-  @show_other_sheet()
-  @is_unkept = true
+  before = @board.pack()
+  if step(edit @history, edit @board) { @show_other_sheet() }
+
+  // A step into a study, or out of one, leaves the sketcher's own painting as it was.
+  if @board.pack() != before { @unkept = :edits }
 }
 
 fn Studio.take_fresh_sheet(edit self) {
   is_fresh = @board.is_sketchers_own() and Reading.of(@board.sheet).is_blank()
   if not is_fresh {
     @history.record(replace(edit @board, Board { sheet: Sheet() }))
-    @note_change()
+    @note_change(:edits)
   }
 
   @show_other_sheet()
@@ -184,10 +188,10 @@ fn Studio.pour_by(edit self, act: fn(edit Gesture) -> List<Splash>) {
   for splash in splashes { @board.sheet.pour(splash) }
 
   @picture.mark_puddles_stale(@board.sheet)
-  @note_change()
+  @note_change(:edits)
 }
 
-fn Studio.note_change(edit self) {
+fn Studio.note_change(edit self, change: Unkept) {
   @has_changed = true
-  if @board.is_sketchers_own() { @is_unkept = true }
+  if @board.is_sketchers_own() and @unkept != :edits { @unkept = change }
 }

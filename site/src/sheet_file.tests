@@ -1,4 +1,5 @@
 import ./helpers { square_splash }
+import ./reading { Reading }
 
 test "a dry sheet comes back exactly" {
   sheet = Sheet.stained(List.filled_by(spot_count, spot => spot * spot % 70_001))
@@ -22,4 +23,19 @@ test "a damaged file is refused" {
   var huge = concat([bytes[..bytes.size - 1]])
   leb128.put(edit huge, u64.max_value())
   expect decode(huge) is none
+}
+
+// A file with this many grounds on each of the first spots, and none on the rest.
+fn heaped_file(amount: u64, spots: Int) -> List<u8> {
+  var bytes = concat([heading])
+  for spot in 0..spot_count {
+    leb128.put(edit bytes, if spot < spots { amount } else { 0 })
+  }
+
+  bytes
+}
+
+test "a file with too many grounds to count doesn't break the figures" {
+  sheet = decode(heaped_file(1_000_000_000_000, 100_000)) else Sheet()
+  expect Reading.of(sheet).settled() == "–"
 }

@@ -1,3 +1,5 @@
+import random
+import ./cells { sheet_width }
 import ./helpers { square_splash }
 import ./reading { Reading }
 
@@ -38,4 +40,20 @@ fn heaped_file(amount: u64, spots: Int) -> List<u8> {
 test "a file with too many grounds to count doesn't break the figures" {
   sheet = decode(heaped_file(1_000_000_000_000, 100_000)) else Sheet()
   expect Reading.of(sheet).settled() == "–"
+}
+
+test "any file that's accepted can be shown, wetted and dried" {
+  amount = each(1, 4, 9) * 10.pow(each(6, 9, 12, 15))
+  spots = each(1, 40 * sheet_width, spot_count)
+  var sheet = decode(heaped_file(u64(amount), spots)) else {
+    // A million on a spot is over a hundred times as much as it takes to look black.
+    expect amount > 1_000_000
+    return
+  }
+
+  var rng = random.new(1)
+  sheet.pour(square_splash(:water, 0, 0, 40))
+  while not sheet.puddles.is_empty() { sheet.dry(edit rng) }
+
+  expect Reading.of(sheet).settled() == "100%"
 }

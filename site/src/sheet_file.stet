@@ -5,8 +5,9 @@ import ./sheet { Sheet }
 
 const heading = "coffee rings 1\n"
 
-// No painting comes near this on one spot. A damaged file could, and its total would overflow.
-const most_grounds = 1_000_000_000_000
+// This would blacken the whole sheet over 500 times. A damaged file could have more, and its sums
+// would overflow if they gathered on one spot.
+const most_grounds = 5_000_000_000_000
 
 // Grounds that are still afloat are written as if they had dried where they are.
 pub fn encode(sheet: Sheet) -> List<u8> {
@@ -22,11 +23,16 @@ pub fn encode(sheet: Sheet) -> List<u8> {
 }
 
 pub fn decode(bytes: [u8]) -> Sheet? {
+  claim if result is some(sheet) { sheet.grounds_poured <= most_grounds }
+
   body = try bytes.strip_prefix(heading)
-  var stain = List<Units>(), at = 0
+  var stain = List<Units>(), at = 0, total = 0
   for _ in 0..spot_count {
+    invariant total == stain.sum() and total <= most_grounds
+
     amount = try leb128.read(body, edit at)
-    if amount > most_grounds { return none }
+    if amount > most_grounds - total { return none }
+    total += Int(amount)
     stain.push(Int(amount))
   }
 

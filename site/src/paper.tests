@@ -77,3 +77,14 @@ test "the arrows aim, and Space pours until it's let go or the focus leaves" {
   tab.press("tab")
   expect not is_pouring(tab)
 }
+
+test "the keyboard can put a speck between two of the arrows' usual steps" {
+  tab = open_paused()
+  tab.click("Spoon")
+  tab.type("Size", "1")
+  tab.focus(css("canvas"))
+  for _ in 0..8 { tab.press("shift+right") }
+  tab.press("space")
+  settle()
+  expect not is_bare(tab, 568, 420)
+}

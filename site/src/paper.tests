@@ -88,3 +88,19 @@ test "the keyboard can put a speck between two of the arrows' usual steps" {
   settle()
   expect not is_bare(tab, 568, 420)
 }
+
+test "the keyboard can aim at every spot, in each direction" {
+  set_time_limit(2m)
+  tab = open_paused()
+  tab.focus(css("canvas"))
+  var x = 560, y = 420
+  for (key, dx, dy) in [("right", 1, 0), ("down", 0, 1), ("left", -1, 0), ("up", 0, -1)] {
+    for _ in 0..16 {
+      tab.press("shift+{key}")
+      x += dx
+      y += dy
+      expect tab.attribute(css(".outline circle"), "cx") == "{x}"
+      expect tab.attribute(css(".outline circle"), "cy") == "{y}"
+    }
+  }
+}

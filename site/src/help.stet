@@ -30,7 +30,7 @@ pub view Help() {
           <li><b>"Pause the drying"</b>" to build one large shape from many pours."</li>
           <li>
             <b>"Without a pointer"</b>
-            ", tab to the paper, aim with the arrow keys, and hold Space to pour."
+            ", tab to the paper, aim with the arrow keys, and hold Space to pour. Hold Shift to aim finely."
           </li>
         </ul>
         <shortcuts.Sheet commands={keys.commands}/>

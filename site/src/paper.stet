@@ -6,7 +6,7 @@ import ./easel
 
 const middle = Point { x: F64(sheet_width / 2), y: F64(sheet_height / 2) }
 
-// How many spots an arrow key moves.
+// How many spots an arrow key moves. With Shift, it moves one.
 const key_step = 16.0
 
 type Hand = pointer(id: Int) | keyboard
@@ -49,7 +49,7 @@ pub view Paper() {
       height={sheet_height}
       tabindex="0"
       role="application"
-      aria-label="Paper. Aim with the arrow keys, and hold Space to pour."
+      aria-label="Paper. Aim with the arrow keys, finely with Shift, and hold Space to pour."
       on.mount={await easel.run(element)}
       on.pointerdown={if event.button == 0 { press(:pointer(event.id), place_of(event)) }}
       on.pointermove={move(:pointer(event.id), place_of(event))}
@@ -76,12 +76,13 @@ fn place_of(event: PointerEvent) -> Point {
 
 fn use_key(event: KeyEvent) {
   if event.alt or event.ctrl or event.meta { return }
+  step = if event.shift { 1.0 } else { key_step }
   match event.key {
     " " => press(:keyboard, @aim else middle)
-    "ArrowLeft" => nudge(-key_step, 0.0)
-    "ArrowRight" => nudge(key_step, 0.0)
-    "ArrowUp" => nudge(0.0, -key_step)
-    "ArrowDown" => nudge(0.0, key_step)
+    "ArrowLeft" => nudge(-step, 0.0)
+    "ArrowRight" => nudge(step, 0.0)
+    "ArrowUp" => nudge(0.0, -step)
+    "ArrowDown" => nudge(0.0, step)
     else => return
   }
 

@@ -35,6 +35,9 @@ pub fn watch(study: Study) {
 
 pub fn run(canvas: HTMLCanvasElement) {
   pen = canvas.get_context("2d") else return
+
+  // After its graphics are reset, a browser hands the canvas back empty.
+  canvas.on_contextrestored(_ => send(:draw_again))
   kept = await drawer.fetch()
   var state = studio.open(kept, Random.below(1_000_000_000))
   draw(edit state, pen)
@@ -61,10 +64,13 @@ pub fn run(canvas: HTMLCanvasElement) {
 
 // Returns none if the tab is hidden or shown first. A hidden tab gets no frames, and may be closed.
 fn frame_unless_hidden() -> F64? {
-  await race(() => some(await Window.next_frame()), () => {
-    await Window.wait_for(["visibilitychange"])
-    none
-  })
+  await race(
+    () => some(await Window.next_frame()),
+    () => {
+      await Window.wait_for(["visibilitychange"])
+      none
+    },
+  )
 }
 
 fn advance(edit state: Studio, edit owed_ticks: F64) {

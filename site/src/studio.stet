@@ -25,7 +25,7 @@ pub table Air | label: Str   | pace: Int {
   dryer       | "Hair dryer" | 4
 }
 
-pub type Command = hand(Motion) | undo | redo | fresh_sheet | watch(Study)
+pub type Command = hand(Motion) | undo | redo | fresh_sheet | watch(Study) | draw_again
 
 pub data Status {
   reading: Reading = Reading {},
@@ -97,6 +97,7 @@ export fn obey(edit studio: Studio, command: Command) {
       studio.show_other_sheet()
       studio.demonstration = Demonstration { study, score: study.score() }
     }
+    :draw_again => studio.mark_all_stale()
   }
 }
 
@@ -153,6 +154,10 @@ fn Studio.take_fresh_sheet(edit self) {
 fn Studio.show_other_sheet(edit self) {
   @gesture = none
   @demonstration = none
+  @mark_all_stale()
+}
+
+fn Studio.mark_all_stale(edit self) {
   @picture.mark_all_stale()
   @has_changed = true
 }

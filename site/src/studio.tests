@@ -191,3 +191,11 @@ test "undoing a touch of a study goes back to keeping the painting from before i
   carry_out(edit studio, :undo)
   expect pack(edit studio) == painting
 }
+
+test "drawing again gives the whole picture, and isn't a change to keep" {
+  var studio = open(sheet_file.encode(Sheet()), 1)
+  whole = redraw(edit studio)
+  expect redraw(edit studio).is_empty()
+  obey(edit studio, :draw_again)
+  expect redraw(edit studio) == whole and unkept(studio) == :nothing
+}

@@ -113,22 +113,29 @@ test "any narrow neck parts while three quarters of each pool is wet" (
   expect wet.0 > 75 and wet.1 > 75
 }
 
+// Returns what's left after the first tick in which the edge slips.
+fn first_slip(take cells: List<Cell>) -> List<Puddle> {
+  var stain = List<Units>.filled(spot_count, 0), rng = random.new(1)
+  pinned = dry(Puddle { ..filled(cells), edge: :spreading(0) }, edit stain, edit rng)
+  dry(Puddle { ..pinned[0], edge: :holding(Int.max_value()) }, edit stain, edit rng)
+}
+
+test "a neck parts before the edges of its pools move" {
+  cells = dumbbell()
+  in_a_pool = cells.count(cell => cell.x < 65)
+  expect first_slip(cells).map(pool => pool.cells.count(cell => cell.x < 65 or cell.x > 115))
+    == [in_a_pool, in_a_pool]
+}
+
 test "four pools that are joined in a loop all part at the first slip" (sizes: (u8, u8, u8, u8)) {
   set_time_limit(2m)
   radii = [sizes.0, sizes.1, sizes.2, sizes.3].map(size => 6 + Int(size) % 22)
   centers = [(30, 30), (90, 30), (30, 90), (90, 90)]
-  var pools: List<Puddle> = [
-    filled(cells_where((x, y) => {
-      is_on_loop = 29 <= max((x - 60).abs(), (y - 60).abs()) <= 31
-      is_on_loop or any i, (cx, cy) in centers { is_within(x - cx, y - cy, radii[i]) }
-    })),
-  ]
+  pools = first_slip(cells_where((x, y) => {
+    is_on_loop = 29 <= max((x - 60).abs(), (y - 60).abs()) <= 31
+    is_on_loop or any i, (cx, cy) in centers { is_within(x - cx, y - cy, radii[i]) }
+  }))
 
-  var stain = List<Units>.filled(spot_count, 0), rng = random.new(1)
-  pools[0].edge = :spreading(0)
-  pools = dry(pools[0], edit stain, edit rng)
-  pools[0].edge = :holding(Int.max_value())
-  pools = dry(pools[0], edit stain, edit rng)
   homes = centers.filter_map(((x, y)) => {
     pools.find_where(pool => pool.cells.any(cell => cell.x == x and cell.y == y))
   })

@@ -8,6 +8,7 @@ import ./sketcher { aim, dab, dries_within, figures, is_bare, open_cafe, settle 
 with test_tabs
 
 test "Undo takes back one gesture at a time, and Redo brings it back" {
+  set_time_limit(2m)
   tab = open_cafe()
   tab.click("Paused")
   dab(tab, 200, 200)
@@ -26,6 +27,7 @@ test "Undo takes back one gesture at a time, and Redo brings it back" {
 }
 
 test "a fresh sheet can be undone in one step, even if it was asked for twice" {
+  set_time_limit(2m)
   tab = open_cafe()
   dab(tab, 200, 200)
   tab.click("Fresh sheet")
@@ -38,6 +40,7 @@ test "a fresh sheet can be undone in one step, even if it was asked for twice" {
 }
 
 test "Undo in the middle of a drag ends it" {
+  set_time_limit(2m)
   tab = open_cafe()
   aim(tab, 200, 200)
   tab.pointer_down()

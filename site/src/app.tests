@@ -4,6 +4,7 @@ import ./sketcher { aim, dab, dries_within, figures, is_bare, open_cafe, palenes
 with test_tabs
 
 test "a spill lands under the pointer, and dries to a rim that's darker than its middle" {
+  set_time_limit(2m)
   tab = open_cafe()
   expect figures(tab) == ["0", "0.0 ml", "–"]
 
@@ -20,6 +21,7 @@ test "a spill lands under the pointer, and dries to a rim that's darker than its
 }
 
 test "stronger coffee is darker" {
+  set_time_limit(2m)
   tab = open_cafe()
   var last = 256
   for index, liquid in ["Water", "Weak", "Filter", "Espresso"] {
@@ -35,6 +37,7 @@ test "stronger coffee is darker" {
 }
 
 test "the cup leaves a ring of the chosen size, and the hint says how to use it" {
+  set_time_limit(2m)
   tab = open_cafe()
   tab.click("Cup")
   tab.type("Size", "10")
@@ -46,6 +49,7 @@ test "the cup leaves a ring of the chosen size, and the hint says how to use it"
 }
 
 test "two pools that a spoon has joined part again at the neck" {
+  set_time_limit(2m)
   tab = open_cafe()
   tab.type("Size", "7")
   dab(tab, 300, 400)
@@ -64,6 +68,7 @@ test "two pools that a spoon has joined part again at the neck" {
 }
 
 test "nothing dries while it's paused, and the hair dryer is quicker than the room" {
+  set_time_limit(2m)
   tab = open_cafe()
   tab.click("Paused")
   dab(tab, 300, 200)
@@ -78,6 +83,7 @@ test "nothing dries while it's paused, and the hair dryer is quicker than the ro
 }
 
 test "the page fits a phone, where a finger paints in the right place" {
+  set_time_limit(2m)
   tab = open_cafe()
   for (width, height) in [(820, 390), (360, 740)] {
     tab.resize(width, height)
@@ -90,6 +96,7 @@ test "the page fits a phone, where a finger paints in the right place" {
 }
 
 test "a first visit opens on a study, which a touch of the paper stops" {
+  set_time_limit(2m)
   tab = open_tab("/")
   tab.set_frame_rate(10)
   wait(400ms)

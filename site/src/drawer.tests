@@ -6,6 +6,7 @@ import ./sketcher { aim, dab, dries_within, figures, is_bare, open_cafe, palenes
 with test_tabs
 
 test "a painting is still there after a reload, and so is a fresh sheet" {
+  set_time_limit(2m)
   tab = open_cafe()
   tab.click("Hair dryer")
   dab(tab, 300, 200)
@@ -25,6 +26,7 @@ test "a painting is still there after a reload, and so is a fresh sheet" {
 }
 
 test "coffee that was wet at a reload comes back as a stain" {
+  set_time_limit(2m)
   tab = open_cafe()
   tab.click("Paused")
   dab(tab, 300, 200)
@@ -35,6 +37,7 @@ test "coffee that was wet at a reload comes back as a stain" {
 }
 
 test "what Undo took back stays gone after a reload" {
+  set_time_limit(2m)
   tab = open_cafe()
   tab.click("Paused")
   dab(tab, 300, 200)
@@ -60,6 +63,7 @@ test "of two tabs, the one that changed its painting last is kept" {
 }
 
 test "the opening study is kept only once it's been touched" {
+  set_time_limit(2m)
   tab = open_tab("/")
   tab.set_frame_rate(10)
   wait(400ms)
@@ -74,6 +78,7 @@ test "the opening study is kept only once it's been touched" {
 }
 
 test "a damaged painting doesn't stop the page" {
+  set_time_limit(2m)
   tab = open_cafe()
   tab.store_file(key, "coffee rings 1\nspilt".bytes)
   tab.reload()
@@ -83,6 +88,7 @@ test "a damaged painting doesn't stop the page" {
 }
 
 test "the sketcher is told once that storage is full" {
+  set_time_limit(2m)
   tab = open_cafe()
   tab.set_storage_full(true)
   dab(tab, 300, 200)

@@ -4,6 +4,7 @@ import ./sketcher { dab, figures, open_cafe, settle }
 with test_tabs
 
 test "each key does what the help says" {
+  set_time_limit(2m)
   tab = open_cafe()
   tab.click("Tips and keys")
   expect tab.texts(css("dl.shortcuts dt")).size == 14

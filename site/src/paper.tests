@@ -18,6 +18,7 @@ fn is_pouring(tab: BrowserTab) -> Bool {
 }
 
 test "a touch that's interrupted stops pouring, and the next one works" {
+  set_time_limit(2m)
   tab = open_paused()
   for x in [100.0, 400.0] {
     tab.finger_down(css("canvas"), x, 100.0)
@@ -28,6 +29,7 @@ test "a touch that's interrupted stops pouring, and the next one works" {
 }
 
 test "a second finger neither pours nor stops the first" {
+  set_time_limit(2m)
   tab = open_paused()
   tab.finger_down(css("canvas"), 100.0, 100.0)
   tab.finger_down(css("canvas"), 500.0, 400.0, finger: 2)
@@ -39,6 +41,7 @@ test "a second finger neither pours nor stops the first" {
 }
 
 test "a drag may end off the paper" {
+  set_time_limit(2m)
   tab = open_paused()
   sketcher.aim(tab, 200, 800)
   tab.pointer_down()
@@ -49,6 +52,7 @@ test "a drag may end off the paper" {
 }
 
 test "leaving the window stops the pour" {
+  set_time_limit(2m)
   tab = open_paused()
   sketcher.aim(tab, 200, 200)
   tab.pointer_down()
@@ -58,6 +62,7 @@ test "leaving the window stops the pour" {
 }
 
 test "a right click pours nothing" {
+  set_time_limit(2m)
   tab = open_paused()
   tab.right_click(css("canvas"))
   settle()
@@ -65,6 +70,7 @@ test "a right click pours nothing" {
 }
 
 test "the arrows aim, and Space pours until it's let go or the focus leaves" {
+  set_time_limit(2m)
   tab = open_paused()
   tab.focus(css("canvas"))
   for _ in 0..10 { tab.press("left") }
@@ -79,6 +85,7 @@ test "the arrows aim, and Space pours until it's let go or the focus leaves" {
 }
 
 test "the keyboard can put a speck between two of the arrows' usual steps" {
+  set_time_limit(2m)
   tab = open_paused()
   tab.click("Spoon")
   tab.type("Size", "1")

@@ -1,4 +1,4 @@
-import test_tabs { css, open_tab, wait }
+import test_tabs { BrowserTab, css, open_tab, wait }
 import ./cells { sheet_width }
 import ./sheet_file
 import ./sketcher { aim, dab, dries_within, figures, is_bare, open_cafe, paleness, settle }
@@ -34,6 +34,48 @@ test "coffee that was wet at a reload comes back as a stain" {
   tab.reload()
   wait(500ms)
   expect figures(tab)[0] == "0" and paleness(tab, 300, 200) < 120
+}
+
+// How pale the paper is at each spot of row 400, from `left` to 160 spots further on.
+fn line_from(tab: BrowserTab, left: Int) -> List<Int> {
+  List.filled_by(160, x => paleness(tab, left + x, 400))
+}
+
+// How many dark lines are crossed, each of which has paler paper on both sides.
+fn count_dark_lines(line: [Int]) -> Int {
+  var count = 0, extreme = line[0], is_darkening = false
+  for shade in line {
+    if (shade < extreme) == is_darkening {
+      extreme = shade
+    } else if (shade - extreme).abs() > 15 {
+      if is_darkening { count += 1 }
+      is_darkening = not is_darkening
+      extreme = shade
+    }
+  }
+
+  count
+}
+
+test "two spills that were wet at a reload are still wet, and go on to make their rings" {
+  set_time_limit(3m)
+  tab = open_cafe()
+  tab.click("Paused")
+  tab.type("Size", "8")
+  for x in [300, 700] { dab(tab, x, 400) }
+  wait(300ms)
+  tab.reload()
+  wait(500ms)
+  expect figures(tab)[0] == "2"
+
+  tab.click("Room air")
+  expect dries_within(tab, 60s)
+  for left in [220, 620] {
+    line = line_from(tab, left)
+    darkest = line.find(line.min() else 0) else 0
+    expect line[darkest] < 60 and (darkest < 30 or darkest > 130)
+    expect count_dark_lines(line) >= 6
+  }
 }
 
 test "what Undo took back stays gone after a reload" {

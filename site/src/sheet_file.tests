@@ -1,11 +1,31 @@
 import random
-import ./cells { sheet_width }
+import ./cells { sheet_height, sheet_width }
 import ./helpers { square_splash }
 import ./reading { Reading }
+import ./splash { Liquid }
 
 test "a dry sheet comes back exactly" {
   sheet = Sheet.stained(List.filled_by(spot_count, spot => spot * spot % 70_001))
   expect decode(encode(sheet)) == sheet
+}
+
+type Near = Int where 0 <= it <= 40
+type Step = pour(Liquid, Near, Near, Near) | wait(Near)
+type Steps = List<Step> where it.size <= 12
+
+test "any sheet comes back exactly, at any moment of its drying" (steps: Steps, is_far: Bool) {
+  set_time_limit(3m)
+  (left, top) = if is_far { (sheet_width - 60, sheet_height - 60) } else { (0, 0) }
+  var sheet = Sheet(), rng = random.new(steps.size)
+  for step in steps {
+    match step {
+      :pour(liquid, x, y, side) => sheet.pour(square_splash(liquid, left + x, top + y, side / 2))
+      :wait(ticks) => for _ in 0..ticks { sheet.dry(edit rng) }
+    }
+  }
+
+  is_same = decode(encode(sheet)) == sheet
+  expect is_same
 }
 
 test "a wet sheet comes back dry, with all of its grounds" {

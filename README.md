@@ -10,13 +10,6 @@ It's written in Stet, whose pages are experimental, and has been tried only in C
     stet prove
     stet release        # writes the site to site/dist
 
-## Questions for the owner
-
-1. **Should wet coffee still be wet at the next visit?** It comes back as a flat stain that never makes its rings, and a reload in mid-drying also loses up to the last five seconds. Keeping the puddles would need a new form of file.
-2. **Is one kept painting enough?** Touching a study, taking a fresh sheet or painting in an older tab replaces it without asking, and Undo doesn't outlast a reload. A kept file that can't be read is replaced in the same way, with no notice. The page could keep several, or ask first.
-3. **May a puddle dry from its middle?** The spec has only edges letting go, but most spills of the largest size open dry islands. Without them, a wide puddle would be plainer, with only nested rings.
-4. **May Undo have fewer steps while much of the sheet is wet?** Twelve steps of a flooded sheet take nearly 1 GB, which may be too much for a phone.
-
 ## Using it
 
 - Choose a tool, a liquid and a size, and press on the paper. A spill spreads while you hold it, and thins to a neck as you drag.
@@ -25,7 +18,8 @@ It's written in Stet, whose pages are experimental, and has been tried only in C
 - **Watch** plays one of three studies, which come out differently each time. A first visit opens on one, and touching the paper takes it over.
 - **Undo** goes back up to 12 steps, including a fresh sheet or a study. It returns to the moment before that step, so what was wet then dries again.
 - **Save picture** downloads a PNG.
-- The browser keeps your latest painting, from whichever tab you changed it in last. It's kept after each stroke, when it stops changing, when its tab is hidden, and otherwise every five seconds. Coffee that was still wet comes back as a flat stain.
+- The browser keeps one painting, from whichever tab you changed it in last. It's kept after each stroke, when it stops changing, when its tab is hidden, and otherwise every five seconds. So a reload in mid-drying may go back that far.
+- Wet coffee comes back wet, just as it was, and nothing dries between visits. Paintings from before the page kept puddles open dry.
 - A study replaces the kept painting only once you touch its paper, and undoing that touch puts the painting back.
 
 If much of the sheet is wet at once, or many long lines are, the page slows down and the coffee takes longer to dry.
@@ -44,7 +38,7 @@ The sheet is a grid of 1,120 by 840 spots. The proofs are about the functions th
 - Also proved: a puddle that outlasts a tick keeps all its spots unless it's slipping (`drying.dry`), and one that a pour changes goes back to spreading (`Sheet.pour`).
 - Those proofs stop at each spot's depth, which is measured when its puddle stops spreading (`shape.depths`). Only tested: that it's measured well, and again after a second pour; that edges do slip; and that necks dry first.
 - A neck is narrow if it's less than about half as wide as the pools on both sides of it, and at most 80 spots wide. Only tested: that narrow necks part at a puddle's first slip, before any other edge moves. They're tried at up to about a third of the smaller pool's width, between pools with radii from 4 to 250 spots. A broader waist dries along with its pools, and may outlast one.
-- Wet paper buckles, so a wide puddle can be thinnest in its middle. It then opens a dry island there, which has an edge of its own.
+- Wet paper buckles, so a wide puddle can be thinnest in its middle. It then opens a dry island there, which has an edge of its own. That's intended.
 
 **Dried grounds move again only if a new puddle covers them.**
 - Proved of every method that changes a sheet (`Sheet`): dried grounds leave a spot only when liquid is poured and a puddle then covers that spot.

@@ -1,5 +1,6 @@
 import test_tabs { BrowserTab, css, open_tab, wait }
 import ./cells { sheet_width }
+import ./helpers { all_grounds }
 import ./sheet_file
 import ./sketcher { aim, dab, dries_within, figures, is_bare, open_cafe, paleness, settle }
 
@@ -23,17 +24,6 @@ test "a painting is still there after a reload, and so is a fresh sheet" {
   tab.reload()
   wait(500ms)
   expect figures(tab) == ["0", "0.0 ml", "–"]
-}
-
-test "coffee that was wet at a reload comes back as a stain" {
-  set_time_limit(2m)
-  tab = open_cafe()
-  tab.click("Paused")
-  dab(tab, 300, 200)
-  wait(300ms)
-  tab.reload()
-  wait(500ms)
-  expect figures(tab)[0] == "0" and paleness(tab, 300, 200) < 120
 }
 
 // How pale the paper is at each spot of row 400, from `left` to 160 spots further on.
@@ -219,11 +209,11 @@ test "whatever brings the painting to a stop, all that was on the paper is kept"
 
   wait(300ms)
   kept = tab.stored_file(key) else panic("the dab was kept")
-  sheet = sheet_file.decode(kept.body) else panic("the page wrote it")
+  grounds = all_grounds(sheet_file.decode(kept.body) else panic("the page wrote it"))
 
   // Filter coffee lands with 750 grounds on a spot, so only a rim has twice that.
-  expect sheet.stain[200 * sheet_width..][..sheet_width].any(grounds => grounds > 1500)
-  expect (sheet.stain[600 * sheet_width + 600] > 0) == is_in_stroke
+  expect grounds[200 * sheet_width..][..sheet_width].any(amount => amount > 1500)
+  expect (grounds[600 * sheet_width + 600] > 0) == is_in_stroke
 }
 
 // Paints at (700, 200) in a new tab, and closes it.

@@ -16,6 +16,9 @@ const first_hold = 54
 // percentage if that takes longer.
 const shortest_hold = 95
 
+// An edge slips for up to this many ticks.
+pub const longest_slip = 20
+
 // Returns what's left of the puddle, which may be nothing or several pools.
 pub fn dry(take puddle: Puddle, edit stain: [Units], edit rng: Rng) -> List<Puddle> {
   proved require has_no_spot_twice(puddle.cells)
@@ -109,7 +112,9 @@ fn update_edge(edit puddle: Puddle, edit rng: Rng) {
 
 // A long slip is followed by a long hold. Most are short, so there are a few bold tide lines among
 // many fine ones.
-fn pick_slip(edit rng: Rng) -> Size { (5.0 + 15.0 * rng.float().powi(2)).to_int_clamped(5, 20) }
+fn pick_slip(edit rng: Rng) -> Size {
+  (5.0 + 15.0 * rng.float().powi(2)).to_int_clamped(5, longest_slip)
+}
 
 fn measure_depths(edit puddle: Puddle, seed: u64) {
   claim puddle.water == old puddle.water

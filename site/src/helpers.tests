@@ -1,4 +1,5 @@
-import ./cells { Cell, sheet_height, sheet_width, spot_count }
+import leb128
+import ./cells { Cell, Units, sheet_height, sheet_width, spot_count }
 import ./picture { Patch, Picture }
 import ./sheet { Sheet }
 import ./splash { Drop, Liquid, Splash }
@@ -91,6 +92,24 @@ pub fn square_splash(liquid: Liquid, left: Int, top: Int, side: Int) -> Splash {
 // A splash on the spots in the sheet's top left corner that pass the test.
 pub fn splash_where(liquid: Liquid, is_wet: fn(Int, Int) -> Bool) -> Splash {
   Splash(liquid, cells_where(is_wet).map(cell => Drop { x: cell.x, y: cell.y, water: 1000 }))
+}
+
+// The grounds on each spot, whether they have dried or are afloat.
+pub fn all_grounds(sheet: Sheet) -> List<Units> {
+  var grounds = copy sheet.stain
+  for puddle in sheet.puddles {
+    for cell in puddle.cells { grounds[cell.spot()] += cell.grounds }
+  }
+
+  grounds
+}
+
+// A file as the page wrote it before it kept puddles.
+pub fn first_form_file(grounds_on: fn(Int) -> u64) -> List<u8> {
+  var file = concat(["coffee rings 1\n"])
+  for spot in 0..spot_count { leb128.put(edit file, grounds_on(spot)) }
+
+  file
 }
 
 pub fn paste(edit canvas: [u8], patches: [Patch]) {

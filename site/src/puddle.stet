@@ -5,7 +5,7 @@ import ./chart { is_clean_cut, number_pools, share_a_side }
 import ./shares { share }
 
 // A new puddle waits this many ticks before it pins its edge, in case more is about to be poured.
-const spreading_ticks = 8
+pub const spreading_ticks = 8
 
 // `down_to` is the thickness at which a hold will end, and `slipped_at` the one at which it did.
 pub type Edge =
@@ -69,6 +69,14 @@ spec fn is_joined(piece: [Cell], whole: [Cell]) -> Bool {
       }
     }
   }
+}
+
+// Whether each puddle is in one piece, and touches no other.
+pub fn are_separate_pools(puddles: [Puddle]) -> Bool {
+  proved require every spot: Int { times_wet(puddles, spot) <= 1 }
+
+  puddles.all(puddle => number_pools(puddle.cells).1 == 1)
+    and number_pools(puddles.flat_map(puddle => puddle.cells)).1 == puddles.size
 }
 
 // Divides a puddle into its separate pools. Each gets the grounds that float in it, and water in

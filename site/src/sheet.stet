@@ -38,6 +38,35 @@ pub fn Sheet.stained(take stain: List<Units>) -> Sheet {
   Sheet { grounds_poured: stain.sum(), stain }
 }
 
+// Puts a kept sheet together again. Returns none if any spot would be wet twice over.
+pub fn Sheet.restored(
+  take stain: List<Units>,
+  take puddles: List<Puddle>,
+  evaporated: Units,
+) -> Sheet? {
+  require stain.size == spot_count
+  claim (result is not none) == every spot: Int { times_wet(puddles, spot) <= 1 }
+  claim if result is some(sheet) {
+    sheet.stain == stain and sheet.puddles == puddles and sheet.evaporated == evaporated
+  }
+
+  var is_taken = List.filled(spot_count, false)
+  for puddle in puddles {
+    for cell in puddle.cells {
+      if is_taken[cell.spot()] { return none }
+      is_taken[cell.spot()] = true
+    }
+  }
+
+  Sheet {
+    water_poured: puddles.sum(puddle => puddle.water) + evaporated,
+    grounds_poured: puddles.sum(puddle => puddle.grounds()) + stain.sum(),
+    stain,
+    puddles,
+    evaporated,
+  }
+}
+
 // Lets one tick pass.
 pub fn Sheet.dry(edit self, edit rng: Rng) {
   claim only_grew(old @stain, @stain)

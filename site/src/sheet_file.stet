@@ -1,40 +1,64 @@
-// The form in which a painting is kept between visits: a heading, and then each spot's grounds.
+// The form in which a painting is kept between visits: a heading, and then the whole sheet.
+import bytes { Bytes }
 import leb128
 import ./cells { Units, spot_count }
+import ./drying { longest_slip }
+import ./puddle { Edge, Puddle, are_separate_pools, spreading_ticks }
 import ./sheet { Sheet }
 
-const heading = "coffee rings 1\n"
+const heading = "coffee rings 2\n"
+
+// Earlier pages kept no puddles. Their files have this heading, and then each spot's grounds.
+const dry_heading = "coffee rings 1\n"
 
 // This would blacken the whole sheet over 500 times. A damaged file could have more, and its sums
 // would overflow if they gathered on one spot.
 const most_grounds = 5_000_000_000_000
 
-// Grounds that are still afloat are written as if they had dried where they are.
+// This would flood the sheet ten million times. Much more would overflow a puddle's thickness.
+const most_water = 10_000_000_000_000_000
+
+data Contents is Bytes { stain: List<Units>, puddles: List<Puddle> = [], evaporated: Units = 0 }
+
 pub fn encode(sheet: Sheet) -> List<u8> {
-  var grounds = copy sheet.stain
-  for puddle in sheet.puddles {
-    for cell in puddle.cells { grounds[cell.spot()] += cell.grounds }
-  }
-
-  var bytes = concat([heading])
-  for amount in grounds { leb128.put(edit bytes, u64(amount)) }
-
-  bytes
+  contents = Contents { stain: sheet.stain, puddles: sheet.puddles, evaporated: sheet.evaporated }
+  concat([heading, bytes.encode(contents)])
 }
 
-pub fn decode(bytes: [u8]) -> Sheet? {
-  claim if result is some(sheet) { sheet.grounds_poured <= most_grounds }
-
-  body = try bytes.strip_prefix(heading)
-  var stain = List<Units>(), at = 0, total = 0
-  for _ in 0..spot_count {
-    invariant total == stain.sum() and total <= most_grounds
-
-    amount = try leb128.read(body, edit at)
-    if amount > most_grounds - total { return none }
-    total += Int(amount)
-    stain.push(Int(amount))
+// Returns none unless the file has a sheet that's safe to pour on and dry.
+pub fn decode(file: [u8]) -> Sheet? {
+  claim if result is some(sheet) {
+    sheet.grounds_poured <= most_grounds and sheet.water_poured <= most_water
   }
 
-  if at == body.size { Sheet.stained(stain) } else { none }
+  contents = try read(file)
+  if contents.stain.size != spot_count or not contents.is_within_limits() { return none }
+  Contents { stain, puddles, evaporated } = take contents
+  sheet = try Sheet.restored(stain, puddles, evaporated)
+  is_sound = are_separate_pools(sheet.puddles) and sheet.puddles.all(it => is_possible(it.edge))
+  if is_sound { sheet } else { none }
+}
+
+fn read(file: [u8]) -> Contents? {
+  if file.strip_prefix(heading) is some(body) { return bytes.try_decode<Contents>(body) }
+
+  body = try file.strip_prefix(dry_heading)
+  var stain = List<Units>(), at = 0
+  for _ in 0..spot_count { stain.push(try Int.of(try leb128.read(body, edit at))) }
+
+  if at == body.size { Contents { stain } } else { none }
+}
+
+fn Contents.is_within_limits(self) -> Bool {
+  afloat = @puddles.sum(puddle => puddle.cells.sum(cell => i128(cell.grounds)))
+  afloat + @stain.sum(grounds => i128(grounds)) <= most_grounds
+    and @puddles.sum(puddle => i128(puddle.water)) + @evaporated <= most_water
+}
+
+fn is_possible(edge: Edge) -> Bool {
+  match edge {
+    :spreading(ticks) => ticks <= spreading_ticks
+    :holding(down_to) => 0 <= down_to <= most_water
+    :slipping(ticks, slipped_at) => ticks <= longest_slip and 0 <= slipped_at <= most_water
+  }
 }

@@ -1,6 +1,7 @@
 import ./blot { Point }
 import ./cells { sheet_width }
 import ./gesture { Brush }
+import ./helpers { all_grounds }
 
 fn blank_studio(seed: Int) -> Studio {
   Studio { board: Board { sheet: Sheet() }, picture: Picture(), rng: random.new(seed) }
@@ -162,7 +163,7 @@ test "Undo and Redo agree with two plain lists of sheets" (steps: Steps) {
 
 // A study begins far to the right of the place where `carry_out` dabs.
 fn has_study_on_it(sheet: Sheet) -> Bool {
-  any spot, grounds in sheet.stain { grounds > 0 and spot % sheet_width > 200 }
+  any spot, grounds in all_grounds(sheet) { grounds > 0 and spot % sheet_width > 200 }
 }
 
 type Browsing = List<Step> where it.size <= 8

@@ -24,6 +24,8 @@ view Page() {
       <p class="hint">
         if easel.status.study is some(study) {
           "Now pouring: {study.label}. Touch the paper to take over, or start a fresh sheet."
+        } else if easel.has_paused_itself {
+          "Paused, because your painting was still wet when you left it. Choose Room air to let it dry."
         } else {
           {hint(easel.brush.tool, easel.brush.liquid)}
         }

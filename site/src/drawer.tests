@@ -1,8 +1,8 @@
-import test_tabs { BrowserTab, css, open_tab, wait }
+import test_tabs { BrowserTab, becomes_true, css, open_tab, wait }
 import ./cells { sheet_width }
-import ./helpers { all_grounds }
+import ./helpers { all_grounds, first_form_file }
 import ./sheet_file
-import ./sketcher { aim, dab, dries_within, figures, is_bare, open_cafe, paleness, settle }
+import ./sketcher { aim, dab, dries_within, figures, is_bare, open_cafe, paleness, reload, settle }
 
 with test_tabs
 
@@ -17,13 +17,20 @@ test "a painting is still there after a reload, and so is a fresh sheet" {
   tab.reload()
   wait(500ms)
   expect List.filled_by(12, x => paleness(tab, 260 + 4 * x, 200)) == line
-  expect figures(tab) == ["0", "0.0 ml", "100%"]
+  expect figures(tab) == ["0", "0.0 ml", "100%"] and tab.is_checked("Room air")
 
   tab.click("Fresh sheet")
   wait(300ms)
   tab.reload()
   wait(500ms)
   expect figures(tab) == ["0", "0.0 ml", "–"]
+}
+
+fn saved_picture(tab: BrowserTab) -> List<u8> {
+  count = tab.downloads().size
+  tab.click("Save picture")
+  expect becomes_true(5s, () => tab.downloads().size > count)
+  tab.downloads()[count].body
 }
 
 // How pale the paper is at each spot of row 400, from `left` to 160 spots further on.
@@ -54,11 +61,16 @@ test "two spills that were wet at a reload are still wet, and go on to make thei
   tab.type("Size", "8")
   for x in [300, 700] { dab(tab, x, 400) }
   wait(300ms)
+  (poured, picture) = (figures(tab), saved_picture(tab))
   tab.reload()
-  wait(500ms)
-  expect figures(tab)[0] == "2"
+  wait(2s)
+  expect figures(tab)[0] == "2" and figures(tab) == poured
+  expect tab.is_checked("Paused") and tab.has_text(css(".hint"), "still wet")
+  is_same = saved_picture(tab) == picture
+  expect is_same
 
   tab.click("Room air")
+  expect tab.has_text(css(".hint"), "Hold to spread")
   expect dries_within(tab, 60s)
   for left in [220, 620] {
     line = line_from(tab, left)
@@ -66,6 +78,35 @@ test "two spills that were wet at a reload are still wet, and go on to make thei
     expect line[darkest] < 60 and (darkest < 30 or darkest > 130)
     expect count_dark_lines(line) >= 6
   }
+}
+
+test "the line under the paper explains the pause until the air changes" {
+  set_time_limit(2m)
+  tab = open_cafe()
+  dab(tab, 300, 200)
+  reload(tab)
+  dab(tab, 700, 200)
+  expect tab.is_checked("Paused") and tab.has_text(css(".hint"), "still wet")
+  if each(false, true) {
+    tab.press("p")
+  } else {
+    for target in ["Watch", "Night owl", "Undo"] { tab.click(target) }
+  }
+
+  expect tab.is_checked("Room air")
+  tab.click("Paused")
+  settle()
+  expect tab.has_text(css(".hint"), "Hold to spread")
+}
+
+test "a painting that an earlier page kept opens dry, on Room air, with no notice" {
+  set_time_limit(2m)
+  tab = open_cafe()
+  tab.store_file(key, first_form_file(spot => if spot / sheet_width < 300 { 750 } else { 0 }))
+  reload(tab)
+  expect figures(tab) == ["0", "0.0 ml", "100%"] and tab.is_checked("Room air")
+  expect paleness(tab, 500, 290) < 140 and is_bare(tab, 500, 310)
+  expect tab.count(css(".toast")) == 0 and tab.has_text(css(".hint"), "Hold to spread")
 }
 
 test "what Undo took back stays gone after a reload" {

@@ -18,18 +18,25 @@ pub var brush = Brush { tool: :spill, liquid: :filter, size: 4 }
 pub var air = Air.room
 pub var status = Status {}
 
+// Whether the page paused by itself, because the painting came back wet.
+pub var has_paused_itself = false
+
 // The studio belongs to the frame loop, so handlers leave their commands for it here.
 var commands: List<Command> = []
 
 pub fn choose_tool(tool: Tool) { @brush.tool = tool }
 pub fn choose_liquid(liquid: Liquid) { @brush.liquid = liquid }
 pub fn choose_size(size: Int) { @brush.size = size.clamp(1, 10) }
-pub fn choose_air(chosen: Air) { @air = chosen }
+
+pub fn choose_air(chosen: Air) {
+  @air = chosen
+  @has_paused_itself = false
+}
 
 pub fn send(command: Command) { @commands.push(command) }
 
 pub fn watch(study: Study) {
-  if @air == :paused { @air = :room }
+  if @air == :paused { choose_air(:room) }
   send(:watch(study))
 }
 
@@ -40,6 +47,7 @@ pub fn run(canvas: HTMLCanvasElement) {
   canvas.on_contextrestored(_ => send(:draw_again))
   kept = await drawer.fetch()
   var state = studio.open(kept, Random.below(1_000_000_000))
+  pause_if_wet(state)
   draw(edit state, pen)
   var last_frame = await Window.next_frame(), owed_ticks = 0.0, kept_at = last_frame
   loop {
@@ -60,6 +68,12 @@ pub fn run(canvas: HTMLCanvasElement) {
 
     draw(edit state, pen)
   }
+}
+
+fn pause_if_wet(state: Studio) {
+  if studio.is_at_rest(state, :room) { return }
+  @air = :paused
+  @has_paused_itself = true
 }
 
 // Returns none if the tab is hidden or shown first. A hidden tab gets no frames, and may be closed.

@@ -12,6 +12,13 @@ pub fn open_cafe() -> BrowserTab {
   tab
 }
 
+// Lets the page keep what it has, and opens it again.
+pub fn reload(tab: BrowserTab) {
+  wait(300ms)
+  tab.reload()
+  wait(500ms)
+}
+
 // Waits for the page to act on what has been done.
 pub fn settle() { wait(110ms) }
 

@@ -193,6 +193,27 @@ test "undoing a touch of a study goes back to keeping the painting from before i
   expect pack(edit studio) == painting
 }
 
+test "a dumbbell that's reopened once it has parted dries on as if it had never been closed" {
+  set_time_limit(2m)
+  var studio = blank_studio(1)
+  for x in [200, 400] { drag(edit studio, Brush { tool: :spill, liquid: :filter, size: 4 }, [x]) }
+  drag(edit studio, Brush { tool: :spoon, liquid: :weak, size: 2 }, [200, 300, 400])
+  while studio.board.sheet.puddles.size == 1 { tick(edit studio, :room) }
+
+  var reopened = open(pack(edit studio), 2)
+  expect reopened.board.sheet.puddles.count(it => it.edge is :slipping(_, _)) >= 2
+  reopened.rng = copy studio.rng
+  loop {
+    is_same = reopened.board.sheet == studio.board.sheet
+    expect is_same
+    if is_at_rest(reopened, :room) { break }
+    tick(edit studio, :dryer)
+    tick(edit reopened, :dryer)
+  }
+
+  expect reopened.board.sheet.stain.sum() == studio.board.sheet.grounds_poured
+}
+
 test "drawing again gives the whole picture, and isn't a change to keep" {
   var studio = open(sheet_file.encode(Sheet()), 1)
   whole = redraw(edit studio)

@@ -315,3 +315,14 @@ test "nothing short of changing its painting lets an old tab replace a newer one
   is_replaced = tab.stored_file(key) != newer
   expect is_replaced
 }
+
+test "the rings that a reopened painting goes on to make are kept" {
+  set_time_limit(2m)
+  tab = open_cafe()
+  dab(tab, 300, 200)
+  reload(tab)
+  tab.click("Hair dryer")
+  expect dries_within(tab, 5s)
+  reload(tab)
+  expect figures(tab) == ["0", "0.0 ml", "100%"]
+}

@@ -326,3 +326,27 @@ test "the rings that a reopened painting goes on to make are kept" {
   reload(tab)
   expect figures(tab) == ["0", "0.0 ml", "100%"]
 }
+
+type Rival = nobody | first_tab | new_tab
+
+test "a reopened painting's drying is kept just if nobody has painted since it opened" {
+  set_time_limit(4m)
+  rival = Rival.all[each(0..Rival.all.size)]
+  first = open_cafe()
+  first.click("Paused")
+  dab(first, 300, 200)
+  wait(300ms)
+  second = open_tab("/")
+  second.set_frame_rate(10)
+  wait(400ms)
+  match rival {
+    :nobody => {}
+    :first_tab => dab(first, 700, 200)
+    :new_tab => paint_in_another_tab()
+  }
+
+  second.click("Hair dryer")
+  expect dries_within(second, 5s)
+  reload(second)
+  expect figures(second)[0] == if rival == :nobody { "0" } else { "2" }
+}

@@ -18,7 +18,7 @@ It's written in Stet, whose pages are experimental, and has been tried only in C
 - **Watch** plays one of three studies, which come out differently each time. A first visit opens on one, and touching the paper takes it over.
 - **Undo** goes back up to 12 steps, including a fresh sheet or a study. It returns to the moment before that step, so what was wet then dries again.
 - **Save picture** downloads a PNG.
-- The browser keeps one painting, from whichever tab you changed it in last. It's kept after each stroke, when it stops changing, when its tab is hidden, and otherwise every five seconds. So a reload in mid-drying may go back that far.
+- The browser keeps one painting, from whichever tab you painted in last. Its drying is kept too, by any tab that has it, until you paint in another. It's kept after each stroke, when it stops changing, when its tab is hidden, and otherwise every five seconds. So a reload in mid-drying may go back that far.
 - Wet coffee comes back wet, just as it was, and nothing dries between visits. A wet painting opens on Paused, and the line under the paper says why until the air changes. A dry one opens on Room air. Paintings from before the page kept puddles open dry.
 - A study replaces the kept painting only once you touch its paper, and undoing that touch puts the painting back.
 

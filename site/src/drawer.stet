@@ -3,9 +3,10 @@ import widgets/toasts
 
 const key = "painting"
 
-// All tabs share the drawer. This key has the name of the one that was last painted in.
-const painter_key = "painter"
-var tab_name = "{Random.below(1_000_000_000)}"
+// All tabs share the drawer, and an edit in any of them puts a new mark under this key. `mark` is
+// the one that goes with this tab's painting.
+const mark_key = "painter"
+var mark: Text? = none
 
 // If the last painting couldn't be fetched, it may still be there, so it isn't written over.
 var may_write = false
@@ -13,6 +14,7 @@ var has_warned = false
 
 // Returns no bytes if there's no painting.
 pub fn fetch() -> List<u8> {
+  @mark = Storage.get(:local, mark_key)
   bytes: List<u8>? = match await Storage.get_file(key) {
     :found(file) => await Files.read_bytes(file)
     :missing => some([])
@@ -23,13 +25,17 @@ pub fn fetch() -> List<u8> {
   bytes else []
 }
 
-// A sheet that has only dried doesn't replace a painting that another tab has kept since.
+// A sheet that has only dried doesn't replace a painting that another tab has edited since.
 pub action keep(bytes: List<u8>, is_edited: Bool) {
   queue if running
 
   if is_edited {
-    if @may_write { _ = Storage.set(:local, painter_key, @tab_name) }
-  } else if Storage.get(:local, painter_key) is some(painter) and painter != @tab_name {
+    if @may_write {
+      _ = Storage.set(:local, mark_key, "{Random.below(1_000_000_000)}")
+    }
+
+    @mark = Storage.get(:local, mark_key)
+  } else if Storage.get(:local, mark_key) is some(latest) and @mark != latest {
     return
   }
 

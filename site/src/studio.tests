@@ -1,7 +1,9 @@
+import bytes
 import ./blot { Point }
-import ./cells { sheet_width }
+import ./cells { Cell, sheet_width, spot_count }
 import ./gesture { Brush }
 import ./helpers { all_grounds }
+import ./puddle { Puddle }
 
 fn blank_studio(seed: Int) -> Studio {
   Studio { board: Board { sheet: Sheet() }, picture: Picture(), rng: random.new(seed) }
@@ -196,7 +198,10 @@ test "undoing a touch of a study goes back to keeping the painting from before i
 test "a dumbbell that's reopened once it has parted dries on as if it had never been closed" {
   set_time_limit(2m)
   var studio = blank_studio(1)
-  for x in [200, 400] { drag(edit studio, Brush { tool: :spill, liquid: :filter, size: 4 }, [x]) }
+  for x in [200, 400] {
+    drag(edit studio, Brush { tool: :spill, liquid: :filter, size: 4 }, [x])
+  }
+
   drag(edit studio, Brush { tool: :spoon, liquid: :weak, size: 2 }, [200, 300, 400])
   while studio.board.sheet.puddles.size == 1 { tick(edit studio, :room) }
 
@@ -220,4 +225,32 @@ test "drawing again gives the whole picture, and isn't a change to keep" {
   expect redraw(edit studio).is_empty()
   obey(edit studio, :draw_again)
   expect redraw(edit studio) == whole and unkept(studio) == :nothing
+}
+
+// A studio whose sheet is wet all over, and has been measured, with a heavy stain underneath.
+fn flooded_studio() -> Studio {
+  cells = List.filled_by(spot_count, spot => {
+    Cell {
+      x: spot % sheet_width,
+      y: spot / sheet_width,
+      grounds: 99_000,
+      depth: 700_000,
+      pull: 900,
+    }
+  })
+
+  puddle = Puddle { cells, water: 1000 * spot_count, edge: :holding(500) }
+  sheet = Sheet.restored(List.filled(spot_count, 99_000), [puddle], 0) else panic("it's one pool")
+  Studio { board: Board { sheet }, picture: Picture(), rng: random.new(1) }
+}
+
+test "no step of Undo takes over 30 MB, whatever is done to a flooded sheet" {
+  set_time_limit(4m)
+  steps: List<Step> = each([:dab, :dab], [:watch, :watch], [:dab, :watch, :undo], [:fresh_sheet])
+  var studio = flooded_studio(), count = 0
+  for step in steps {
+    carry_out(edit studio, step)
+    if step != :undo { count += 1 }
+    expect bytes.memory_size(studio.history) is some(size) and size <= 30_000_000 * count
+  }
 }

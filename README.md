@@ -16,7 +16,7 @@ It's written in Stet, whose pages are experimental, and has been tried only in C
 - Pour into a wet puddle to change the rings that it has yet to make, or over a dry one to lift some of its grounds. Water lifts the most.
 - **Paused** and **Hair dryer** stop and hurry the drying. **Tips and keys** has the shortcuts, and how to paint from the keyboard.
 - **Watch** plays one of three studies, which come out differently each time. A first visit opens on one, and touching the paper takes it over.
-- **Undo** goes back up to 12 steps, including a fresh sheet or a study. It returns to the moment before that step, so what was wet then dries again.
+- **Undo** goes back up to 12 steps, including a fresh sheet or a study. It returns to the moment before that step, so what was wet then dries again. The limit is 12 steps however wet the sheet is, since each is packed. One takes 1 to 4 MB if it's dry, and under 30 MB if it's flooded.
 - **Save picture** downloads a PNG.
 - The browser keeps one painting, from whichever tab you painted in last. Its drying is kept too, by any tab that has it, until you paint in another. It's kept after each stroke, when it stops changing, when its tab is hidden, and otherwise every five seconds. So a reload in mid-drying may go back that far.
 - Wet coffee comes back wet, just as it was, and nothing dries between visits. A wet painting opens on Paused, and the line under the paper says why until the air changes. A dry one opens on Room air. Paintings from before the page kept puddles open dry.

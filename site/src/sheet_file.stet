@@ -33,10 +33,15 @@ pub fn decode(file: [u8]) -> Sheet? {
 
   contents = try read(file)
   if contents.stain.size != spot_count or not contents.is_within_limits() { return none }
-  Contents { stain, puddles, evaporated } = take contents
-  sheet = try Sheet.restored(stain, puddles, evaporated)
+  sheet = try contents.into_sheet()
   is_sound = are_separate_pools(sheet.puddles) and sheet.puddles.all(it => is_possible(it.edge))
   if is_sound { sheet } else { none }
+}
+
+// Undoes `encode`. A file that has come from the browser needs `decode` instead.
+pub fn unpack(file: [u8]) -> Sheet {
+  contents = read(file) else panic("`encode` wrote it")
+  contents.into_sheet() else panic("it was a sheet")
 }
 
 fn read(file: [u8]) -> Contents? {
@@ -47,6 +52,11 @@ fn read(file: [u8]) -> Contents? {
   for _ in 0..spot_count { stain.push(try Int.of(try leb128.read(body, edit at))) }
 
   if at == body.size { Contents { stain } } else { none }
+}
+
+fn Contents.into_sheet(take self) -> Sheet? {
+  Contents { stain, puddles, evaporated } = take self
+  Sheet.restored(stain, puddles, evaporated)
 }
 
 fn Contents.is_within_limits(self) -> Bool {

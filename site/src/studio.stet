@@ -2,7 +2,7 @@
 // only a handle to the Studio.
 import random { Rng }
 import extra/undo { History }
-import ./board { Board }
+import ./board { Board, Snapshot }
 import ./gesture { Gesture, Motion }
 import ./picture { Patch, Picture }
 import ./reading { Reading }
@@ -15,7 +15,7 @@ import ./studies { Study }
 pub const ticks_a_second = 30
 const head_start = 4 * ticks_a_second
 
-// Each step keeps a whole sheet, which is about 8 MB when it's dry.
+// Each step keeps a packed sheet, of 1 to 4 MB when it's dry and up to 21 MB when it's flooded.
 const undo_steps = 12
 
 // `pace` is how many times the sheet dries in each tick.
@@ -43,7 +43,7 @@ pub unique type Studio {
   board: Board,
   picture: Picture,
   rng: Rng,
-  history: History<Board> = History<Board>.new(max_steps: undo_steps),
+  history: History<Snapshot> = History<Snapshot>.new(max_steps: undo_steps),
   gesture: Gesture? = none,
   demonstration: Demonstration? = none,
   has_changed: Bool = true,  // Since it was last drawn.
@@ -83,17 +83,18 @@ export fn obey(edit studio: Studio, command: Command) {
   match command {
     :hand(:press(brush, point)) => {
       studio.demonstration = none
-      studio.history.record(studio.board)
+      studio.history.record(Snapshot.of(studio.board))
       studio.board.set_aside = none
       studio.follow(:press(brush, point))
     }
     :hand(motion) => if studio.demonstration is none { studio.follow(motion) }
-    :undo => studio.retrace((edit history, edit board) => history.undo(edit board))
-    :redo => studio.retrace((edit history, edit board) => history.redo(edit board))
+    :undo => studio.retrace((edit history, edit now) => history.undo(edit now))
+    :redo => studio.retrace((edit history, edit now) => history.redo(edit now))
     :fresh_sheet => studio.take_fresh_sheet()
     :watch(study) => {
-      for_study = Board { sheet: Sheet(), set_aside: studio.board.pack() }
-      studio.history.record(replace(edit studio.board, for_study))
+      before = Snapshot.of(studio.board)
+      studio.board = Board { sheet: Sheet(), set_aside: before.painting() }
+      studio.history.record(before)
       studio.show_other_sheet()
       studio.demonstration = Demonstration { study, score: study.score() }
     }
@@ -132,18 +133,22 @@ export fn redraw(edit studio: Studio) -> List<Patch> {
   studio.picture.update(studio.board.sheet)
 }
 
-fn Studio.retrace(edit self, step: fn(edit History<Board>, edit Board) -> Bool) {
-  before = @board.pack()
-  if step(edit @history, edit @board) { @show_other_sheet() }
+fn Studio.retrace(edit self, step: fn(edit History<Snapshot>, edit Snapshot) -> Bool) {
+  var snapshot = Snapshot.of(@board)
+  before = snapshot.painting()
+  if not step(edit @history, edit snapshot) { return }
+  @board = snapshot.unpack()
+  @show_other_sheet()
 
   // A step into a study, or out of one, leaves the sketcher's own painting as it was.
-  if @board.pack() != before { @unkept = :edits }
+  if snapshot.painting() != before { @unkept = :edits }
 }
 
 fn Studio.take_fresh_sheet(edit self) {
   is_fresh = @board.is_sketchers_own() and Reading.of(@board.sheet).is_blank()
   if not is_fresh {
-    @history.record(replace(edit @board, Board { sheet: Sheet() }))
+    @history.record(Snapshot.of(@board))
+    @board = Board { sheet: Sheet() }
     @note_change(:edits)
   }
 

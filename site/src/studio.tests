@@ -209,8 +209,7 @@ test "a dumbbell that's reopened once it has parted dries on as if it had never 
   expect reopened.board.sheet.puddles.count(it => it.edge is :slipping(_, _)) >= 2
   reopened.rng = copy studio.rng
   loop {
-    is_same = reopened.board.sheet == studio.board.sheet
-    expect is_same
+    expect shows(reopened, studio.board.sheet)
     if is_at_rest(reopened, :room) { break }
     tick(edit studio, :dryer)
     tick(edit reopened, :dryer)
@@ -254,3 +253,29 @@ test "no step of Undo takes over 30 MB, whatever is done to a flooded sheet" {
     expect bytes.memory_size(studio.history) is some(size) and size <= 30_000_000 * count
   }
 }
+
+test "dabs on a flood or on a fresh sheet are undone and redone exactly, and reopen wet" {
+  set_time_limit(4m)
+  (is_flooded, undos) = each((true, 3), (false, 12))
+  var studio = if is_flooded { flooded_studio() } else { blank_studio(1) }, moments = List<Sheet>()
+  for dab in 1..=12 {
+    if dab > 12 - undos { moments.push(studio.board.sheet) }
+    drag(edit studio, Brush { tool: :spill, liquid: :filter, size: 2 }, [80 * dab])
+  }
+
+  moments.push(studio.board.sheet)
+  for moment in reverse moments[..undos] {
+    obey(edit studio, :undo)
+    expect shows(studio, moment)
+  }
+
+  for moment in moments[1..] {
+    obey(edit studio, :redo)
+    expect shows(studio, moment)
+  }
+
+  expect shows(open(pack(edit studio), 2), moments[undos])
+}
+
+// A failing `==` would print both sheets.
+fn shows(studio: Studio, sheet: Sheet) -> Bool { studio.board.sheet == sheet }

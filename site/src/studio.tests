@@ -279,3 +279,21 @@ test "dabs on a flood or on a fresh sheet are undone and redone exactly, and reo
 
 // A failing `==` would print both sheets.
 fn shows(studio: Studio, sheet: Sheet) -> Bool { studio.board.sheet == sheet }
+
+test "nothing that's done during a study changes the painting that it hides" (
+  is_dry: Bool,
+  steps: Browsing,
+) {
+  set_time_limit(3m)
+  var studio = blank_studio(1)
+  carry_out(edit studio, :dab)
+  while is_dry and not is_at_rest(studio, :room) { tick(edit studio, :room) }
+
+  painting = pack(edit studio)
+  for step in steps {
+    if studio.board.is_sketchers_own() { carry_out(edit studio, :watch) }
+    carry_out(edit studio, step)
+    is_untouched = unkept(studio) == :nothing and pack(edit studio) == painting
+    expect is_untouched
+  }
+}

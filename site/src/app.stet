@@ -6,6 +6,7 @@ import ./easel
 import ./gesture { Tool }
 import ./keys
 import ./paper { Paper }
+import ./question { Question }
 import ./splash { Liquid }
 
 const config = site.Config { wasm: ["site/src/studio"] }
@@ -32,6 +33,7 @@ view Page() {
       </p>
     </div>
     <Controls/>
+    if easel.status.is_asking { <Question/> }
     <toasts.ToastList/>
   </main>
 }

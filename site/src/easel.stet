@@ -55,7 +55,8 @@ pub fn run(canvas: HTMLCanvasElement) {
     now = frame else last_frame
     owed_ticks += min((now - last_frame) / tick_ms, most_ticks_a_frame)
     last_frame = now
-    ends_edit = @commands.any(command => command is :hand(:lift) | :undo | :redo)
+    ends_edit =
+      @commands.any(command => command is :hand(:lift) | :undo | :redo | :answer(:replace))
     advance(edit state, edit owed_ticks)
 
     // A wet sheet changes in every tick, which is too often to keep it.
@@ -89,7 +90,10 @@ fn frame_unless_hidden() -> F64? {
 
 fn advance(edit state: Studio, edit owed_ticks: F64) {
   if not @commands.is_empty() {
-    for command in replace(edit @commands, []) { studio.obey(edit state, command) }
+    for command in replace(edit @commands, []) {
+      studio.obey(edit state, command)
+      if command is :answer(:go_back) { pause_if_wet(state) }
+    }
   }
 
   deadline = Clock.monotonic() + time_for_ticks

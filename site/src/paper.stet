@@ -41,6 +41,13 @@ task lift_on_leaving {
   }
 }
 
+// Nor need one that's let go while a dialog covers the paper.
+task lift_on_question {
+  run while easel.status.is_asking
+
+  if @pouring is some(hand) { lift(hand) }
+}
+
 pub view Paper() {
   <div class="paper">
     <canvas
@@ -56,6 +63,8 @@ pub view Paper() {
       on.pointerup={lift(:pointer(event.id))}
       on.pointercancel={lift(:pointer(event.id))}
       on.pointerleave={if @pouring is none { @aim = none }}
+      // A tap ends in a click, which would go to any dialog that its press has brought up.
+      on.touchend={event.prevent_default()}
       on.contextmenu={if @pouring is not none { event.prevent_default() }}
       on.keydown={use_key(event)}
       on.keyup={if event.key == " " { lift(:keyboard) }}

@@ -1,5 +1,5 @@
-import test_tabs { BrowserTab, wait }
-import ./sketcher { dab, figures, is_bare, open_cafe, reload }
+import test_tabs { BrowserTab, css, wait }
+import ./sketcher { aim, dab, figures, is_bare, open_cafe, reload, settle }
 
 with test_tabs
 
@@ -20,4 +20,114 @@ test "one touch of a study, or Fresh sheet, doesn't lose the painting behind it"
   if each(true, false) { dab(tab, 1000, 100) } else { tab.click("Fresh sheet") }
   reload(tab)
   expect figures(tab)[0] == "1" and not is_bare(tab, 100, 600) and is_bare(tab, 520, 545)
+}
+
+fn is_asking(tab: BrowserTab) -> Bool {
+  settle()
+  tab.is_visible("Replace your painting?")
+}
+
+fn shows_wet_spill(tab: BrowserTab) -> Bool {
+  figures(tab) is ["1", "0.4 ml" | "0.5 ml", "0%"]
+    and not is_bare(tab, 100, 600)
+    and is_bare(tab, 520, 545)
+}
+
+test "a press on the study asks and pours nothing, and Escape changes nothing" {
+  set_time_limit(2m)
+  tab = hide_a_spill()
+  dab(tab, 1000, 100)
+  expect is_asking(tab) and is_bare(tab, 1000, 100)
+  tab.press("escape")
+  expect not is_asking(tab) and tab.has_text(css(".hint"), "Now pouring: Night owl")
+  dab(tab, 1000, 100)
+  expect is_asking(tab)
+  tab.press("escape")
+  reload(tab)
+  expect shows_wet_spill(tab)
+}
+
+test "Go back to it shows the wet spill, on Paused, as one step of Undo" {
+  set_time_limit(3m)
+  tab = hide_a_spill()
+  if each(true, false) { dab(tab, 1000, 100) } else { tab.click("Fresh sheet") }
+  expect is_asking(tab)
+  tab.click("Go back to it")
+  wait(2s)
+  expect not is_asking(tab) and shows_wet_spill(tab)
+  expect tab.is_checked("Paused") and tab.has_text(css(".hint"), "still wet")
+  tab.click("Undo")
+  settle()
+  expect is_bare(tab, 100, 600) and not is_bare(tab, 520, 545)
+}
+
+test "Replace it stops the study and keeps it, and the next press pours" {
+  set_time_limit(2m)
+  tab = hide_a_spill()
+  aim(tab, 1000, 100)
+  tab.pointer_down()
+  expect is_asking(tab)
+  tab.pointer_up()
+  tab.click("Replace it")
+  expect not is_asking(tab) and tab.has_text(css(".hint"), "Hold to spread")
+  dab(tab, 1000, 700)
+  expect not is_asking(tab)
+  reload(tab)
+  expect not is_bare(tab, 520, 545) and not is_bare(tab, 1000, 700)
+  expect is_bare(tab, 100, 600) and is_bare(tab, 1000, 100)
+}
+
+test "Replace it is kept at once, and Undo puts the spill back" {
+  set_time_limit(3m)
+  tab = hide_a_spill()
+  dab(tab, 1000, 100)
+  tab.click("Replace it")
+  settle()
+  is_undone = each(false, true)
+  if is_undone { tab.click("Undo") }
+  reload(tab)
+  expect if is_undone { shows_wet_spill(tab) } else { not is_bare(tab, 520, 545) }
+}
+
+test "Fresh sheet asks during a study, but not about a painting that's in view" {
+  set_time_limit(2m)
+  tab = hide_a_spill()
+  tab.click("Fresh sheet")
+  expect is_asking(tab)
+  tab.click("Replace it")
+  reload(tab)
+  expect figures(tab) == ["0", "0.0 ml", "–"]
+  dab(tab, 100, 600)
+  tab.click("Fresh sheet")
+  expect not is_asking(tab) and figures(tab) == ["0", "0.0 ml", "–"]
+}
+
+test "a key that's held until the question is up doesn't answer it" {
+  set_time_limit(3m)
+  tab = hide_a_spill()
+  (target, key) = each((css("canvas"), "space"), ("Fresh sheet", "enter"))
+  tab.focus(target)
+  tab.key_down(key)
+  expect is_asking(tab)
+  tab.key_repeat(key)
+  tab.key_up(key)
+  expect is_asking(tab)
+}
+
+test "a finger that lifts over Replace it hasn't chosen it, and can paint afterward" {
+  set_time_limit(2m)
+  tab = hide_a_spill()
+  tab.click("Fresh sheet")
+  expect is_asking(tab)
+  (button, paper) = (tab.bounding_box("Replace it"), tab.bounding_box(css("canvas")))
+  tab.press("escape")
+  settle()
+  tab.finger_down(css("canvas"), button.x - paper.x + 10.0, button.y - paper.y + 10.0)
+  expect is_asking(tab)
+  tab.finger_up()
+  expect is_asking(tab)
+  tab.tap("Replace it")
+  settle()
+  dab(tab, 1000, 700)
+  expect not is_bare(tab, 1000, 700)
 }

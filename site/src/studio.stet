@@ -2,7 +2,7 @@
 // only a handle to the Studio.
 import random { Rng }
 import extra/undo { History }
-import ./board { Board, Snapshot }
+import ./board { Board, SetAside, Snapshot }
 import ./gesture { Gesture, Motion }
 import ./picture { Patch, Picture }
 import ./reading { Reading }
@@ -25,13 +25,25 @@ pub table Air | label: Str   | pace: Int {
   dryer       | "Hair dryer" | 4
 }
 
-pub type Command = hand(Motion) | undo | redo | fresh_sheet | watch(Study) | draw_again
+pub type Command =
+  | hand(Motion)
+  | undo
+  | redo
+  | fresh_sheet
+  | watch(Study)
+  | answer(Answer)
+  | draw_again
+
+// What would replace the painting behind a study, and so waits for the sketcher's Answer.
+type Replacement = study | fresh_sheet
+pub type Answer = replace | go_back | neither
 
 pub data Status {
   reading: Reading = Reading {},
   can_undo: Bool = false,
   can_redo: Bool = false,
   study: Study? = none,  // The one that's being poured now.
+  is_asking: Bool = false,
 }
 
 // The most that has happened to the sketcher's own painting since it was last packed.
@@ -46,6 +58,7 @@ pub unique type Studio {
   history: History<Snapshot> = History<Snapshot>.new(max_steps: undo_steps),
   gesture: Gesture? = none,
   demonstration: Demonstration? = none,
+  question: Replacement? = none,
   has_changed: Bool = true,  // Since it was last drawn.
   unkept: Unkept = :nothing,
 }
@@ -58,7 +71,7 @@ export fn open(kept: [u8], seed: Int) -> Studio {
     studio.board.sheet = sheet
   } else {
     obey(edit studio, :watch(:poppies))
-    studio.board.set_aside = copy kept
+    studio.board.set_aside = SetAside { file: kept, has_painting: false }
     studio.history.clear()
     for _ in 0..head_start { tick(edit studio, :room) }
   }
@@ -81,10 +94,11 @@ export fn is_at_rest(studio: Studio, air: Air) -> Bool {
 
 export fn obey(edit studio: Studio, command: Command) {
   match command {
+    :hand(:press(_, _)) if studio.board.hides_painting() => studio.question = :study
+    :fresh_sheet if studio.board.hides_painting() => studio.question = :fresh_sheet
+    :answer(answer) => if studio.question.take() is some(asked) { studio.settle(asked, answer) }
     :hand(:press(brush, point)) => {
-      studio.demonstration = none
-      studio.history.record(Snapshot.of(studio.board))
-      studio.board.set_aside = none
+      studio.take_over()
       studio.follow(:press(brush, point))
     }
     :hand(motion) => if studio.demonstration is none { studio.follow(motion) }
@@ -92,10 +106,7 @@ export fn obey(edit studio: Studio, command: Command) {
     :redo => studio.retrace((edit history, edit now) => history.redo(edit now))
     :fresh_sheet => studio.take_fresh_sheet()
     :watch(study) => {
-      before = Snapshot.of(studio.board)
-      studio.board = Board { sheet: Sheet(), set_aside: before.painting() }
-      studio.history.record(before)
-      studio.show_other_sheet()
+      studio.step_to(studio.board.for_study())
       studio.demonstration = Demonstration { study, score: study.score() }
     }
     :draw_again => studio.mark_all_stale()
@@ -124,6 +135,7 @@ export fn status_of(studio: Studio) -> Status {
     } else {
       none
     },
+    is_asking: studio.question is not none,
   }
 }
 
@@ -131,6 +143,23 @@ export fn status_of(studio: Studio) -> Status {
 export fn redraw(edit studio: Studio) -> List<Patch> {
   if not replace(edit studio.has_changed, false) { return [] }
   studio.picture.update(studio.board.sheet)
+}
+
+fn Studio.settle(edit self, asked: Replacement, answer: Answer) {
+  match (answer, asked) {
+    (:replace, :study) => @take_over()
+    (:replace, :fresh_sheet) => @take_fresh_sheet()
+    (:go_back, _) => @step_to(Board { sheet: sheet_file.unpack(@board.pack()) })
+    (:neither, _) => {}
+  }
+}
+
+// Begins a step of Undo in which the sheet is the sketcher's own, even if it was a study.
+fn Studio.take_over(edit self) {
+  @history.record(Snapshot.of(@board))
+  @gesture = none
+  @demonstration = none
+  if @board.set_aside.take() is not none { @note_change(:edits) }
 }
 
 fn Studio.retrace(edit self, step: fn(edit History<Snapshot>, edit Snapshot) -> Bool) {
@@ -146,17 +175,21 @@ fn Studio.retrace(edit self, step: fn(edit History<Snapshot>, edit Snapshot) -> 
 
 fn Studio.take_fresh_sheet(edit self) {
   is_fresh = @board.is_sketchers_own() and Reading.of(@board.sheet).is_blank()
-  if not is_fresh {
-    @history.record(Snapshot.of(@board))
-    @board = Board { sheet: Sheet() }
-    @note_change(:edits)
-  }
+  if is_fresh { return @show_other_sheet() }
+  @step_to(Board { sheet: Sheet() })
+  @note_change(:edits)
+}
 
+// Changes to another board, as one step of Undo.
+fn Studio.step_to(edit self, take board: Board) {
+  @history.record(Snapshot.of(@board))
+  @board = board
   @show_other_sheet()
 }
 
-// Neither a gesture nor a study carries over from one sheet to another.
+// No gesture, study or question carries over from one sheet to another.
 fn Studio.show_other_sheet(edit self) {
+  @question = none
   @gesture = none
   @demonstration = none
   @mark_all_stale()

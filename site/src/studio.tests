@@ -84,7 +84,7 @@ test "the smallest spill, led into a wide one by the spoon, parts from it and fi
   expect studio.board.sheet.puddles.any(it => it.cells.size > 5000)
 }
 
-type Step = dab | fresh_sheet | watch | wait | undo | redo
+type Step = dab | fresh_sheet | watch | wait | undo | redo | answer(Answer)
 type Steps = List<Step> where it.size <= 20
 
 fn carry_out(edit studio: Studio, step: Step) {
@@ -98,6 +98,7 @@ fn carry_out(edit studio: Studio, step: Step) {
     :wait => for _ in 0..10 { tick(edit studio, :room) }
     :undo => obey(edit studio, :undo)
     :redo => obey(edit studio, :redo)
+    :answer(answer) => obey(edit studio, :answer(answer))
   }
 }
 
@@ -106,6 +107,7 @@ test "Undo goes back 12 steps and no further, each to the very moment before it"
   for index in 0..14 {
     moments.push(studio.board.sheet)
     carry_out(edit studio, [Step.dab, :dab, :watch, :dab, :fresh_sheet][index % 5])
+    carry_out(edit studio, :answer(:replace))
     carry_out(edit studio, :wait)
   }
 
@@ -134,33 +136,63 @@ test "a study that's watched on a blank sheet can be undone, but the opening one
   expect not status_of(open([], 1)).can_undo
 }
 
-test "Undo and Redo agree with two plain lists of sheets" (steps: Steps) {
-  set_time_limit(3m)
-  var studio = blank_studio(1), past = List<Sheet>(), future = List<Sheet>()
-  for step in steps {
-    before = copy studio.board.sheet
+// `behind` is the sketcher's own sheet, if `shown` is a study.
+data Scene { shown: Sheet, behind: Sheet? = none }
+
+fn is_blank(sheet: Sheet) -> Bool { sheet.puddles.is_empty() and sheet.grounds_poured == 0 }
+
+test "Undo, Redo and the question agree with two plain lists of sheets" (
+  is_hidden: Bool,
+  steps: Steps,
+) {
+  set_time_limit(5m)
+  var studio = blank_studio(1), past = List<Scene>(), future = List<Scene>()
+  var now = Scene { shown: Sheet() }, asked: Step? = none
+  opening: List<Step> = if is_hidden { [:dab, :watch, :dab] } else { [] }
+  for step in opening + steps {
     carry_out(edit studio, step)
+    must_ask = now.behind is some(painting) and not is_blank(painting)
+
+    // The model leaves pouring and drying to the studio.
+    poured = studio.board.sheet
+    var next: Scene? = none
     match step {
-      :wait => {}
-      :fresh_sheet if before.puddles.is_empty() and before.grounds_poured == 0 => {}
-      :dab | :fresh_sheet | :watch => {
-        past.push(before)
-        if past.size > 12 { past.remove(0) }
-        future.clear()
+      :wait => now.shown = poured
+      :dab | :fresh_sheet if must_ask => asked = step
+      :dab => next = Scene { shown: poured }
+      :fresh_sheet => if now.behind is not none or not is_blank(now.shown) {
+        next = Scene { shown: Sheet() }
       }
-      :undo => {
-        if not past.is_empty() { future.push(before) }
-        expect studio.board.sheet == (past.pop() else before)
+      :watch => next = Scene { shown: poured, behind: now.behind else now.shown }
+      :answer(answer) => match (answer, asked.take()) {
+        (:neither, _) | (_, none) => {}
+        (:replace, some(:dab)) => next = Scene { shown: now.shown }
+        (:replace, _) => next = Scene { shown: Sheet() }
+        (:go_back, _) => next = Scene { shown: now.behind else panic("it was asked about") }
       }
-      :redo => {
-        if not future.is_empty() { past.push(before) }
-        expect studio.board.sheet == (future.pop() else before)
+      :undo => if past.pop() is some(scene) {
+        future.push(replace(edit now, scene))
+        asked = none
+      }
+      :redo => if future.pop() is some(scene) {
+        past.push(replace(edit now, scene))
+        asked = none
       }
     }
 
+    if next is some(scene) {
+      past.push(replace(edit now, scene))
+      if past.size > 12 { past.remove(0) }
+      future.clear()
+      asked = none
+    }
+
     status = status_of(studio)
+    expect shows(studio, now.shown) and status.is_asking == (asked is not none)
     expect status.can_undo != past.is_empty() and status.can_redo != future.is_empty()
   }
+
+  expect shows(open(pack(edit studio), 1), now.behind else now.shown)
 }
 
 // A study begins far to the right of the place where `carry_out` dabs.
@@ -190,6 +222,7 @@ test "undoing a touch of a study goes back to keeping the painting from before i
   painting = pack(edit studio)
   carry_out(edit studio, :watch)
   carry_out(edit studio, :dab)
+  carry_out(edit studio, :answer(:replace))
   expect pack(edit studio) != painting
   carry_out(edit studio, :undo)
   expect pack(edit studio) == painting
@@ -216,6 +249,33 @@ test "a dumbbell that's reopened once it has parted dries on as if it had never 
   }
 
   expect reopened.board.sheet.stain.sum() == studio.board.sheet.grounds_poured
+}
+
+test "a study that has finished asks too, but not if it hides no painting or a blank one" {
+  set_time_limit(2m)
+  behind = each(0..4)
+  stained = Sheet.stained(List.filled_by(spot_count, spot => Int(spot == 7)))
+  kept: List<List<u8>> = [[], [1], sheet_file.encode(Sheet()), sheet_file.encode(stained)]
+  var studio = open(kept[behind], 1)
+  carry_out(edit studio, :watch)
+  studio.demonstration = Demonstration { study: :poppies, score: Score() }
+  expect status_of(studio).study is none
+  carry_out(edit studio, each(Step.dab, :fresh_sheet))
+  expect status_of(studio).is_asking == (behind == 3)
+  expect studio.board.is_sketchers_own() == (behind != 3)
+}
+
+test "a study that's taken over in mid-stroke pours no more" {
+  var studio = blank_studio(1)
+  carry_out(edit studio, :dab)
+  carry_out(edit studio, :watch)
+  while studio.gesture is none { tick(edit studio, :room) }
+
+  carry_out(edit studio, :dab)
+  carry_out(edit studio, :answer(:replace))
+  poured = studio.board.sheet.water_poured
+  carry_out(edit studio, :wait)
+  expect studio.board.sheet.water_poured == poured
 }
 
 test "drawing again gives the whole picture, and isn't a change to keep" {
@@ -280,7 +340,7 @@ test "dabs on a flood or on a fresh sheet are undone and redone exactly, and reo
 // A failing `==` would print both sheets.
 fn shows(studio: Studio, sheet: Sheet) -> Bool { studio.board.sheet == sheet }
 
-test "nothing that's done during a study changes the painting that it hides" (
+test "short of Replace it, nothing in a study changes the painting that it hides" (
   is_dry: Bool,
   steps: Browsing,
 ) {
@@ -290,7 +350,7 @@ test "nothing that's done during a study changes the painting that it hides" (
   while is_dry and not is_at_rest(studio, :room) { tick(edit studio, :room) }
 
   painting = pack(edit studio)
-  for step in steps {
+  for step in steps.filter(it => it != :answer(:replace)) {
     if studio.board.is_sketchers_own() { carry_out(edit studio, :watch) }
     carry_out(edit studio, step)
     is_untouched = unkept(studio) == :nothing and pack(edit studio) == painting

@@ -1,0 +1,1 @@
+h2 { font-size: 1.6rem; font-weight: 400; outline: none }

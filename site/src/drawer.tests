@@ -1,6 +1,7 @@
 import test_tabs { BrowserTab, becomes_true, css, open_tab, wait }
 import ./cells { sheet_width }
 import ./helpers { all_grounds, first_form_file }
+import ./sheet { Sheet }
 import ./sheet_file
 import ./sketcher { aim, dab, dries_within, figures, is_bare, open_cafe, paleness, reload, settle }
 
@@ -158,6 +159,26 @@ test "a damaged painting doesn't stop the page" {
   wait(500ms)
   dab(tab, 100, 100)
   expect not is_bare(tab, 100, 100)
+}
+
+fn has_notice(tab: BrowserTab) -> Bool {
+  tab.count(css(".toast"), showing: "couldn't be read. Painting here will replace it") == 1
+}
+
+test "a kept file that's cut short gets a notice, which stays until it's closed" {
+  set_time_limit(2m)
+  tab = open_cafe()
+  file = sheet_file.encode(Sheet())
+  tab.store_file(key, file[..file.size / 2])
+  reload(tab)
+  expect tab.has_text(css(".hint"), "Now pouring: Poppies") and has_notice(tab)
+  tab.click("Paused")
+  tab.set_frame_rate(1)
+  wait(2m)
+  expect has_notice(tab)
+  tab.click("Dismiss")
+  wait(1s)
+  expect not has_notice(tab)
 }
 
 test "the sketcher is told once that storage is full" {

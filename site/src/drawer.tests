@@ -1,6 +1,7 @@
 import test_tabs { BrowserTab, becomes_true, css, open_tab, wait }
-import ./cells { sheet_width }
-import ./helpers { all_grounds, first_form_file }
+import ./cells { Cell, sheet_width }
+import ./helpers { all_grounds, file_with, first_form_file }
+import ./puddle { Puddle }
 import ./sheet { Sheet }
 import ./sheet_file
 import ./sketcher { aim, dab, dries_within, figures, is_bare, open_cafe, paleness, reload, settle }
@@ -179,6 +180,43 @@ test "a kept file that's cut short gets a notice, which stays until it's closed"
   tab.click("Dismiss")
   wait(1s)
   expect not has_notice(tab)
+}
+
+// Undoing the first touch of a first visit keeps an empty file, which stands for no painting.
+type Kept = nothing | empty | sound | cut_short | overlapping | later_form
+
+test "just the files that can't be read get the notice, and stay until they're painted over" {
+  set_time_limit(4m)
+  kept = Kept.all[each(0..Kept.all.size)]
+  drip = Puddle { cells: [Cell { x: 5, y: 5 }], water: 1000 }
+  file: List<u8>? = match kept {
+    :nothing => none
+    :empty => some([])
+    :sound => file_with([drip])
+    :cut_short => copy first_form_file(_ => 1)[..1000]
+    :overlapping => file_with([drip, drip])
+    :later_form => concat(["coffee rings 3\n"])
+  }
+
+  tab = open_tab("/")
+  tab.set_frame_rate(10)
+  if file is some(bytes) { tab.store_file(key, bytes) }
+  reload(tab)
+  expect has_notice(tab) == (kept is :cut_short | :overlapping | :later_form)
+  expect tab.has_text(css(".hint"), "Now pouring: Poppies") == (kept != :sound)
+  for target in ["Watch", "Night owl", "Undo", "Paused"] {
+    tab.click(target)
+    settle()
+  }
+
+  tab.hide()
+  tab.show()
+  is_untouched = kept == :sound or tab.stored_file(key)?.body == file
+  expect is_untouched
+
+  if kept == :overlapping { tab.click("Fresh sheet") } else { dab(tab, 60, 60) }
+  reload(tab)
+  expect not has_notice(tab) and is_bare(tab, 60, 60) == (kept == :overlapping)
 }
 
 test "the sketcher is told once that storage is full" {

@@ -1,6 +1,8 @@
+import bytes { Bytes }
 import leb128
 import ./cells { Cell, Units, sheet_height, sheet_width, spot_count }
 import ./picture { Patch, Picture }
+import ./puddle { Puddle }
 import ./sheet { Sheet }
 import ./splash { Drop, Liquid, Splash }
 
@@ -111,6 +113,14 @@ pub fn first_form_file(grounds_on: fn(Int) -> u64) -> List<u8> {
 
   file
 }
+
+// A file with these puddles, whether or not a sheet could have them, and one unit on each spot.
+pub fn file_with(take puddles: List<Puddle>, evaporated: Units = 0) -> List<u8> {
+  stain = List<Units>.filled(spot_count, 1)
+  concat(["coffee rings 2\n", bytes.encode(Forged { stain, puddles, evaporated })])
+}
+
+data Forged is Bytes { stain: List<Units>, puddles: List<Puddle>, evaporated: Units }
 
 pub fn paste(edit canvas: [u8], patches: [Patch]) {
   for patch in patches {

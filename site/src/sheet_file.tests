@@ -1,6 +1,6 @@
 import random
 import ./cells { Cell, Depth, Pull, full_pull, sheet_height, sheet_width }
-import ./helpers { first_form_file, square_splash }
+import ./helpers { file_with, first_form_file, square_splash }
 import ./reading { Reading }
 import ./splash { Liquid }
 
@@ -78,11 +78,6 @@ test "any file that's accepted can be shown, wetted and dried" {
 // A puddle along the sheet's top edge.
 fn row(left: Int, length: Int) -> Puddle {
   Puddle { cells: List.filled_by(length, x => Cell { x: left + x, y: 0, grounds: 9 }), water: 900 }
-}
-
-fn file_with(take puddles: List<Puddle>, evaporated: Units = 0) -> List<u8> {
-  stain = List<Units>.filled(spot_count, 1)
-  concat([heading, bytes.encode(Contents { stain, puddles, evaporated })])
 }
 
 test "a file whose puddles would break the sheet's rules is refused" {

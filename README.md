@@ -20,6 +20,8 @@ It's written in Stet, whose pages are experimental, and has been tried only in C
 - **Save picture** downloads a PNG.
 - The browser keeps one painting, from whichever tab you painted in last. Its drying is kept too, by any tab that has it, until you paint in another. It's kept after each stroke, when it stops changing, when its tab is hidden, and otherwise every five seconds. So a reload in mid-drying may go back that far.
 - Wet coffee comes back wet, just as it was, and nothing dries between visits. A wet painting opens on Paused, and the line under the paper says why until the air changes. A dry one opens on Room air. Paintings from before the page kept puddles open dry.
+- If the kept file can't be read, the page opens on Poppies, with a notice that stays until it's closed. The file is left alone until you paint or take a fresh sheet. One whose puddles overlap, touch or are in pieces can't be read, and an empty one stands for no painting.
+- If the browser won't hand the file over at all, it may still be sound. The notice then says that painting here won't replace it, or be kept.
 - While a study, playing or finished, hides a painting that isn't blank, a press on the paper or Fresh sheet only asks "Replace your painting?" **Replace it** takes the study over, or gives the fresh sheet. **Go back to it** shows the painting as it was set aside, on Paused if it's wet. Each is one step of Undo, and Escape changes nothing. Fresh sheet never asks about a painting that's in view.
 
 If much of the sheet is wet at once, or many long lines are, the page slows down and the coffee takes longer to dry.

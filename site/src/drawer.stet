@@ -22,6 +22,10 @@ pub fn fetch() -> List<u8> {
   }
 
   @may_write = bytes is not none
+  if not @may_write and @mark is not none {
+    warn("The kept painting couldn't be read just now. Painting here won't replace it, or be kept.")
+  }
+
   bytes else []
 }
 
@@ -42,12 +46,11 @@ pub action keep(bytes: List<u8>, is_edited: Bool) {
   file = Files.from_bytes(key, "application/octet-stream", bytes)
   is_kept = @may_write and await Storage.set_file(key, file)
   if not is_kept and not @has_warned {
-    toasts.show(
-      "This browser can't keep your painting. Save the picture before you leave.",
-      kind: :warning,
-      duration: 0s,
-    )
+    warn("This browser can't keep your painting. Save the picture before you leave.")
   }
 
   @has_warned = not is_kept
 }
+
+// The notice stays until it's closed.
+pub fn warn(text: Str) { toasts.show(text, kind: :warning, duration: 0s) }

@@ -47,6 +47,10 @@ pub fn run(canvas: HTMLCanvasElement) {
   canvas.on_contextrestored(_ => send(:draw_again))
   kept = await drawer.fetch()
   var state = studio.open(kept, Random.below(1_000_000_000))
+  if not kept.is_empty() and not studio.shows_own_painting(state) {
+    drawer.warn("The kept painting couldn't be read. Painting here will replace it.")
+  }
+
   pause_if_wet(state)
   draw(edit state, pen)
   var last_frame = await Window.next_frame(), owed_ticks = 0.0, kept_at = last_frame

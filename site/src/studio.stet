@@ -86,6 +86,8 @@ export fn pack(edit studio: Studio) -> List<u8> {
 
 export fn unkept(studio: Studio) -> Unkept { studio.unkept }
 
+export fn shows_own_painting(studio: Studio) -> Bool { studio.board.is_sketchers_own() }
+
 // Whether the sketcher's own painting will stay as it is until they do something.
 export fn is_at_rest(studio: Studio, air: Air) -> Bool {
   is_drying = air.pace > 0 and not studio.board.sheet.puddles.is_empty()

@@ -341,7 +341,7 @@ test "an old tab that goes on drying doesn't replace a newer painting" {
   expect not is_bare(tab, 700, 200)
 }
 
-type Idling = drying | empty_redo | study_undone | leaving
+type Idling = drying | empty_redo | study_undone | study_redone | leaving
 
 test "nothing short of changing its painting lets an old tab replace a newer one" {
   set_time_limit(4m)
@@ -358,6 +358,10 @@ test "nothing short of changing its painting lets an old tab replace a newer one
     :study_undone => for target in ["Watch", "Night owl", "Undo"] {
       tab.click(target)
       settle()
+    }
+    :study_redone => for target in ["Watch", "Night owl", "Undo", "Redo"] {
+      tab.click(target)
+      wait(500ms)
     }
     :leaving => {
       tab.hide()

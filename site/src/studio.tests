@@ -357,3 +357,18 @@ test "short of Replace it, nothing in a study changes the painting that it hides
     expect is_untouched
   }
 }
+
+test "going in and out of studies while the painting dries is never an edit" (steps: Browsing) {
+  set_time_limit(3m)
+  var studio = blank_studio(1)
+  carry_out(edit studio, :dab)
+  studio.history.clear()
+  _ = pack(edit studio)
+  opening: List<Step> = [:watch, :dab, :answer(:go_back), :wait]
+  for step in opening + steps {
+    is_edit =
+      step == :answer(:replace) or (step is :dab | :fresh_sheet and studio.board.is_sketchers_own())
+    if not is_edit { carry_out(edit studio, step) }
+    expect unkept(studio) != :edits
+  }
+}

@@ -359,7 +359,7 @@ test "nothing short of changing its painting lets an old tab replace a newer one
       tab.click(target)
       settle()
     }
-    :study_redone => for target in ["Watch", "Night owl", "Undo", "Redo"] {
+    :study_redone => for target in ["Watch", "Night owl", "Undo", "Redo", "Undo"] {
       tab.click(target)
       wait(500ms)
     }

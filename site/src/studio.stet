@@ -151,7 +151,7 @@ fn Studio.settle(edit self, asked: Replacement, answer: Answer) {
   match (answer, asked) {
     (:replace, :study) => @take_over()
     (:replace, :fresh_sheet) => @take_fresh_sheet()
-    (:go_back, _) => @step_to(Board { sheet: sheet_file.unpack(@board.pack()) })
+    (:go_back, _) => @step_to(@board.without_study())
     (:neither, _) => {}
   }
 }
@@ -161,6 +161,7 @@ fn Studio.take_over(edit self) {
   @history.record(Snapshot.of(@board))
   @gesture = none
   @demonstration = none
+  @board.edition += 1
   if @board.set_aside.take() is not none { @note_change(:edits) }
 }
 
@@ -168,17 +169,20 @@ fn Studio.retrace(edit self, step: fn(edit History<Snapshot>, edit Snapshot) -> 
   var snapshot = Snapshot.of(@board)
   before = snapshot.painting()
   if not step(edit @history, edit snapshot) { return }
+
+  // A step into a study, or out of one, changes at most how far the sketcher's painting has dried.
+  if snapshot.painting() != before and @unkept != :edits {
+    @unkept = if snapshot.edition == @board.edition { :drying } else { :edits }
+  }
+
   @board = snapshot.unpack()
   @show_other_sheet()
-
-  // A step into a study, or out of one, leaves the sketcher's own painting as it was.
-  if snapshot.painting() != before { @unkept = :edits }
 }
 
 fn Studio.take_fresh_sheet(edit self) {
   is_fresh = @board.is_sketchers_own() and Reading.of(@board.sheet).is_blank()
   if is_fresh { return @show_other_sheet() }
-  @step_to(Board { sheet: Sheet() })
+  @step_to(Board { sheet: Sheet(), edition: @board.edition + 1 })
   @note_change(:edits)
 }
 

@@ -165,3 +165,14 @@ test "a shrinking pool never piles its water into a tower" {
   puddle = filled(cells_where((x, y) => is_within(x - 60, y - 60, 36)))
   _ = dry_out(puddle, each(0..10), (pool, _) => { expect pool.thickness() < 2000 })
 }
+
+test "two pools that are joined by a neck 69 spots wide part at the first slip" {
+  set_time_limit(2m)
+  expect first_slip(Flask { large: 100, small: 100, width: 69, length: 40 }.cells()).size == 2
+}
+
+test "a neck of 80 spots parts at the first slip, and a waist of 81 doesn't" {
+  set_time_limit(2m)
+  (width, pools) = each((80, 2), (81, 1))
+  expect first_slip(Flask { large: 100, small: 100, width, length: 40 }.cells()).size == pools
+}

@@ -176,3 +176,9 @@ test "a neck of 80 spots parts at the first slip, and a waist of 81 doesn't" {
   (width, pools) = each((80, 2), (81, 1))
   expect first_slip(Flask { large: 100, small: 100, width, length: 40 }.cells()).size == pools
 }
+
+test "a slanted neck of 80 spots parts at the first slip too" {
+  set_time_limit(2m)
+  flask = Flask { large: 100, small: 100, width: 80, length: 40, is_slanted: true }
+  expect first_slip(flask.cells()).count(pool => pool.cells.size > 10_000) == 2
+}

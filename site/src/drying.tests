@@ -1,3 +1,4 @@
+import math { tau }
 import ./cells { Cell, sheet_width, spot_count }
 import ./helpers { Flask, cells_where, dumbbell, is_within }
 
@@ -181,4 +182,28 @@ test "a slanted neck of 80 spots parts at the first slip too" {
   set_time_limit(2m)
   flask = Flask { large: 100, small: 100, width: 80, length: 40, is_slanted: true }
   expect first_slip(flask.cells()).count(pool => pool.cells.size > 10_000) == 2
+}
+
+// Two round pools of radius 100, with their centers 240 apart, and a straight neck between them.
+fn broad_dumbbell(width: Int, degrees: Int) -> List<Cell> {
+  angle = F64(degrees) * tau / 360.0
+  var cells = List<Cell>()
+  for y in 0..450 {
+    for x in 0..450 {
+      (dx, dy) = (F64(x) - 224.7, F64(y) - 224.6)
+      (along, across) = (dx * angle.cos() + dy * angle.sin(), dy * angle.cos() - dx * angle.sin())
+      is_in_neck = along.abs() < 120.0 and 2.0 * across.abs() < F64(width)
+      is_in_pool = (along.abs() - 120.0).powi(2) + across.powi(2) <= 10_000.0
+      if is_in_neck or is_in_pool { cells.push(Cell { x, y }) }
+    }
+  }
+
+  cells
+}
+
+test "at any angle, a neck of up to 80 spots parts at the first slip, and a waist of 84 doesn't" {
+  set_time_limit(2m)
+  width = each(60, 76, 80, 84)
+  pools = first_slip(broad_dumbbell(width, 7 * each(0..26)))
+  expect pools.count(pool => pool.cells.size > 10_000) == if width <= 80 { 2 } else { 1 }
 }

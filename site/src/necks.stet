@@ -53,11 +53,25 @@ fn middles_of_necks(cells: [Cell], inland: Field) -> List<Cell> {
       inward[max(theirs, ours)] = min(theirs, ours)
     }
 
-    is_narrow = widths[index] <= min(narrowest_pool / widening, broadest)
-    if is_narrow and count_arcs(is_grown) > 1 { middles.push(cell) }
+    is_waist = widths[index] <= narrowest_pool / widening and count_arcs(is_grown) > 1
+    if is_waist and (widths[index] <= broadest or is_near_edge(cell, chart)) { middles.push(cell) }
   }
 
   middles
+}
+
+// Whether dry paper is `broadest` whole spots from the cell or nearer, in a straight line. `inland`
+// steps along the grid, which is up to a twelfth longer on a slant.
+fn is_near_edge(cell: Cell, chart: Chart) -> Bool {
+  reach = broadest.to_int_clamped()
+  for dy in -reach..=reach {
+    for dx in -reach..=reach {
+      is_in_reach = dx.pow(2) + dy.pow(2) < (reach + 1).pow(2)
+      if is_in_reach and chart.find(cell.x + dx, cell.y + dy) is none { return true }
+    }
+  }
+
+  false
 }
 
 // Follows `inward` from a cell to the center of its pool, and shortens the path for next time.

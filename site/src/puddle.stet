@@ -75,8 +75,15 @@ spec fn is_joined(piece: [Cell], whole: [Cell]) -> Bool {
 pub fn are_separate_pools(puddles: [Puddle]) -> Bool {
   proved require every spot: Int { times_wet(puddles, spot) <= 1 }
 
-  puddles.all(puddle => number_pools(puddle.cells).1 == 1)
-    and number_pools(puddles.flat_map(puddle => puddle.cells)).1 == puddles.size
+  var wet = List<Cell>()
+  for index, puddle in puddles {
+    invariant every spot: Int { cells_on(wet, spot) == times_wet(puddles[..index], spot) }
+
+    if number_pools(puddle.cells).1 != 1 { return false }
+    wet.extend(puddle.cells)
+  }
+
+  number_pools(wet).1 == puddles.size
 }
 
 // Divides a puddle into its separate pools. Each gets the grounds that float in it, and water in

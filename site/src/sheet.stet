@@ -51,8 +51,18 @@ pub fn Sheet.restored(
   }
 
   var is_taken = List.filled(spot_count, false)
-  for puddle in puddles {
-    for cell in puddle.cells {
+  for index, puddle in puddles {
+    // A spot is taken just if it has been wet once so far.
+    invariant is_taken.size == spot_count and every spot: Int {
+      times_wet(puddles[..index], spot) == Int(is_taken.get(spot) == true)
+    }
+
+    for done, cell in puddle.cells {
+      invariant is_taken.size == spot_count and every spot: Int {
+        times_wet(puddles[..index], spot) + cells_on(puddle.cells[..done], spot)
+          == Int(is_taken.get(spot) == true)
+      }
+
       if is_taken[cell.spot()] { return none }
       is_taken[cell.spot()] = true
     }

@@ -20,7 +20,19 @@ const most_water = 10_000_000_000_000_000
 
 data Contents is Bytes { stain: List<Units>, puddles: List<Puddle> = [], evaporated: Units = 0 }
 
+// Whether the file has all of this sheet: every spot's grounds, and every puddle just as it is.
+pub spec fn holds(file: [u8], sheet: Sheet) -> Bool {
+  file.starts_with(heading) and any contents: Contents {
+    bytes.spells(file[heading.size..], contents)
+      and contents.stain == sheet.stain
+      and contents.puddles == sheet.puddles
+      and contents.evaporated == sheet.evaporated
+  }
+}
+
 pub fn encode(sheet: Sheet) -> List<u8> {
+  claim holds(result, sheet)
+
   contents = Contents { stain: sheet.stain, puddles: sheet.puddles, evaporated: sheet.evaporated }
   concat([heading, bytes.encode(contents)])
 }
@@ -29,6 +41,10 @@ pub fn encode(sheet: Sheet) -> List<u8> {
 pub fn decode(file: [u8]) -> Sheet? {
   claim if result is some(sheet) {
     sheet.grounds_poured <= most_grounds and sheet.water_poured <= most_water
+  }
+
+  claim every kept: Sheet {
+    if holds(file, kept) and result is some(sheet) { sheet == kept }
   }
 
   contents = try read(file)
@@ -40,6 +56,10 @@ pub fn decode(file: [u8]) -> Sheet? {
 
 // Undoes `encode`. A file that has come from the browser needs `decode` instead.
 pub fn unpack(file: [u8]) -> Sheet {
+  claim every kept: Sheet {
+    if holds(file, kept) { result == kept }
+  }
+
   contents = read(file) else panic("`encode` wrote it")
   contents.into_sheet() else panic("it was a sheet")
 }

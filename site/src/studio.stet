@@ -95,6 +95,12 @@ export fn is_at_rest(studio: Studio, air: Air) -> Bool {
 }
 
 export fn obey(edit studio: Studio, command: Command) {
+  // Nothing touches the painting behind a study, unless the sketcher agrees or leaves the study.
+  spec is_allowed = command is :answer(:replace | :go_back) | :undo | :redo
+  claim if (old studio.board).hides_painting() and not is_allowed {
+    studio.board.set_aside == old studio.board.set_aside
+  }
+
   match command {
     :hand(:press(_, _)) if studio.board.hides_painting() => studio.question = :study
     :fresh_sheet if studio.board.hides_painting() => studio.question = :fresh_sheet
@@ -118,6 +124,8 @@ export fn obey(edit studio: Studio, command: Command) {
 // The sketcher's own hand moves in real time. A study keeps pace with the drying, since what it
 // paints depends on when each pour lands.
 export fn tick(edit studio: Studio, air: Air) {
+  claim studio.board.set_aside == old studio.board.set_aside
+
   if studio.demonstration is none { studio.linger() }
   for _ in 0..air.pace {
     studio.demonstrate()

@@ -278,6 +278,25 @@ test "a study that's taken over in mid-stroke pours no more" {
   expect studio.board.sheet.water_poured == poured
 }
 
+type Stroke = (Brush, u8, u8, u8, u8)
+type Strokes = List<Stroke> where it.size <= 5
+
+// A file that's refused loses the painting, so this looks for puddles that `decode` doesn't expect.
+test "whatever the real tools have painted opens again" (strokes: Strokes) {
+  set_time_limit(3m)
+  var studio = blank_studio(strokes.size)
+  for (brush, x, y, reach, ticks) in strokes {
+    small = Brush { ..brush, size: 1 + brush.size % 3 }
+    obey(edit studio, :hand(:press(small, Point { x: F64(x), y: F64(y) })))
+    obey(edit studio, :hand(:move(Point { x: F64(reach), y: F64(x) })))
+    obey(edit studio, :hand(:lift))
+    for _ in 0..ticks % 64 { tick(edit studio, :room) }
+  }
+
+  is_same = sheet_file.decode(pack(edit studio)) == studio.board.sheet
+  expect is_same
+}
+
 test "drawing again gives the whole picture, and isn't a change to keep" {
   var studio = open(sheet_file.encode(Sheet()), 1)
   whole = redraw(edit studio)

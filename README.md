@@ -6,9 +6,15 @@ It's written in Stet, whose pages are experimental, and has been tried only in C
 
     stet run --watch    # serves the page, and prints its address
     stet test           # needs Node 22.15 or later, and Chromium
+    stet test --scripts # also measures the memory that a flooded sheet takes
     slow/lost_canvas.py # resets Chromium's graphics, which a page test can't do
     stet prove
     stet release        # writes the site to site/dist
+
+## Questions for the owner
+
+1. **Should Go back to it pause a wet painting?** It does, as opening one does. Watch turns the air on, so the painting would otherwise start to dry as soon as it was back.
+2. **May painting replace a file that the browser won't hand over?** It doesn't, since such a file may be sound at the next visit. Only a file that was fetched and found damaged is replaced.
 
 ## Using it
 
@@ -16,19 +22,19 @@ It's written in Stet, whose pages are experimental, and has been tried only in C
 - Pour into a wet puddle to change the rings that it has yet to make, or over a dry one to lift some of its grounds. Water lifts the most.
 - **Paused** and **Hair dryer** stop and hurry the drying. **Tips and keys** has the shortcuts, and how to paint from the keyboard.
 - **Watch** plays one of three studies, which come out differently each time. A first visit opens on one, and touching the paper takes it over.
-- **Undo** goes back up to 12 steps, including a fresh sheet or a study. It returns to the moment before that step, so what was wet then dries again. The limit is 12 steps however wet the sheet is, since each is packed. One takes 1 to 4 MB if it's dry, and under 30 MB if it's flooded.
+- **Undo** goes back up to 12 steps, including a fresh sheet or a study. It returns to the moment before that step, so what was wet then dries again. That's its only limit: all 12 are kept however wet the sheet is, since each is packed. A step takes 1 to 4 MB for a dry sheet, and under 30 MB for a flooded one. Outside the browser, a flood and twelve dabs take about 280 MB in all.
 - **Save picture** downloads a PNG.
-- The browser keeps one painting, from whichever tab you painted in last. Its drying is kept too, by any tab that has it, until you paint in another. It's kept after each stroke, when it stops changing, when its tab is hidden, and otherwise every five seconds. So a reload in mid-drying may go back that far.
+- The browser keeps one painting, from whichever tab you painted in last. It's kept after each stroke, when it stops changing, when its tab is hidden, and otherwise every five seconds, so a reload in mid-drying may go back that far. A tab's drying is kept only until you paint in another.
 - Wet coffee comes back wet, just as it was, and nothing dries between visits. A wet painting opens on Paused, and the line under the paper says why until the air changes. A dry one opens on Room air. Paintings from before the page kept puddles open dry.
-- If the kept file can't be read, the page opens on Poppies, with a notice that stays until it's closed. The file is left alone until you paint or take a fresh sheet. One whose puddles overlap, touch or are in pieces can't be read, and an empty one stands for no painting.
+- If the kept file can't be read, the page opens on Poppies, with a notice that stays until it's closed. The file is left alone until you paint or take a fresh sheet. A file can't be read if it's cut short, if its puddles overlap, touch or are in pieces, or if it has impossible amounts. An empty one stands for no painting.
 - If the browser won't hand the file over at all, it may still be sound. The notice then says that painting here won't replace it, or be kept.
-- While a study, playing or finished, hides a painting that isn't blank, a press on the paper or Fresh sheet only asks "Replace your painting?" **Replace it** takes the study over, or gives the fresh sheet. **Go back to it** shows the painting as it was set aside, on Paused if it's wet. Each is one step of Undo, and Escape changes nothing. Fresh sheet never asks about a painting that's in view.
+- While a study, playing or finished, hides a painting that isn't blank, a press on the paper or Fresh sheet only asks "Replace your painting?" **Replace it** takes the study over, or gives the fresh sheet. **Go back to it** shows the painting as it was set aside, on Paused if it's wet. Each is one step of Undo, which Redo repeats without asking. Escape changes nothing. Fresh sheet never asks about a painting that's in view.
 
 If much of the sheet is wet at once, or many long lines are, the page slows down and the coffee takes longer to dry.
 
 ## The rules
 
-The sheet is a grid of 1,120 by 840 spots. The proofs are about the functions that pour on it and dry it, for every call that returns. Undo, a fresh sheet, a study and a reload replace the whole sheet.
+The sheet is a grid of 1,120 by 840 spots. The proofs are about the functions that pour on it, dry it and keep it, for every call that returns. Undo, a fresh sheet, a study and a reload replace the whole sheet.
 
 **When a puddle splits, its whole units of water and grounds are shared among the pieces, with none lost.**
 - Proved of each split (`Puddle.split`): the pieces are exactly the separate pools. Each spot goes to just one of them, with its grounds. Their water adds up to the puddle's, and each one's is less than a unit away from its share by volume.
@@ -39,8 +45,8 @@ The sheet is a grid of 1,120 by 840 spots. The proofs are about the functions th
 - Proved of every tick (`Sheet.dry`): each spot of a puddle that goes dry was thinner than all of that puddle's spots that stay wet, and no dry spot gets wet.
 - Also proved: a puddle that outlasts a tick keeps all its spots unless it's slipping (`drying.dry`), and one that a pour changes goes back to spreading (`Sheet.pour`).
 - Those proofs stop at each spot's depth, which is measured when its puddle stops spreading (`shape.depths`). Only tested: that it's measured well, and again after a second pour; that edges do slip; and that necks dry first.
-- A neck is narrow if it's less than about half as wide as the pools on both sides of it, and at most 80 spots wide. Only tested: that narrow necks part at a puddle's first slip, before any other edge moves. They're tried at up to about a third of the smaller pool's width, between pools with radii from 4 to 250 spots. A broader waist dries along with its pools, and may outlast one.
-- Wet paper buckles, so a wide puddle can be thinnest in its middle. It then opens a dry island there, which has an edge of its own. That's intended.
+- A neck is narrow if it's less than about half as wide as the pools on both sides of it, and at most 80 spots wide, at any angle. Only tested: that narrow necks part at a puddle's first slip, before any other edge moves. They're tried at up to about a third of the smaller pool's width, between pools with radii from 4 to 250 spots, and at up to 80 spots between pools of radius 100. A broader waist dries along with its pools, and may outlast one.
+- Wet paper buckles, so a wide puddle can be thinnest in its middle. It may then dry from there, which opens an island with an edge of its own.
 
 **Dried grounds move again only if a new puddle covers them.**
 - Proved of every method that changes a sheet (`Sheet`): dried grounds leave a spot only when liquid is poured and a puddle then covers that spot.
@@ -48,13 +54,27 @@ The sheet is a grid of 1,120 by 840 spots. The proofs are about the functions th
 - Proved of a pour (`Sheet.pour`): it wets all the spots that it lands on and no others, and changes the dried grounds only there. It lifts the amount that `lifted_by` gives, and no liquid lifts more than the same amount of water would (`water_lifts_the_most`).
 - Only tested: that a pour lands under the pointer, and that at a spill's usual thickness every liquid lifts some grounds, and a weaker one more.
 
-The rest is only tested: that rims and tide lines form, that puddles finish drying, the tools' shapes, the drawing, the figures as they're shown, Undo and its 12 steps, keeping the painting and the handlers. A downloaded PNG of a dry painting is compared with the sheet's drawing at every pixel, and one of a wet painting at a few.
+**A kept painting opens as it was kept, wet or dry.**
+- Proved (`sheet_file`): if a file that this page packed opens, it gives the very same sheet, with each puddle's spots, water, grounds, depths and edge. So does unpacking a sheet for Undo.
+- Only tested: that every painting's file is accepted, that files of the first form open, and when the page keeps one.
+
+**The three rules above hold for a reopened painting, whatever was in the file.**
+- Proved (`Sheet.restored`): what opens is a `Sheet` like any other, so all the proofs above apply to it, and no spot is wet twice.
+- Checked as each file opens: that each puddle is in one piece and touches no other. That check is only tested.
+- A puddle that has stopped spreading keeps the depths that its file gives, since the outline that they were measured from is gone. "Thinnest" goes by those.
+
+**Nothing replaces the painting behind a study, unless the sketcher agrees.**
+- Proved (`Board`): a study sets the whole painting aside, notes whether it's blank, and gives the same sheet back. Meanwhile that's what is packed for keeping.
+- Proved (`studio.obey`, `studio.tick`): if it isn't blank, it stays set aside and unchanged through every tick, and every command but Replace it, Go back to it, Undo and Redo.
+- Only tested: what those four do, that Watch sets the painting aside, and that the page asks and passes on the right answer.
+
+The rest is only tested: that rims and tide lines form, that puddles finish drying, the tools' shapes, the drawing, the figures as they're shown, Undo with its 12 steps and their memory, the notice for a damaged file, and the handlers. The notice for a file that the browser won't hand over was only tried by hand. A downloaded PNG of a dry painting is compared with the sheet's drawing at every pixel, and one of a wet painting at a few.
 
 It isn't proved that the code never panics. Indexes, overflow and each plain `require` are checked at run time, wherever the compiler couldn't show that they're safe.
 
 ## The code
 
-It's all in site/src, and each file's tests are beside it.
+It's all in site/src, and each file's tests are beside it. saved/ records the kept file's types, so run `stet accept` after changing one.
 
 | | |
 |-|-|
@@ -62,7 +82,7 @@ It's all in site/src, and each file's tests are beside it.
 | Measuring a puddle | cells, chart, shape, necks, field |
 | The hand | gesture, blot, splash, and score and studies for the pictures that paint themselves |
 | Pixels | picture, look, sepia |
-| What the page calls, as Wasm | studio, reading, sheet_file |
-| The page | app, easel, paper, controls, actions, keys, help, drawer |
+| What the page calls, as Wasm | studio, board, reading, sheet_file |
+| The page | app, easel, paper, controls, actions, keys, help, question, drawer |
 
 The page uses Stet's look, icons, menus, dialog, toasts, shortcuts and extra/undo. It leaves out extra/zoomable, since a drag on the paper has to pour and not pan, and tooltips, since the controls are labeled and a hint is always under the paper. The four tools' pictures are drawn by hand, so that they show a spill and a spoon in one style.

@@ -11,24 +11,24 @@ It's written in Stet, whose pages are experimental, and has been tried only in C
     stet prove
     stet release        # writes the site to site/dist
 
-## Questions for the owner
-
-1. **Should Go back to it pause a wet painting?** It does, as opening one does. Watch turns the air on, so the painting would otherwise start to dry as soon as it was back.
-2. **May painting replace a file that the browser won't hand over?** It doesn't, since such a file may be sound at the next visit. Only a file that was fetched and found damaged is replaced.
-
 ## Using it
 
 - Choose a tool, a liquid and a size, and press on the paper. A spill spreads while you hold it, and thins to a neck as you drag.
 - Pour into a wet puddle to change the rings that it has yet to make, or over a dry one to lift some of its grounds. Water lifts the most.
+- **Wax** draws an even line with round ends, from 4 spots wide at size 1 to 60 at size 10, and **Scraper** takes wax off in the same shape. Both ignore the liquid and the air, and leave the coffee and its drying alone. Wax takes on any dry spot, and skips one that's wet as it passes. It shows as a cool sheen.
+- No liquid lands on wax, and the grounds under it are sealed in until it's scraped off. What it keeps off is never poured. Drips and the cup land on both sides of it.
+- Wax dams a spill or a spoon, which wets only the spots that it can reach from the hand's path, side by side, within its usual shape. So it fills a closed outline, leaks through a gap, and pours nothing from a hand that rests on wax. A hand that crosses wax pours on both sides, as thickly as usual. One beyond the paper counts as on the nearest spot.
+- An edge along wax dries like any other. Scraping doesn't join the puddles that wax divided, but a later pour can.
 - **Paused** and **Hair dryer** stop and hurry the drying. **Tips and keys** has the shortcuts, and how to paint from the keyboard.
-- **Watch** plays one of three studies, which come out differently each time. A first visit opens on one, and touching the paper takes it over.
-- **Undo** goes back up to 12 steps, including a fresh sheet or a study. It returns to the moment before that step, so what was wet then dries again. That's its only limit: all 12 are kept however wet the sheet is, since each is packed. A step takes 1 to 4 MB for a dry sheet, and under 30 MB for a flooded one. Outside the browser, a flood and twelve dabs take about 280 MB in all.
-- **Save picture** downloads a PNG.
+- **Watch** plays one of four studies, which come out differently each time. A first visit opens on one, and touching the paper takes it over.
+- **Undo** goes back up to 12 steps, including a stroke of wax or of the scraper, a fresh sheet or a study. It returns to the moment before that step, so what was wet then dries again. That's its only limit: all 12 are kept however wet the sheet is, since each is packed. A step takes 1 to 4 MB for a dry sheet, and under 30 MB for a flooded one. Outside the browser, a flood and twelve dabs take about 280 MB in all.
+- **Save picture** downloads a PNG, without the wax. It's disabled while there's nothing else on the sheet.
+- Wax is part of the painting. It's kept between visits and behind a study, Fresh sheet clears it, and a sheet with only wax isn't blank.
 - The browser keeps one painting, from whichever tab you painted in last. It's kept after each stroke, when it stops changing, when its tab is hidden, and otherwise every five seconds, so a reload in mid-drying may go back that far. A tab's drying is kept only until you paint in another.
-- Wet coffee comes back wet, just as it was, and nothing dries between visits. A wet painting opens on Paused, and the line under the paper says why until the air changes. A dry one opens on Room air. Paintings from before the page kept puddles open dry.
-- If the kept file can't be read, the page opens on Poppies, with a notice that stays until it's closed. The file is left alone until you paint or take a fresh sheet. A file can't be read if it's cut short, if its puddles overlap, touch or are in pieces, or if it has impossible amounts. An empty one stands for no painting.
-- If the browser won't hand the file over at all, it may still be sound. The notice then says that painting here won't replace it, or be kept.
-- While a study, playing or finished, hides a painting that isn't blank, a press on the paper or Fresh sheet only asks "Replace your painting?" **Replace it** takes the study over, or gives the fresh sheet. **Go back to it** shows the painting as it was set aside, on Paused if it's wet. Each is one step of Undo, which Redo repeats without asking. Escape changes nothing. Fresh sheet never asks about a painting that's in view.
+- Wet coffee comes back wet, just as it was, and nothing dries between visits. A wet painting opens on Paused, and the line under the paper says why until the air changes. A dry one opens on Room air. Paintings from before the page kept puddles open dry, and those from before it had wax open with none.
+- If the kept file can't be read, the page opens on Poppies, with a notice that stays until it's closed. The file is left alone until you paint or take a fresh sheet. A file can't be read if it's cut short, if its puddles overlap, touch or are in pieces, if it has wax on a wet spot, or if it has impossible amounts. An empty one stands for no painting.
+- If the browser won't hand the file over at all, it may still be sound, so it's never replaced. The notice then says that painting here won't replace it, or be kept.
+- While a study, playing or finished, hides a painting that isn't blank, a press on the paper or Fresh sheet only asks "Replace your painting?" **Replace it** takes the study over, or gives the fresh sheet. **Go back to it** shows the painting as it was set aside, and pauses it if it's wet. Each is one step of Undo, which Redo repeats without asking. Escape changes nothing. Fresh sheet never asks about a painting that's in view.
 
 If much of the sheet is wet at once, or many long lines are, the page slows down and the coffee takes longer to dry.
 
@@ -54,7 +54,11 @@ The sheet is a grid of 1,120 by 840 spots. The proofs are about the functions th
 - Proved of a pour (`Sheet.pour`): it wets all the spots that it lands on and no others, and changes the dried grounds only there. It lifts the amount that `lifted_by` gives, and no liquid lifts more than the same amount of water would (`water_lifts_the_most`).
 - Only tested: that a pour lands under the pointer, and that at a spill's usual thickness every liquid lifts some grounds, and a weaker one more.
 
-**A kept painting opens as it was kept, wet or dry.**
+**A waxed spot is never wet, and its grounds never change.**
+
+**While the hand stays inside a closed outline of wax, a spill or a spoon wets nothing outside it.**
+
+**A kept painting opens as it was kept, wet or dry, with its wax.**
 - Proved (`sheet_file`): if a file that this page packed opens, it gives the very same sheet, with each puddle's spots, water, grounds, depths and edge. So does unpacking a sheet for Undo.
 - Only tested: that every painting's file is accepted, that files of the first form open, and when the page keeps one.
 

@@ -9,6 +9,7 @@ pub const full_pull = 1024
 
 pub type Column = Int where 0 <= it < sheet_width
 pub type Row = Int where 0 <= it < sheet_height
+pub type Spot = Int where 0 <= it < spot_count
 pub type Depth = Int where 1 <= it <= max_depth
 pub type Pull = Int where 0 <= it <= full_pull
 

@@ -1,6 +1,6 @@
 import bytes { Bytes }
 import leb128
-import ./cells { Cell, Units, sheet_height, sheet_width, spot_count }
+import ./cells { Cell, Spot, Units, sheet_height, sheet_width, spot_count }
 import ./picture { Patch, Picture }
 import ./puddle { Puddle }
 import ./sheet { Sheet }
@@ -89,6 +89,14 @@ pub fn square_splash(liquid: Liquid, left: Int, top: Int, side: Int) -> Splash {
   drops =
     List.filled_by(side * side, at => Drop { x: left + at % side, y: top + at / side, water: 1000 })
   Splash(liquid, drops)
+}
+
+pub fn rectangle(left: Int, top: Int, width: Int, height: Int) -> List<Spot> {
+  List.filled_by(width * height, at => Spot((top + at / width) * sheet_width + left + at % width))
+}
+
+pub fn wet_spots(sheet: Sheet) -> Set<Int> {
+  Set.of(sheet.puddles.flat_map(puddle => puddle.cells.map(cell => cell.spot())))
 }
 
 // A splash on the spots in the sheet's top left corner that pass the test.

@@ -1,15 +1,18 @@
-// A sheet of paper, with its puddles and its stain. It changes only by `pour` and `dry`.
+// A sheet of paper, with its puddles, its stain and its wax. It changes only by `pour`, `dry`,
+// `rub_wax` and `scrape`.
 import random { Rng }
-import ./cells { Bounds, Cell, Units, cells_on, grounds_in, spot_count }
+import ./cells { Bounds, Cell, Spot, Units, cells_on, grounds_in, spot_count }
 import ./chart { Chart }
 import ./currents { only_grew }
 import ./drying
 import ./puddle { Puddle, dried_thinnest_first, is_wet, times_wet, total_grounds, total_water }
 import ./splash { Drop, Liquid, Splash, lifted_by }
+import ./wax { Wax }
 
 pub type Sheet {
   pub readonly stain: List<Units>,  // The dried grounds on each spot.
   pub readonly puddles: List<Puddle> = [],
+  pub readonly wax: Wax = Wax(),
   pub readonly water_poured: Int = 0,
   pub readonly grounds_poured: Int,
   pub readonly evaporated: Int = 0,
@@ -22,11 +25,22 @@ pub type Sheet {
   // Dried grounds leave a spot only when more is poured and a puddle then covers it. Any method
   // that's added later has to keep to that too.
   claim every method { lifted_only_under_puddles(old self, self) }
+  // A waxed spot is never wet, and its grounds never change.
+  claim every spot: Int { not (@wax.has(spot) and is_wet(@puddles, spot)) }
+  claim every method { kept_sealed(old self, self) }
 
 spec fn lifted_only_under_puddles(before: Sheet, after: Sheet) -> Bool {
   after.stain.size == before.stain.size and every spot in 0..before.stain.size {
     after.stain[spot] >= before.stain[spot]
       or (is_wet(after.puddles, spot) and after.water_poured > before.water_poured)
+  }
+}
+
+spec fn kept_sealed(before: Sheet, after: Sheet) -> Bool {
+  every spot: Int {
+    if before.wax.has(spot) or after.wax.has(spot) {
+      after.stain.get(spot) == before.stain.get(spot)
+    }
   }
 }
 
@@ -77,9 +91,32 @@ pub fn Sheet.restored(
   }
 }
 
+// Waxes those of the spots that are dry.
+pub fn Sheet.rub_wax(edit self, spots: [Spot]) {
+  claim identical(self, Sheet { ..old self, wax: @wax })
+  claim every spot: Int {
+    @wax.has(spot) == (old @wax.has(spot) or (spots.has(spot) and not is_wet(@puddles, spot)))
+  }
+
+  // Puddles can't be looked up by place, so it's quickest to wax every spot and then wipe theirs.
+  for spot in spots { @wax.set(spot, true) }
+  for puddle in @puddles {
+    for cell in puddle.cells { @wax.set(cell.spot(), false) }
+  }
+}
+
+pub fn Sheet.scrape(edit self, spots: [Spot]) {
+  claim identical(self, Sheet { ..old self, wax: @wax })
+  claim every spot: Int {
+    @wax.has(spot) == (old @wax.has(spot) and not spots.has(spot))
+  }
+
+  for spot in spots { @wax.set(spot, false) }
+}
+
 // Lets one tick pass.
 pub fn Sheet.dry(edit self, edit rng: Rng) {
-  claim only_grew(old @stain, @stain)
+  claim only_grew(old @stain, @stain) and @wax == old @wax
   claim @water_poured == old @water_poured and @grounds_poured == old @grounds_poured
   claim every puddle in old @puddles { dried_thinnest_first(puddle.cells, @puddles) }
 
@@ -129,14 +166,16 @@ proof fn puddles_dry_separately(before: [Puddle], index: Int, earlier: [Puddle],
   }
 }
 
-pub fn Sheet.pour(edit self, splash: Splash) {
-  claim @water_poured == old @water_poured + splash.water()
-  claim @grounds_poured == old @grounds_poured + splash.grounds()
-  claim @evaporated == old @evaporated
-  claim changed_only_under(splash, old @stain, @stain)
-  claim every drop in splash.drops { has_lifted(splash.liquid, drop, old @stain, @stain) }
+// Whatever would fall on wax is never poured.
+pub fn Sheet.pour(edit self, falling: Splash) {
+  spec landed = falling.clear_of(old @wax)
+  claim @water_poured == old @water_poured + landed.water()
+  claim @grounds_poured == old @grounds_poured + landed.grounds()
+  claim @evaporated == old @evaporated and @wax == old @wax
+  claim changed_only_under(landed, old @stain, @stain)
+  claim every drop in landed.drops { has_lifted(landed.liquid, drop, old @stain, @stain) }
   claim every spot: Int {
-    is_wet(@puddles, spot) == (is_wet(old @puddles, spot) or splash.covers(spot))
+    is_wet(@puddles, spot) == (is_wet(old @puddles, spot) or landed.covers(spot))
   }
 
   // A puddle that the pour changes spreads again, so it's measured afresh before it can slip.
@@ -145,6 +184,7 @@ pub fn Sheet.pour(edit self, splash: Splash) {
   // Dried grounds have moved only where a puddle now lies.
   claim every spot, grounds in old @stain { @stain.get(spot) == grounds or is_wet(@puddles, spot) }
 
+  splash = falling.clear_of(@wax)
   if splash.drops.is_empty() { return }
   @water_poured += splash.water()
   @grounds_poured += splash.grounds()

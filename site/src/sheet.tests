@@ -1,6 +1,6 @@
 import ./cells { sheet_width }
 import ./chart { number_pools }
-import ./helpers { is_within, splash_where, square_splash }
+import ./helpers { is_within, rectangle, splash_where, square_splash, wet_spots }
 import ./splash { Liquid }
 
 fn dry_out(edit sheet: Sheet) {
@@ -169,4 +169,42 @@ test "a neck that's poured between two shrinking pools dries before they do" {
   while puddle_at(sheet, 100, 60) is not none { sheet.dry(edit rng) }
 
   expect Set.of([50, 150].filter_map(x => puddle_at(sheet, x, 60))).size == 2
+}
+
+test "a splash lands on both sides of wax, and what would fall on it is never poured" {
+  var sheet = Sheet()
+  sheet.rub_wax(rectangle(3, 0, 1, 10))
+  sheet.pour(square_splash(:filter, 0, 0, 10))
+  expect sheet.puddles.map(it => (it.cells.size, it.water)) == [(30, 30_000), (60, 60_000)]
+  expect sheet.water_poured == 90_000 and sheet.grounds_poured == 90 * 750
+}
+
+type Handling = pour(Liquid, Near, Near) | wax(Near, Near) | scrape(Near, Near) | wait(Near)
+
+test "wax agrees with a plain map of the grounds that it has sealed in" (steps: List<Handling>) {
+  set_time_limit(2m)
+  var sheet = Sheet(), rng = random.new(steps.size), sealed = Map<Int, Int>()
+  for step in steps {
+    was_wet = wet_spots(sheet)
+    match step {
+      :pour(liquid, left, top) => sheet.pour(square_splash(liquid, left, top, 12))
+      :wax(left, top) => {
+        sheet.rub_wax(rectangle(left, top, 3, 12))
+        for spot in rectangle(left, top, 3, 12) {
+          if not was_wet.has(spot) { _ = sealed.get_or_insert(spot, sheet.stain[spot]) }
+        }
+      }
+      :scrape(left, top) => {
+        sheet.scrape(rectangle(left, top, 12, 3))
+        for spot in rectangle(left, top, 12, 3) { _ = sealed.swap_remove(spot) }
+      }
+      :wait(ticks) => for _ in 0..3 * ticks { sheet.dry(edit rng) }
+    }
+
+    wet = wet_spots(sheet)
+    expect sheet.wax.area == sealed.size
+    for spot, grounds in sealed {
+      expect sheet.wax.has(spot) and not wet.has(spot) and sheet.stain[spot] == grounds
+    }
+  }
 }

@@ -1,5 +1,6 @@
 // Liquid that's about to land on the paper.
 import ./cells { Column, Row, Units, sheet_width }
+import ./wax { Wax }
 
 // `strength` is the grounds that come with 1,000 units of water. `soak` is how much of the liquid
 // it takes to lift half of the dried grounds under it, so clean water lifts the most.
@@ -38,6 +39,14 @@ pub proof fn water_lifts_the_most(liquid: Liquid, dried: Units, water: Units) {
 
 pub spec fn Splash.covers(self, spot: Int) -> Bool {
   any drop in @drops { drop.spot() == spot }
+}
+
+// The part of a splash that misses the wax.
+pub fn Splash.clear_of(self, wax: Wax) -> Splash {
+  claim result.liquid == @liquid and result.drops == @drops.filter(drop => not wax.has(drop.spot()))
+  claim every spot: Int { result.covers(spot) == (@covers(spot) and not wax.has(spot)) }
+
+  Splash { liquid: @liquid, drops: @drops.filter(drop => not wax.has(drop.spot())) }
 }
 
 pub fn Splash.water(self) -> Units { @drops.sum(drop => drop.water) }

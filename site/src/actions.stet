@@ -25,7 +25,7 @@ pub view Actions() {
     </button>
     <button
       class="ghost"
-      disabled={easel.status.reading.is_blank()}
+      disabled={not easel.status.reading.has_picture()}
       on.click={await download_picture()}
     >
       <Icon name={icons.download}/><span>"Save picture"</span>

@@ -1,6 +1,6 @@
 import test_tabs { BrowserTab, becomes_true, css, open_tab, wait }
 import ./cells { Cell, sheet_width }
-import ./helpers { all_grounds, file_with, first_form_file }
+import ./helpers { all_grounds, file_with, first_form_file, waxed_file_with }
 import ./puddle { Puddle }
 import ./sheet { Sheet }
 import ./sheet_file
@@ -183,7 +183,7 @@ test "a kept file that's cut short gets a notice, which stays until it's closed"
 }
 
 // Undoing the first touch of a first visit keeps an empty file, which stands for no painting.
-type Kept = nothing | empty | sound | cut_short | overlapping | later_form
+type Kept = nothing | empty | sound | cut_short | overlapping | wet_wax | later_form
 
 test "just the files that can't be read get the notice, and stay until they're painted over" {
   set_time_limit(4m)
@@ -195,6 +195,7 @@ test "just the files that can't be read get the notice, and stay until they're p
     :sound => file_with([drip])
     :cut_short => copy first_form_file(_ => 1)[..1000]
     :overlapping => file_with([drip, drip])
+    :wet_wax => waxed_file_with([drip], 5 * sheet_width + 5)
     :later_form => concat(["coffee rings 3\n"])
   }
 
@@ -202,7 +203,7 @@ test "just the files that can't be read get the notice, and stay until they're p
   tab.set_frame_rate(10)
   if file is some(bytes) { tab.store_file(key, bytes) }
   reload(tab)
-  expect has_notice(tab) == (kept is :cut_short | :overlapping | :later_form)
+  expect has_notice(tab) == (kept is :cut_short | :overlapping | :wet_wax | :later_form)
   expect tab.has_text(css(".hint"), "Now pouring: Poppies") == (kept != :sound)
   for target in ["Watch", "Night owl", "Undo", "Paused"] {
     tab.click(target)

@@ -123,12 +123,22 @@ pub fn first_form_file(grounds_on: fn(Int) -> u64) -> List<u8> {
 }
 
 // A file with these puddles, whether or not a sheet could have them, and one unit on each spot.
+// It's as the page wrote them before it had wax.
 pub fn file_with(take puddles: List<Puddle>, evaporated: Units = 0) -> List<u8> {
   stain = List<Units>.filled(spot_count, 1)
   concat(["coffee rings 2\n", bytes.encode(Forged { stain, puddles, evaporated })])
 }
 
 data Forged is Bytes { stain: List<Units>, puddles: List<Puddle>, evaporated: Units }
+
+// The same, with wax on one spot.
+pub fn waxed_file_with(take puddles: List<Puddle>, waxed: Spot) -> List<u8> {
+  stain = List<Units>.filled(spot_count, 1)
+  wax = List.filled_by(spot_count, spot => spot == waxed)
+  concat(["coffee rings 2\n", bytes.encode(ForgedWithWax { stain, puddles, wax })])
+}
+
+data ForgedWithWax is Bytes { stain: List<Units>, puddles: List<Puddle>, wax: List<Bool>? }
 
 pub fn paste(edit canvas: [u8], patches: [Patch]) {
   for patch in patches {

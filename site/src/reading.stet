@@ -3,7 +3,7 @@ import ./sheet { Sheet }
 
 const units_in_a_milliliter = 10_000_000
 
-pub data Reading { pools: Int = 0, water: Int = 0, grounds: Int = 0, afloat: Int = 0 }
+pub data Reading { pools: Int = 0, water: Int = 0, grounds: Int = 0, afloat: Int = 0, has_wax: Bool = false }
 
 pub fn Reading.of(sheet: Sheet) -> Reading {
   claim result.water == sheet.puddles.sum(puddle => puddle.water)
@@ -14,10 +14,12 @@ pub fn Reading.of(sheet: Sheet) -> Reading {
     water: sheet.water_poured - sheet.evaporated,
     grounds: sheet.grounds_poured,
     afloat: sheet.puddles.sum(puddle => puddle.grounds()),
+    has_wax: sheet.wax.area > 0,
   }
 }
 
-pub fn Reading.is_blank(self) -> Bool { @pools == 0 and @grounds == 0 }
+pub fn Reading.has_picture(self) -> Bool { @pools != 0 or @grounds != 0 }
+pub fn Reading.is_blank(self) -> Bool { not @has_picture() and not @has_wax }
 
 // This rounds up, so that it only says 0.0 when the sheet is dry.
 pub fn Reading.milliliters(self) -> Text {

@@ -52,28 +52,30 @@ pub fn Sheet.stained(take stain: List<Units>) -> Sheet {
   Sheet { grounds_poured: stain.sum(), stain }
 }
 
-// Puts a kept sheet together again. Returns none if any spot would be wet twice over.
+// Puts a kept sheet together again. Returns none if any spot would be wet twice over, or both wet
+// and waxed.
 pub fn Sheet.restored(
   take stain: List<Units>,
   take puddles: List<Puddle>,
   evaporated: Units,
+  take wax: Wax,
 ) -> Sheet? {
   require stain.size == spot_count
-  claim (result is not none) == every spot: Int { times_wet(puddles, spot) <= 1 }
+  claim (result is not none) == every spot: Int { times_wet(puddles, spot) + Int(wax.has(spot)) <= 1 }
   claim if result is some(sheet) {
-    sheet.stain == stain and sheet.puddles == puddles and sheet.evaporated == evaporated
+    sheet.stain == stain and sheet.puddles == puddles and sheet.evaporated == evaporated and sheet.wax == wax
   }
 
-  var is_taken = List.filled(spot_count, false)
+  var is_taken = copy wax.spots
   for index, puddle in puddles {
-    // A spot is taken just if it has been wet once so far.
+    // A spot is taken just if it's waxed, or has been wet once so far.
     invariant is_taken.size == spot_count and every spot: Int {
-      times_wet(puddles[..index], spot) == Int(is_taken.get(spot) == true)
+      times_wet(puddles[..index], spot) + Int(wax.has(spot)) == Int(is_taken.get(spot) == true)
     }
 
     for done, cell in puddle.cells {
       invariant is_taken.size == spot_count and every spot: Int {
-        times_wet(puddles[..index], spot) + cells_on(puddle.cells[..done], spot)
+        times_wet(puddles[..index], spot) + cells_on(puddle.cells[..done], spot) + Int(wax.has(spot))
           == Int(is_taken.get(spot) == true)
       }
 
@@ -87,6 +89,7 @@ pub fn Sheet.restored(
     grounds_poured: puddles.sum(puddle => puddle.grounds()) + stain.sum(),
     stain,
     puddles,
+    wax,
     evaporated,
   }
 }

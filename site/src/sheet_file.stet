@@ -5,6 +5,7 @@ import ./cells { Units, spot_count }
 import ./drying { longest_slip }
 import ./puddle { Edge, Puddle, are_separate_pools, spreading_ticks }
 import ./sheet { Sheet }
+import ./wax { Wax }
 
 const heading = "coffee rings 2\n"
 
@@ -18,22 +19,35 @@ const most_grounds = 5_000_000_000_000
 // This would flood the sheet ten million times. Much more would overflow a puddle's thickness.
 const most_water = 10_000_000_000_000_000
 
-data Contents is Bytes { stain: List<Units>, puddles: List<Puddle> = [], evaporated: Units = 0 }
+data Contents is Bytes {
+  stain: List<Units>,
+  puddles: List<Puddle> = [],
+  evaporated: Units = 0,
+  wax: List<Bool>? = none,  // Whether each spot is waxed, if any is.
+}
 
-// Whether the file has all of this sheet: every spot's grounds, and every puddle just as it is.
+// Whether the file has all of this sheet: every spot's grounds and wax, and every puddle just as it
+// is.
 pub spec fn holds(file: [u8], sheet: Sheet) -> Bool {
   file.starts_with(heading) and any contents: Contents {
     bytes.spells(file[heading.size..], contents)
       and contents.stain == sheet.stain
       and contents.puddles == sheet.puddles
       and contents.evaporated == sheet.evaporated
+      and if contents.wax is some(spots) { spots == sheet.wax.spots } else { sheet.wax.area == 0 }
   }
 }
 
 pub fn encode(sheet: Sheet) -> List<u8> {
   claim holds(result, sheet)
 
-  contents = Contents { stain: sheet.stain, puddles: sheet.puddles, evaporated: sheet.evaporated }
+  contents = Contents {
+    stain: sheet.stain,
+    puddles: sheet.puddles,
+    evaporated: sheet.evaporated,
+    wax: if sheet.wax.area > 0 { sheet.wax.spots } else { none },
+  }
+
   concat([heading, bytes.encode(contents)])
 }
 
@@ -75,8 +89,10 @@ fn read(file: [u8]) -> Contents? {
 }
 
 fn Contents.into_sheet(take self) -> Sheet? {
-  Contents { stain, puddles, evaporated } = take self
-  Sheet.restored(stain, puddles, evaporated)
+  Contents { stain, puddles, evaporated, wax } = take self
+  spots = wax else return Sheet.restored(stain, puddles, evaporated, Wax())
+  if spots.size != spot_count { return none }
+  Sheet.restored(stain, puddles, evaporated, Wax.on(spots))
 }
 
 fn Contents.is_within_limits(self) -> Bool {

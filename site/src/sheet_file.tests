@@ -1,6 +1,6 @@
 import random
-import ./cells { Cell, Depth, Pull, full_pull, sheet_height, sheet_width }
-import ./helpers { file_with, first_form_file, square_splash }
+import ./cells { Cell, Depth, Pull, Spot, full_pull, sheet_height, sheet_width }
+import ./helpers { file_with, first_form_file, rectangle, square_splash, waxed_file_with }
 import ./reading { Reading }
 import ./splash { Liquid }
 
@@ -10,7 +10,7 @@ test "a dry sheet comes back exactly" {
 }
 
 type Near = Int where 0 <= it <= 40
-type Step = pour(Liquid, Near, Near, Near) | wait(Near)
+type Step = pour(Liquid, Near, Near, Near) | wait(Near) | wax(Near, Near) | scrape(Near, Near)
 type Steps = List<Step> where it.size <= 12
 
 test "any sheet comes back exactly, at any moment of its drying" (steps: Steps, is_far: Bool) {
@@ -21,6 +21,8 @@ test "any sheet comes back exactly, at any moment of its drying" (steps: Steps, 
     match step {
       :pour(liquid, x, y, side) => sheet.pour(square_splash(liquid, left + x, top + y, side / 2))
       :wait(ticks) => for _ in 0..ticks { sheet.dry(edit rng) }
+      :wax(x, y) => sheet.rub_wax(rectangle(left + x, top + y, 4, 20))
+      :scrape(x, y) => sheet.scrape(rectangle(left + x, top + y, 20, 20))
     }
   }
 
@@ -97,6 +99,27 @@ test "a file whose puddles would break the sheet's rules is refused" {
   }
 
   expect decode(file_with(puddles)) is none
+}
+
+test "a wet file from before there was wax opens wet, with none" {
+  sheet = decode(file_with([row(0, 3)])) else panic("it's sound")
+  expect sheet.puddles == [row(0, 3)] and sheet.wax.area == 0
+}
+
+test "wax may lie beside a puddle in a file, but not on it" {
+  waxed = Spot(each(0..7))
+  opened = decode(waxed_file_with([row(2, 3)], waxed))
+  expect (opened is none) == (2 <= waxed < 5)
+  if opened is some(sheet) {
+    expect sheet.wax.area == 1 and sheet.wax.has(waxed)
+    dry_out(sheet)
+  }
+}
+
+test "a file whose wax is for a sheet of another size is refused" {
+  wax = List.filled(each(0, spot_count - 1, spot_count + 1), true)
+  contents = Contents { stain: List.filled(spot_count, 0), wax }
+  expect decode(concat([heading, bytes.encode(contents)])) is none
 }
 
 // Pours on a sheet and dries it, which has to end with all its grounds settled.

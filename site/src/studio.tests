@@ -4,6 +4,7 @@ import ./cells { Cell, sheet_width, spot_count }
 import ./gesture { Brush }
 import ./helpers { all_grounds }
 import ./puddle { Puddle }
+import ./wax { Wax }
 
 fn blank_studio(seed: Int) -> Studio {
   Studio { board: Board { sheet: Sheet() }, picture: Picture(), rng: random.new(seed) }
@@ -318,7 +319,7 @@ fn flooded_studio() -> Studio {
   })
 
   puddle = Puddle { cells, water: 1000 * spot_count, edge: :holding(500) }
-  sheet = Sheet.restored(List.filled(spot_count, 99_000), [puddle], 0) else panic("it's one pool")
+  sheet = Sheet.restored(List.filled(spot_count, 99_000), [puddle], 0, Wax()) else panic("it's one pool")
   Studio { board: Board { sheet }, picture: Picture(), rng: random.new(1) }
 }
 

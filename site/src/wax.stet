@@ -7,6 +7,12 @@ pub type Wax { pub readonly spots: List<Bool>, pub readonly area: Int }
 
 pub fn Wax.new() -> Wax { Wax { spots: List.filled(spot_count, false), area: 0 } }
 
+pub fn Wax.on(take spots: List<Bool>) -> Wax {
+  require spots.size == spot_count
+
+  Wax { area: spots.count(is_waxed => is_waxed), spots }
+}
+
 pub inline fn Wax.has(self, spot: Int) -> Bool { @spots.get(spot) == true }
 
 pub fn Wax.set(edit self, spot: Spot, is_waxed: Bool) {

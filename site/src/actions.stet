@@ -1,8 +1,6 @@
 // The buttons above the paper.
-import browser
 import icons { Icon }
 import widgets/menus
-import widgets/toasts
 import ./easel
 import ./studies { Study }
 
@@ -26,18 +24,9 @@ pub view Actions() {
     <button
       class="ghost"
       disabled={not easel.status.reading.has_picture()}
-      on.click={await download_picture()}
+      on.click={easel.save_picture()}
     >
       <Icon name={icons.download}/><span>"Save picture"</span>
     </button>
   </div>
-}
-
-fn download_picture() {
-  canvas = document.element("canvas#paper")
-  if await canvas.blob("image/png") is some(picture) {
-    Files.download(File([picture], "coffee-rings.png"))
-  } else {
-    toasts.show("This browser couldn't make the picture.", kind: :error)
-  }
 }

@@ -1,9 +1,10 @@
 import test_tabs { becomes_true, wait }
-import ./cells { sheet_width }
-import ./helpers { drawn_afresh }
+import ./cells { sheet_width, spot_count }
+import ./helpers { drawn_afresh, rectangle, square_splash }
 import ./png_reader { pixels_of }
+import ./sheet { Sheet }
 import ./sheet_file
-import ./sketcher { aim, dab, dries_within, figures, is_bare, open_cafe, settle }
+import ./sketcher { aim, dab, dries_within, figures, is_bare, open_cafe, reload, settle }
 
 with test_tabs
 
@@ -94,4 +95,20 @@ test "each pixel of the saved picture is the painting's, with nothing that was u
   (saved, drawn) = (pixels_of(tab.downloads()[0].body), drawn_afresh(sheet))
   expect saved.size == drawn.size
   for index, byte in saved { expect byte == drawn[index] }
+}
+
+test "the saved picture leaves out the wax that the paper shows" {
+  set_time_limit(2m)
+  var sheet = Sheet.stained(List.filled(spot_count, 3600))
+  sheet.pour(square_splash(:weak, 300, 300, 50))
+  plain = drawn_afresh(sheet)
+  sheet.rub_wax(rectangle(100, 100, 400, 400))
+  tab = open_cafe()
+  tab.store_file("painting", sheet_file.encode(sheet))
+  reload(tab)
+  expect sketcher.paleness(tab, 200, 200) > sketcher.paleness(tab, 600, 200) + 40
+  tab.click("Save picture")
+  expect becomes_true(5s, () => tab.downloads().size == 1)
+  is_same = pixels_of(tab.downloads()[0].body) == plain
+  expect is_same
 }

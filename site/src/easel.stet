@@ -2,6 +2,7 @@
 import browser
 import ./drawer
 import ./gesture { Brush, Tool }
+import ./pixels
 import ./splash { Liquid }
 import ./studio { Air, Command, Status, Studio, ticks_a_second }
 import ./studies { Study }
@@ -23,6 +24,7 @@ pub var has_paused_itself = false
 
 // The studio belongs to the frame loop, so handlers leave their commands for it here.
 var commands: List<Command> = []
+var wants_picture = false
 
 pub fn choose_tool(tool: Tool) { @brush.tool = tool }
 pub fn choose_liquid(liquid: Liquid) { @brush.liquid = liquid }
@@ -34,6 +36,7 @@ pub fn choose_air(chosen: Air) {
 }
 
 pub fn send(command: Command) { @commands.push(command) }
+pub fn save_picture() { @wants_picture = true }
 
 pub fn watch(study: Study) {
   if @air == :paused { choose_air(:room) }
@@ -72,6 +75,10 @@ pub fn run(canvas: HTMLCanvasElement) {
     }
 
     draw(edit state, pen)
+    if @wants_picture {
+      @wants_picture = false
+      pixels.download(studio.picture_to_save(edit state))
+    }
   }
 }
 
@@ -108,11 +115,7 @@ fn advance(edit state: Studio, edit owed_ticks: F64) {
 }
 
 fn draw(edit state: Studio, pen: CanvasRenderingContext2D) {
-  for patch in studio.redraw(edit state) {
-    image = ImageData(Uint8ClampedArray(patch.pixels), patch.bounds.width())
-    pen.put_image_data(image, patch.bounds.left, patch.bounds.top)
-  }
-
+  pixels.paste(pen, studio.redraw(edit state))
   latest = studio.status_of(state)
   if latest != @status { @status = latest }
 }

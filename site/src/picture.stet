@@ -2,6 +2,7 @@
 import ./cells { Bounds, Units, sheet_height, sheet_width, spot_count }
 import ./look { Film, Tooth, paper_tooth, reach }
 import ./sepia { darkest }
+import ./sheen
 import ./sheet { Sheet }
 
 const tile_side = 40
@@ -53,12 +54,24 @@ pub fn Picture.update(edit self, sheet: Sheet) -> List<Patch> {
   @mark_puddles_stale(sheet)
   for tile, is_wet in @stale_tiles { to_draw[tile] = to_draw[tile] or is_wet }
 
+  var patches = @draw_tiles(to_draw, sheet)
+  for edit patch in patches { sheen.glaze(edit patch.pixels, patch.bounds, sheet.wax) }
+
+  patches
+}
+
+// Returns patches for the whole sheet.
+pub fn Picture.without_wax(edit self, sheet: Sheet) -> List<Patch> {
+  @draw_tiles(List.filled(tile_columns * tile_rows, true), sheet)
+}
+
+fn Picture.draw_tiles(edit self, tiles: [Bool], sheet: Sheet) -> List<Patch> {
   @afloat.fill(-1)
   for puddle in sheet.puddles {
     for cell in puddle.cells { @afloat[cell.spot()] = i16(min(cell.grounds, darkest)) }
   }
 
-  runs_of(to_draw).map(bounds => @draw(bounds, sheet.stain))
+  runs_of(tiles).map(bounds => @draw(bounds, sheet.stain))
 }
 
 fn runs_of(tiles: [Bool]) -> List<Bounds> {

@@ -1,5 +1,5 @@
 import random
-import ./helpers { drawn_afresh, paste, square_splash }
+import ./helpers { drawn_afresh, paste, rectangle, square_splash }
 
 test "wet and dried grounds show where they are, and darker for more" {
   var sheet = Sheet.stained(List.filled_by(spot_count, spot => if spot / sheet_width == 300 {
@@ -29,4 +29,22 @@ test "redrawing only the stale tiles gives the same picture as drawing it all" {
   }
 
   expect picture.update(sheet).is_empty()
+}
+
+test "wax is cooler than what's under it, and a thin line stands out on any stain" {
+  var sheet = Sheet.stained(List.filled(spot_count, each(0, 150, 400, 900, 1800, 3600, 9000)))
+  plain = drawn_afresh(sheet)
+  sheet.rub_wax(rectangle(100, 100, 4, 60) + rectangle(200, 100, 60, 60))
+  waxed = drawn_afresh(sheet)
+  for x in 90..270 {
+    at = 4 * (130 * sheet_width + x)
+    (red, blue) = (Int(waxed[at]) - plain[at], Int(waxed[at + 2]) - plain[at + 2])
+    if 100 <= x < 104 {
+      expect blue - red > 40
+    } else if 200 <= x < 260 {
+      expect blue - red > 15
+    } else {
+      expect waxed[at..at + 4] == plain[at..at + 4]
+    }
+  }
 }

@@ -155,6 +155,10 @@ export fn redraw(edit studio: Studio) -> List<Patch> {
   studio.picture.update(studio.board.sheet)
 }
 
+export fn picture_to_save(edit studio: Studio) -> List<Patch> {
+  studio.picture.without_wax(studio.board.sheet)
+}
+
 fn Studio.settle(edit self, asked: Replacement, answer: Answer) {
   match (answer, asked) {
     (:replace, :study) => @take_over()

@@ -39,9 +39,11 @@ view Page() {
 }
 
 table hint(tool: Tool, liquid: Liquid) -> Str {
-  _      | :water => "Water thins wet coffee, and lifts the dried grounds that it covers."
-  :spill | _      => "Hold to spread a pool. Drag to draw a neck, which will dry first."
-  :spoon | _      => "Drag to trail a fine line, or to lead one puddle into another."
-  :drips | _      => "Tap to flick a few drips. Hold or drag for more."
-  :cup   | _      => "Press to set the cup down. Drag for a chain of rings."
+  :wax     | _      => "Drag to draw in wax. It dams a spill, and keeps the paper under it as it is."
+  :scraper | _      => "Drag to scrape wax off. The coffee stays where it is."
+  _        | :water => "Water thins wet coffee, and lifts the dried grounds that it covers."
+  :spill   | _      => "Hold to spread a pool. Drag to draw a neck, which will dry first."
+  :spoon   | _      => "Drag to trail a fine line, or to lead one puddle into another."
+  :drips   | _      => "Tap to flick a few drips. Hold or drag for more."
+  :cup     | _      => "Press to set the cup down. Drag for a chain of rings."
 }

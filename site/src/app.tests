@@ -1,5 +1,7 @@
 import test_tabs { css, open_tab, wait }
-import ./sketcher { aim, dab, dries_within, figures, is_bare, open_cafe, paleness, settle }
+import ./sketcher {
+  aim, dab, drag, dries_within, figures, is_bare, open_cafe, paleness, reload, settle, shows_wax,
+}
 
 with test_tabs
 
@@ -107,6 +109,44 @@ test "a first visit opens on a study, which a touch of the paper stops" {
   // The study would have gone on to put a petal here.
   tab.click("Hair dryer")
   expect dries_within(tab, 10s) and is_bare(tab, 290, 170)
+}
+
+test "a line of wax is a painting with no figures and no picture to save" {
+  set_time_limit(2m)
+  tab = open_cafe()
+  for target in ["Water", "Wax"] { tab.click(target) }
+  tab.type("Size", "1")
+  expect tab.has_text(css(".hint"), "draw in wax")
+  drag(tab, [(200, 100), (900, 700)])
+  expect shows_wax(tab, 550, 400) and not shows_wax(tab, 560, 400)
+  expect figures(tab) == ["0", "0.0 ml", "–"] and tab.is_disabled("Save picture")
+  reload(tab)
+  expect shows_wax(tab, 550, 400) and tab.is_checked("Room air")
+
+  for target in ["Watch", "Night owl"] { tab.click(target) }
+  dab(tab, 1000, 100)
+  expect tab.is_visible("Replace your painting?") and not shows_wax(tab, 550, 400)
+  tab.click("Go back to it")
+  settle()
+  expect shows_wax(tab, 550, 400) and tab.is_checked("Room air")
+}
+
+test "all six tools fit a phone, where a finger can wax and scrape" {
+  set_time_limit(2m)
+  tab = open_cafe()
+  tab.resize(390, 800)
+  expect not tab.overflows_horizontally(css("html, .tools"))
+  for tool in Tool.all {
+    box = tab.bounding_box(tool.label)
+    expect box.x >= 0.0 and box.x + box.width <= 390.0 and min(box.width, box.height) >= 44.0
+  }
+
+  for (tool, hint) in [("Wax", "draw in wax"), ("Scraper", "scrape wax off")] {
+    tab.tap(tool)
+    tab.tap(css("canvas"))
+    settle()
+    expect tab.has_text(css(".hint"), hint) and shows_wax(tab, 560, 420) == (tool == "Wax")
+  }
 }
 
 test "clicking and typing at random breaks nothing" {

@@ -1,6 +1,6 @@
-// The shapes that liquid lands in, and the spots that they cover.
+// The shapes that liquid and wax land in, and the spots that they cover.
 import extra/perlin { Noise }
-import ./cells { Bounds, Units, sheet_height, sheet_width }
+import ./cells { Bounds, Spot, Units, sheet_height, sheet_width }
 import ./field { blend }
 import ./splash { Drop, are_on_separate_spots }
 
@@ -81,6 +81,26 @@ pub fn Blot.drops(self, wobble: Noise, water_at: fn(Point) -> Units) -> List<Dro
   }
 
   drops
+}
+
+// A straight, even line with round ends.
+pub data Band { from: Point, to: Point, radius: F64 }
+
+pub fn Band.bounds(self) -> Bounds { span(@from, @to, @radius) }
+
+// This goes by each spot's middle, so a line between whole places is just twice its radius wide.
+pub fn Band.spots(self) -> List<Spot> {
+  bounds = @bounds()
+  var spots = List<Spot>()
+  for y in bounds.top..bounds.bottom {
+    for x in bounds.left..bounds.right {
+      middle = Point { x: F64(x) + 0.5, y: F64(y) + 0.5 }
+      nearest = @from.toward(@to, nearest_share(@from, @to, middle))
+      if middle.distance_to(nearest) <= @radius { spots.push(y * sheet_width + x) }
+    }
+  }
+
+  spots
 }
 
 // A part of the sheet that has all that's within `reach` of the line between two points.

@@ -50,6 +50,16 @@ legend { margin-bottom: 0.4rem }
 .choice:has(:checked) { background: var(--crema); color: var(--roast) }
 .choice:has(:focus-visible) { outline: 2px solid var(--cream); outline-offset: 2px }
 
+/* Wax and Scraper share a lower row, under the four tools that pour. */
+.tools { grid-auto-flow: row; grid-template-columns: repeat(4, 1fr) }
+
+.tools .choice:nth-of-type(n + 5) {
+  grid-column: span 2;
+  flex-direction: row;
+  justify-content: center;
+  padding: 0.4rem 0;
+}
+
 /* The radio button covers its whole tile, unseen. */
 .choice input {
   position: absolute;

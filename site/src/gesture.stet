@@ -1,8 +1,8 @@
-// Turns the movements of the sketcher's hand into splashes.
+// Turns the movements of the sketcher's hand into splashes, and into lines of wax.
 import math { tau }
 import random { Rng }
 import extra/perlin { Noise }
-import ./blot { Blot, Disc, Point }
+import ./blot { Band, Blot, Disc, Point }
 import ./cells { Units }
 import ./field { blend }
 import ./splash { Liquid, Splash }
@@ -13,7 +13,11 @@ pub table Tool | label: Str | smallest: F64 | largest: F64 | film: Units {
   spoon        | "Spoon"    | 3.5           | 12.5         | 1000
   drips        | "Drips"    | 5.0           | 32.0         | 1100
   cup          | "Cup"      | 40.0          | 202.0        | 800
+  wax          | "Wax"      | 2.0           | 30.0         | 0
+  scraper      | "Scraper"  | 2.0           | 30.0         | 0
 }
+
+pub fn Tool.pours(self) -> Bool { @film > 0 }
 
 pub type BrushSize = Int where 1 <= it <= 10
 
@@ -31,13 +35,16 @@ const trickle = 8
 
 pub type Motion = press(Brush, Point) | move(Point) | lift
 
+// What a gesture does to the sheet.
+pub type Effect = pour(Splash) | wax(Band) | scrape(Band)
+
 // A press, with whatever follows it until the hand lifts.
 pub type Gesture {
   brush: Brush,
   rng: Rng,
   wobble: Noise,
   hand: Point,
-  mark: Disc,  // Where liquid last landed.
+  mark: Disc,  // Where the tool last touched the paper.
   stream: Blot? = none,
   ticks_still: Int = 0,
 }
@@ -53,15 +60,17 @@ pub fn Gesture.new(brush: Brush, hand: Point, seed: u64) -> Gesture {
   }
 }
 
-pub fn Gesture.press(edit self) -> List<Splash> {
+pub fn Gesture.press(edit self) -> List<Effect> {
   match @brush.tool {
-    :spill | :spoon => [@flow_to(@mark.radius)]
+    :spill | :spoon => [:pour(@flow_to(@mark.radius))]
     :drips => @scatter()
-    :cup => [@set_cup_down()]
+    :cup => [:pour(@set_cup_down())]
+    :wax => [:wax(@rub())]
+    :scraper => [:scrape(@rub())]
   }
 }
 
-pub fn Gesture.move_to(edit self, hand: Point) -> List<Splash> {
+pub fn Gesture.move_to(edit self, hand: Point) -> List<Effect> {
   @hand = hand
   radii_moved = hand.distance_to(@mark.center) / @brush.radius()
   if radii_moved < spacing(@brush.tool) { return [] }
@@ -69,22 +78,23 @@ pub fn Gesture.move_to(edit self, hand: Point) -> List<Splash> {
   match @brush.tool {
     :spill | :spoon => {
       thinnest = thinnest_stream * @brush.radius()
-      [@flow_to(blend(thinnest, @mark.radius, (-0.45 * radii_moved).exp()))]
+      [:pour(@flow_to(blend(thinnest, @mark.radius, (-0.45 * radii_moved).exp())))]
     }
-    :drips | :cup => @press()
+    :drips | :cup | :wax | :scraper => @press()
   }
 }
 
 // How many radii the hand moves between one mark and the next. Less than that counts as resting.
 table spacing(tool: Tool) -> F64 {
-  :spill => 0.08
-  :spoon => 0.3
-  :drips => 3.5
-  :cup   => 0.7
+  :spill           => 0.08
+  :spoon           => 0.3
+  :drips           => 3.5
+  :cup             => 0.7
+  :wax or :scraper => 0.001
 }
 
 // Lets one tick pass with the hand still down.
-pub fn Gesture.linger(edit self) -> List<Splash> {
+pub fn Gesture.linger(edit self) -> List<Effect> {
   @ticks_still += 1
   match @brush.tool {
     :spill | :spoon if @ticks_still > 2 => {
@@ -111,8 +121,12 @@ fn Gesture.flow_to(edit self, radius: F64) -> Splash {
   Splash(@brush.liquid, drops)
 }
 
+fn Gesture.rub(edit self) -> Band {
+  Band { from: replace(edit @mark.center, @hand), to: @hand, radius: @mark.radius }
+}
+
 // One drip lands under the hand, and throws a few small ones around it.
-fn Gesture.scatter(edit self) -> List<Splash> {
+fn Gesture.scatter(edit self) -> List<Effect> {
   radius = @brush.radius()
   var discs: List<Disc> = [Disc { center: @hand, radius: radius * blend(0.6, 1.1, @rng.float()) }]
   for _ in 0..@rng.between(2, 5) {
@@ -122,7 +136,10 @@ fn Gesture.scatter(edit self) -> List<Splash> {
   }
 
   @mark.center = @hand
-  discs.map(disc => @stamp(Blot.round(disc), Noise { ..@wobble, grid_spacing: 8.0 * radius }))
+  discs.map(disc => Effect.pour(@stamp(Blot.round(disc), Noise {
+    ..@wobble,
+    grid_spacing: 8.0 * radius,
+  })))
 }
 
 fn Gesture.set_cup_down(edit self) -> Splash {

@@ -4,14 +4,18 @@ fn start(tool: Tool, at: Point = middle) -> Gesture {
   Gesture(Brush { tool, liquid: :filter, size: 4 }, at, 5)
 }
 
+fn splashes(effects: [Effect]) -> List<Splash> {
+  effects.map(effect => if effect is :pour(splash) { splash } else { panic("the tool pours") })
+}
+
 fn height_at(splash: Splash, x: Int) -> Int { splash.drops.count(drop => drop.x == x) }
 
 test "a spill swells while it rests, up to three times its radius of 36" {
   var gesture = start(:spill)
-  expect 57 <= height_at(gesture.press()[0], 500) <= 87
+  expect 57 <= height_at(splashes(gesture.press())[0], 500) <= 87
   for _ in 0..80 { _ = gesture.linger() }
 
-  last = gesture.linger()[0]
+  last = splashes(gesture.linger())[0]
   expect 172 <= height_at(last, 500) <= 260
   expect last.drops.all(drop => drop.water == trickle)
 }
@@ -19,14 +23,14 @@ test "a spill swells while it rests, up to three times its radius of 36" {
 test "a dragged spill thins to a neck, and leaves no gap" {
   var gesture = start(:spill)
   _ = gesture.press()
-  streak = gesture.move_to(Point { x: 900.0, y: 400.0 })[0]
+  streak = splashes(gesture.move_to(Point { x: 900.0, y: 400.0 }))[0]
   for x in 500..=900 by 10 { expect height_at(streak, x) > 0 }
   expect height_at(streak, 900) < 42
 }
 
 test "a cup leaves a ring with a dry middle, and only one until it's moved well away" {
   var gesture = start(:cup)
-  ring = gesture.press()[0]
+  ring = splashes(gesture.press())[0]
   expect ring.drops.size > 3000
   for drop in ring.drops {
     expect 78.0 < middle.distance_to(Point { x: F64(drop.x), y: F64(drop.y) }) < 110.0
@@ -47,10 +51,10 @@ test "drips keep falling from a hand that rests" {
   expect falls == 3
 }
 
-test "any tool can hang over a corner, and pours nothing far off the paper" {
+test "any tool that pours can hang over a corner, and pours nothing far off the paper" {
   tool = Tool.all[each(0..4)]
   var at_corner = start(tool, at: Point { x: 1119.0, y: 0.0 })
-  expect at_corner.press()[0].water() > 0
+  expect splashes(at_corner.press())[0].water() > 0
   var outside = start(tool, at: Point { x: -900.0, y: 5000.0 })
-  expect outside.press().all(splash => splash.drops.is_empty())
+  expect splashes(outside.press()).all(splash => splash.drops.is_empty())
 }

@@ -29,8 +29,16 @@ pub view Help() {
           </li>
           <li><b>"Pause the drying"</b>" to build one large shape from many pours."</li>
           <li>
+            <b>"Draw in wax"</b>
+            " to keep paper white, or to dam a spill. Close an outline and pour inside it for straight sides."
+          </li>
+          <li>
+            <b>"Use the scraper"</b>
+            " to open a gap in the wax, or to let coffee reach what it covered."
+          </li>
+          <li>
             <b>"Without a pointer"</b>
-            ", tab to the paper, aim with the arrow keys, and hold Space to pour. Hold Shift to aim finely."
+            ", tab to the paper, aim with the arrow keys, and hold Space to pour, wax or scrape. Hold Shift to aim finely."
           </li>
         </ul>
         <shortcuts.Sheet commands={keys.commands}/>

@@ -12,6 +12,8 @@ pub const commands: List<Command<Shortcut>> = [
   Command { id: :tool(:spoon), label: "Spoon", keys: "2" },
   Command { id: :tool(:drips), label: "Drips", keys: "3" },
   Command { id: :tool(:cup), label: "Cup", keys: "4" },
+  Command { id: :tool(:wax), label: "Wax", keys: "5" },
+  Command { id: :tool(:scraper), label: "Scraper", keys: "6" },
   Command { id: :liquid(:water), label: "Water", keys: "q" },
   Command { id: :liquid(:weak), label: "Weak", keys: "w" },
   Command { id: :liquid(:filter), label: "Filter", keys: "e" },

@@ -7,9 +7,9 @@ test "each key does what the help says" {
   set_time_limit(2m)
   tab = open_cafe()
   tab.click("Tips and keys")
-  expect tab.texts(css("dl.shortcuts dt")).size == 14
+  expect tab.texts(css("dl.shortcuts dt")).size == 16
   tab.click("Close")
-  for command in commands[..8] {
+  for command in commands[..10] {
     tab.press(command.keys)
     expect tab.is_checked(command.label)
   }

@@ -56,7 +56,7 @@ pub view Paper() {
       height={sheet_height}
       tabindex="0"
       role="application"
-      aria-label="Paper. Aim with the arrow keys, finely with Shift, and hold Space to pour."
+      aria-label="Paper. Aim with the arrow keys, finely with Shift, and hold Space to pour, wax or scrape."
       on.mount={await easel.run(element)}
       on.pointerdown={if event.button == 0 { press(:pointer(event.id), place_of(event)) }}
       on.pointermove={move(:pointer(event.id), place_of(event))}

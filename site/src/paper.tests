@@ -1,5 +1,5 @@
 import test_tabs { BrowserTab, css, wait }
-import ./sketcher { figures, is_bare, open_cafe, settle }
+import ./sketcher { figures, is_bare, open_cafe, settle, shows_wax }
 
 with test_tabs
 
@@ -110,4 +110,18 @@ test "the keyboard can aim at every spot, in each direction" {
       expect tab.attribute(css(".outline circle"), "cy") == "{y}"
     }
   }
+}
+
+test "the keyboard draws a line of wax, and scrapes a gap in it" {
+  set_time_limit(2m)
+  tab = open_paused()
+  tab.focus(css("canvas"))
+  tab.press("5")
+  tab.key_down("space")
+  for _ in 0..6 { tab.press("right") }
+  tab.key_up("space")
+  for key in ["left", "left", "left", "6", "space"] { tab.press(key) }
+  settle()
+  expect [540, 568, 608, 648, 676].map(x => shows_wax(tab, x, 420))
+    == [false, true, false, true, false]
 }

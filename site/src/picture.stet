@@ -28,6 +28,15 @@ pub fn Picture.new() -> Picture {
 
 pub fn Picture.mark_all_stale(edit self) { @stale_tiles.fill(true) }
 
+pub fn Picture.mark_stale(edit self, changed: Bounds) {
+  near = changed.grown(reach)
+  for row in tile_of(near.top, sheet_height)..=tile_of(near.bottom, sheet_height) {
+    for column in tile_of(near.left, sheet_width)..=tile_of(near.right, sheet_width) {
+      @stale_tiles[row * tile_columns + column] = true
+    }
+  }
+}
+
 // Call this before a tick that follows a pour, since a small drip can dry before it's ever drawn.
 pub fn Picture.mark_puddles_stale(edit self, sheet: Sheet) {
   for puddle in sheet.puddles {

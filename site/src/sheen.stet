@@ -10,7 +10,7 @@ const edge_width = 2
 // Each of these is mixed into the pixel under it, at this percentage.
 data Glaze { color: Color, percent: Int }
 
-const face = Glaze { color: Color { red: 212, green: 231, blue: 255 }, percent: 30 }
+const face = Glaze { color: Color { red: 205, green: 228, blue: 255 }, percent: 34 }
 const edge = Glaze { color: Color { red: 132, green: 172, blue: 212 }, percent: 55 }
 
 // `pixels` has four bytes for each spot in the bounds.
@@ -28,9 +28,10 @@ pub fn glaze(edit pixels: [u8], bounds: Bounds, wax: Wax) {
   }
 }
 
+// This looks along the diagonals, so the thinnest line is all edge at any angle.
 fn is_on_edge(wax: Wax, x: Int, y: Int) -> Bool {
-  is_bare(wax, x - edge_width, y) or is_bare(wax, x + edge_width, y)
-    or is_bare(wax, x, y - edge_width) or is_bare(wax, x, y + edge_width)
+  (left, right, top, bottom) = (x - edge_width, x + edge_width, y - edge_width, y + edge_width)
+  is_bare(wax, left, top) or is_bare(wax, right, top) or is_bare(wax, left, bottom) or is_bare(wax, right, bottom)
 }
 
 inline fn is_bare(wax: Wax, x: Int, y: Int) -> Bool {

@@ -37,6 +37,22 @@ pub fn dab(tab: BrowserTab, x: Int, y: Int) {
   settle()
 }
 
+pub fn drag(tab: BrowserTab, places: [(Int, Int)]) {
+  for index, (x, y) in places {
+    aim(tab, x, y)
+    if index == 0 { tab.pointer_down() }
+  }
+
+  tab.pointer_up()
+  settle()
+}
+
+// Paper and coffee are both warm, and wax on bare paper is cool.
+pub fn shows_wax(tab: BrowserTab, x: Int, y: Int) -> Bool {
+  color = tab.color_at(css("canvas"), on_screen(tab, x), on_screen(tab, y))
+  color.b > color.r
+}
+
 // Coffee takes away blue first, so this goes from about 232 on bare paper to 17 at the darkest.
 pub fn paleness(tab: BrowserTab, x: Int, y: Int) -> Int {
   tab.color_at(css("canvas"), on_screen(tab, x), on_screen(tab, y)).b

@@ -3,13 +3,12 @@
 import random { Rng }
 import extra/undo { History }
 import ./board { Board, SetAside, Snapshot }
-import ./gesture { Gesture, Motion }
+import ./gesture { Effect, Gesture, Motion }
 import ./picture { Patch, Picture }
 import ./reading { Reading }
 import ./score { Score }
 import ./sheet { Sheet }
 import ./sheet_file
-import ./splash { Splash }
 import ./studies { Study }
 
 pub const ticks_a_second = 30
@@ -233,22 +232,31 @@ fn Studio.demonstrate(edit self) {
 fn Studio.follow(edit self, motion: Motion) {
   match motion {
     :press(brush, point) => {
-      @gesture = Gesture(brush, point, @rng.next())
-      @pour_by((edit gesture) => gesture.press())
+      // Wax draws no random number, so the puddles dry just as they would have without it.
+      @gesture = Gesture(brush, point, if brush.tool.pours() { @rng.next() } else { 0 })
+      @paint_by((edit gesture) => gesture.press())
     }
-    :move(point) => @pour_by((edit gesture) => gesture.move_to(point))
+    :move(point) => @paint_by((edit gesture) => gesture.move_to(point))
     :lift => @gesture = none
   }
 }
 
-fn Studio.linger(edit self) { @pour_by((edit gesture) => gesture.linger()) }
+fn Studio.linger(edit self) { @paint_by((edit gesture) => gesture.linger()) }
 
-fn Studio.pour_by(edit self, act: fn(edit Gesture) -> List<Splash>) {
-  splashes = if edit @gesture is some(gesture) { act(edit gesture) } else { return }
-  if splashes.is_empty() { return }
-  for splash in splashes { @board.sheet.pour(splash) }
+fn Studio.paint_by(edit self, act: fn(edit Gesture) -> List<Effect>) {
+  effects = if edit @gesture is some(gesture) { act(edit gesture) } else { return }
+  if effects.is_empty() { return }
+  for effect in effects {
+    match effect {
+      :pour(splash) => @board.sheet.pour(splash)
+      :wax(band) => @board.sheet.rub_wax(band.spots())
+      :scrape(band) => @board.sheet.scrape(band.spots())
+    }
 
-  @picture.mark_puddles_stale(@board.sheet)
+    if effect is :wax(band) | :scrape(band) { @picture.mark_stale(band.bounds()) }
+  }
+
+  if effects.any(effect => effect is :pour(_)) { @picture.mark_puddles_stale(@board.sheet) }
   @note_change(:edits)
 }
 

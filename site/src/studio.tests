@@ -1,8 +1,8 @@
 import bytes
 import ./blot { Point }
 import ./cells { Cell, sheet_width, spot_count }
-import ./gesture { Brush }
-import ./helpers { all_grounds }
+import ./gesture { Brush, BrushSize, Tool }
+import ./helpers { all_grounds, drawn_afresh, paste, wet_spots }
 import ./puddle { Puddle }
 import ./wax { Wax }
 
@@ -10,10 +10,18 @@ fn blank_studio(seed: Int) -> Studio {
   Studio { board: Board { sheet: Sheet() }, picture: Picture(), rng: random.new(seed) }
 }
 
+fn sized(tool: Tool, size: BrushSize) -> Brush { Brush { tool, liquid: :filter, size } }
+
 // Presses at the first of the columns and drags through the rest, halfway down the sheet.
 fn drag(edit studio: Studio, brush: Brush, columns: [Int]) {
-  points = columns.map(x => Point { x: F64(x), y: 420.0 })
+  stroke(edit studio, brush, columns.map(x => (x, 420)))
+}
+
+// The hand rests for `hold` ticks after it presses, with the drying paused.
+fn stroke(edit studio: Studio, brush: Brush, places: [(Int, Int)], hold: Int = 0) {
+  points = places.map(((x, y)) => Point { x: F64(x), y: F64(y) })
   obey(edit studio, :hand(:press(brush, points[0])))
+  for _ in 0..hold { tick(edit studio, :paused) }
   for point in points[1..] { obey(edit studio, :hand(:move(point))) }
   obey(edit studio, :hand(:lift))
 }
@@ -85,12 +93,16 @@ test "the smallest spill, led into a wide one by the spoon, parts from it and fi
   expect studio.board.sheet.puddles.any(it => it.cells.size > 5000)
 }
 
-type Step = dab | fresh_sheet | watch | wait | undo | redo | answer(Answer)
+type Step = dab | wax | scrape | fresh_sheet | watch | wait | undo | redo | answer(Answer)
 type Steps = List<Step> where it.size <= 20
+
+fn Step.is_stroke(self) -> Bool { self is :dab | :wax | :scrape }
 
 fn carry_out(edit studio: Studio, step: Step) {
   match step {
     :dab => drag(edit studio, Brush { tool: :spill, liquid: :filter, size: 1 }, [100])
+    :wax => drag(edit studio, sized(:wax, 1), [105, 140])
+    :scrape => drag(edit studio, sized(:scraper, 5), [110, 130])
     :fresh_sheet => obey(edit studio, :fresh_sheet)
     :watch => {
       obey(edit studio, :watch(:poppies))
@@ -140,7 +152,9 @@ test "a study that's watched on a blank sheet can be undone, but the opening one
 // `behind` is the sketcher's own sheet, if `shown` is a study.
 data Scene { shown: Sheet, behind: Sheet? = none }
 
-fn is_blank(sheet: Sheet) -> Bool { sheet.puddles.is_empty() and sheet.grounds_poured == 0 }
+fn is_blank(sheet: Sheet) -> Bool {
+  sheet.puddles.is_empty() and sheet.grounds_poured == 0 and not sheet.wax.spots.has(true)
+}
 
 test "Undo, Redo and the question agree with two plain lists of sheets" (
   is_hidden: Bool,
@@ -159,15 +173,15 @@ test "Undo, Redo and the question agree with two plain lists of sheets" (
     var next: Scene? = none
     match step {
       :wait => now.shown = poured
-      :dab | :fresh_sheet if must_ask => asked = step
-      :dab => next = Scene { shown: poured }
+      :dab | :wax | :scrape | :fresh_sheet if must_ask => asked = step
+      :dab | :wax | :scrape => next = Scene { shown: poured }
       :fresh_sheet => if now.behind is not none or not is_blank(now.shown) {
         next = Scene { shown: Sheet() }
       }
       :watch => next = Scene { shown: poured, behind: now.behind else now.shown }
       :answer(answer) => match (answer, asked.take()) {
         (:neither, _) | (_, none) => {}
-        (:replace, some(:dab)) => next = Scene { shown: now.shown }
+        (:replace, some(:dab | :wax | :scrape)) => next = Scene { shown: now.shown }
         (:replace, _) => next = Scene { shown: Sheet() }
         (:go_back, _) => next = Scene { shown: now.behind else panic("it was asked about") }
       }
@@ -210,7 +224,7 @@ test "until the paper is touched again, no steps put a study into what's kept" (
   studio.history.clear()
   carry_out(edit studio, :watch)
   carry_out(edit studio, :undo)
-  for step in steps.filter(it => it != :dab) { carry_out(edit studio, step) }
+  for step in steps.filter(it => not it.is_stroke()) { carry_out(edit studio, step) }
 
   kept = sheet_file.decode(pack(edit studio)) else panic("the studio packed it")
   expect not has_study_on_it(kept)
@@ -319,7 +333,8 @@ fn flooded_studio() -> Studio {
   })
 
   puddle = Puddle { cells, water: 1000 * spot_count, edge: :holding(500) }
-  sheet = Sheet.restored(List.filled(spot_count, 99_000), [puddle], 0, Wax()) else panic("it's one pool")
+  sheet =
+    Sheet.restored(List.filled(spot_count, 99_000), [puddle], 0, Wax()) else panic("it's one pool")
   Studio { board: Board { sheet }, picture: Picture(), rng: random.new(1) }
 }
 
@@ -386,9 +401,112 @@ test "going in and out of studies while the painting dries is never an edit" (st
   _ = pack(edit studio)
   opening: List<Step> = [:watch, :dab, :answer(:go_back), :wait]
   for step in opening + steps {
-    is_edit =
-      step == :answer(:replace) or (step is :dab | :fresh_sheet and studio.board.is_sketchers_own())
+    is_edit = step == :answer(:replace)
+      or ((step.is_stroke() or step == :fresh_sheet) and studio.board.is_sketchers_own())
     if not is_edit { carry_out(edit studio, step) }
     expect unkept(studio) != :edits
   }
+}
+
+fn is_waxed(studio: Studio, x: Int, y: Int) -> Bool {
+  studio.board.sheet.wax.has(y * sheet_width + x)
+}
+
+test "a line of wax is straight and even, however long the hand rests and however fast it moves" {
+  var studio = blank_studio(1)
+  stroke(edit studio, sized(:wax, 1), [(200, 100), (900, 700)], hold: 60)
+  for spot, has_wax in studio.board.sheet.wax.spots {
+    (x, y) = (F64(spot % sheet_width) - 199.5, F64(spot / sheet_width) - 99.5)
+    (along, across) = ((7.0 * x + 6.0 * y) / 85.0.sqrt(), (7.0 * y - 6.0 * x) / 85.0.sqrt())
+    beyond = max(0.0, max(-along, along - 100.0 * 85.0.sqrt()))
+    expect has_wax == (beyond.powi(2) + across.powi(2) <= 4.0)
+  }
+}
+
+test "wax is from 4 to 60 spots wide, and the scraper takes off just the same shape" {
+  (size, width) = each((1, 4), (2, 10), (4, 22), (7, 42), (10, 60))
+  var studio = blank_studio(1)
+  drag(edit studio, sized(:wax, BrushSize(size)), [-50, 300, 301, 700])
+  for x in [0, 300, 690] {
+    expect List.filled_by(840, y => Int(is_waxed(studio, x, y))).sum() == width
+  }
+
+  before = copy studio.board.sheet.wax
+  drag(edit studio, sized(:scraper, BrushSize(size)), [-50, 700])
+  expect studio.board.sheet.wax.area == 0
+  drag(edit studio, sized(:wax, 10), [0, 1120])
+  broad = studio.board.sheet.wax.area
+  drag(edit studio, sized(:scraper, BrushSize(size)), [-50, 700])
+  expect studio.board.sheet.wax.area == broad - before.area
+}
+
+test "wax skips a puddle, which dries just as it would have, and leaves a gap" {
+  var studio = blank_studio(1), untouched = blank_studio(1)
+  drag(edit studio, sized(:spill, 4), [400])
+  drag(edit untouched, sized(:spill, 4), [400])
+  for _ in 0..30 {
+    tick(edit studio, :room)
+    tick(edit untouched, :room)
+  }
+
+  expect studio.board.sheet.puddles[0].edge is :holding(_)
+  wet = wet_spots(studio.board.sheet)
+  drag(edit studio, sized(:wax, 3), [300, 500])
+  drag(edit studio, sized(:scraper, 1), [200])
+
+  // This one rests on the puddle until it has dried.
+  obey(edit studio, :hand(:press(sized(:wax, 1), Point { x: 400.0, y: 420.0 })))
+  while not untouched.board.sheet.puddles.is_empty() {
+    is_same = studio.board.sheet.puddles == untouched.board.sheet.puddles
+    expect is_same
+    tick(edit studio, :room)
+    tick(edit untouched, :room)
+  }
+
+  obey(edit studio, :hand(:move(Point { x: 400.0, y: 420.0 })))
+  is_same = studio.board.sheet.stain == untouched.board.sheet.stain
+  expect is_same
+  for x in 300..500 {
+    expect is_waxed(studio, x, 420) != wet.has(420 * sheet_width + x)
+  }
+}
+
+test "each stroke of wax or the scraper is drawn as it would be afresh" {
+  var studio = blank_studio(1), canvas = List.filled(4 * spot_count, u8(0))
+
+  // The scraper's line ends at a tile's edge, so it gives the wax in the next tile an edge too.
+  for (brush, y) in [(sized(:wax, 10), 400), (sized(:scraper, 1), 397)] {
+    paste(edit canvas, redraw(edit studio))
+    stroke(edit studio, brush, [(100, y), (700, y)])
+    paste(edit canvas, redraw(edit studio))
+    is_same = canvas == drawn_afresh(studio.board.sheet)
+    expect is_same
+  }
+}
+
+test "wax, a pour and a scrape are each a step of Undo, and are kept and cleared together" {
+  var studio = blank_studio(1), moments = List<Sheet>()
+  for step in [Step.wax, :dab, :scrape] {
+    moments.push(studio.board.sheet)
+    _ = pack(edit studio)
+    carry_out(edit studio, step)
+    expect unkept(studio) == :edits and not shows(studio, moments[moments.size - 1])
+  }
+
+  moments.push(studio.board.sheet)
+  for moment in reverse moments[..3] {
+    obey(edit studio, :undo)
+    expect shows(studio, moment)
+  }
+
+  for moment in moments[1..] {
+    obey(edit studio, :redo)
+    expect shows(studio, moment)
+  }
+
+  expect shows(open(pack(edit studio), 2), moments[3])
+  obey(edit studio, :fresh_sheet)
+  expect shows(studio, Sheet())
+  obey(edit studio, :undo)
+  expect shows(studio, moments[3])
 }

@@ -1,6 +1,6 @@
 // The shapes that liquid and wax land in, and the spots that they cover.
 import extra/perlin { Noise }
-import ./cells { Bounds, Spot, Units, sheet_height, sheet_width }
+import ./cells { Bounds, Cell, Spot, Units, sheet_height, sheet_width }
 import ./field { blend }
 import ./splash { Drop, are_on_separate_spots }
 
@@ -17,6 +17,17 @@ pub fn Point.toward(self, other: Point, share: F64) -> Point {
 
 pub fn Point.moved(self, angle: F64, distance: F64) -> Point {
   Point { x: @x + distance * angle.cos(), y: @y + distance * angle.sin() }
+}
+
+// The spot that's under the point, or the nearest one if it's off the sheet.
+pub fn Point.cell(self) -> Cell {
+  Cell { x: @x.to_int_clamped(0, sheet_width - 1), y: @y.to_int_clamped(0, sheet_height - 1) }
+}
+
+// The spots that a straight move passes over, after the one that it starts on.
+pub fn Point.path_to(self, other: Point) -> List<Cell> {
+  steps = @distance_to(other).ceil().to_int_clamped()
+  List.filled_by(steps, step => @toward(other, F64(step + 1) / F64(steps)).cell())
 }
 
 pub data Disc { center: Point, radius: F64 }

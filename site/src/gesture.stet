@@ -1,11 +1,14 @@
 // Turns the movements of the sketcher's hand into splashes, and into lines of wax.
+import bitset { BitSet }
 import math { tau }
 import random { Rng }
 import extra/perlin { Noise }
 import ./blot { Band, Blot, Disc, Point }
-import ./cells { Units }
+import ./cells { Cell, Units }
+import ./dam { dam }
 import ./field { blend }
 import ./splash { Liquid, Splash }
+import ./wax { Wax }
 
 // The radii are at the two ends of the size scale. `film` is the water that lands on each spot.
 pub table Tool | label: Str | smallest: F64 | largest: F64 | film: Units {
@@ -45,7 +48,11 @@ pub type Gesture {
   wobble: Noise,
   hand: Point,
   mark: Disc,  // Where the tool last touched the paper.
-  stream: Blot? = none,
+  // The spots that the stream is over and has wetted. One that wax has kept dry still gets a film.
+  stream: BitSet = BitSet(),
+  // Where the hand has been since the stream last landed. It may have gone around a corner of wax
+  // that a straight line from the mark would cut.
+  path: List<Cell>,
   ticks_still: Int = 0,
 }
 
@@ -57,12 +64,13 @@ pub fn Gesture.new(brush: Brush, hand: Point, seed: u64) -> Gesture {
     wobble,
     hand,
     mark: Disc { center: hand, radius: brush.radius() },
+    path: [hand.cell()],
   }
 }
 
-pub fn Gesture.press(edit self) -> List<Effect> {
+pub fn Gesture.press(edit self, wax: Wax) -> List<Effect> {
   match @brush.tool {
-    :spill | :spoon => [:pour(@flow_to(@mark.radius))]
+    :spill | :spoon => @flow_to(@mark.radius, wax)
     :drips => @scatter()
     :cup => [:pour(@set_cup_down())]
     :wax => [:wax(@rub())]
@@ -70,7 +78,8 @@ pub fn Gesture.press(edit self) -> List<Effect> {
   }
 }
 
-pub fn Gesture.move_to(edit self, hand: Point) -> List<Effect> {
+pub fn Gesture.move_to(edit self, hand: Point, wax: Wax) -> List<Effect> {
+  if @brush.tool is :spill | :spoon { @path.append(@hand.path_to(hand)) }
   @hand = hand
   radii_moved = hand.distance_to(@mark.center) / @brush.radius()
   if radii_moved < spacing(@brush.tool) { return [] }
@@ -78,9 +87,9 @@ pub fn Gesture.move_to(edit self, hand: Point) -> List<Effect> {
   match @brush.tool {
     :spill | :spoon => {
       thinnest = thinnest_stream * @brush.radius()
-      [:pour(@flow_to(blend(thinnest, @mark.radius, (-0.45 * radii_moved).exp())))]
+      @flow_to(blend(thinnest, @mark.radius, (-0.45 * radii_moved).exp()), wax)
     }
-    :drips | :cup | :wax | :scraper => @press()
+    :drips | :cup | :wax | :scraper => @press(wax)
   }
 }
 
@@ -94,31 +103,44 @@ table spacing(tool: Tool) -> F64 {
 }
 
 // Lets one tick pass with the hand still down.
-pub fn Gesture.linger(edit self) -> List<Effect> {
+pub fn Gesture.linger(edit self, wax: Wax) -> List<Effect> {
   @ticks_still += 1
   match @brush.tool {
     :spill | :spoon if @ticks_still > 2 => {
       // The area grows at a steady rate.
       swollen = (@mark.radius.powi(2) + 0.14 * @brush.radius().powi(2)).sqrt()
       @mark.radius = min(swollen, widest_stream * @brush.radius())
-      @press()
+
+      // A hand that has come to rest on wax pours nothing, wherever it came from.
+      @path = [@hand.cell()]
+      @press(wax)
     }
-    :drips if @ticks_still % 10 == 0 => @press()
+    :drips if @ticks_still % 10 == 0 => @press(wax)
     else => []
   }
 }
 
-fn Gesture.flow_to(edit self, radius: F64) -> Splash {
+fn Gesture.flow_to(edit self, radius: F64, wax: Wax) -> List<Effect> {
   end = Disc { center: @hand, radius }
-  streak = Blot.streak(@mark, end)
-  drops = streak.drops(@wobble, point => {
-    is_wet = @stream is some(stream) and stream.covers(point, @wobble)
-    if is_wet { trickle } else { @brush.tool.film }
+  drops = Blot.streak(@mark, end).drops(@wobble, point => {
+    if @stream.has(point.cell().spot()) { trickle } else { @brush.tool.film }
   })
 
+  splash = Splash(@brush.liquid, drops)
+  parts = dam(splash, wax, @path)
+  var stream = BitSet()
+  for drop in splash.drops {
+    if @stream.has(drop.spot()) { stream.add(drop.spot()) }
+  }
+
+  for part in parts {
+    for drop in part.drops { stream.add(drop.spot()) }
+  }
+
   @mark = end
-  @stream = streak
-  Splash(@brush.liquid, drops)
+  @stream = stream
+  @path = [@hand.cell()]
+  parts.map(part => Effect.pour(part))
 }
 
 fn Gesture.rub(edit self) -> Band {

@@ -10,6 +10,7 @@ import ./score { Score }
 import ./sheet { Sheet }
 import ./sheet_file
 import ./studies { Study }
+import ./wax { Wax }
 
 pub const ticks_a_second = 30
 const head_start = 4 * ticks_a_second
@@ -234,17 +235,22 @@ fn Studio.follow(edit self, motion: Motion) {
     :press(brush, point) => {
       // Wax draws no random number, so the puddles dry just as they would have without it.
       @gesture = Gesture(brush, point, if brush.tool.pours() { @rng.next() } else { 0 })
-      @paint_by((edit gesture) => gesture.press())
+      @paint_by((edit gesture, wax) => gesture.press(wax))
     }
-    :move(point) => @paint_by((edit gesture) => gesture.move_to(point))
+    :move(point) => @paint_by((edit gesture, wax) => gesture.move_to(point, wax))
     :lift => @gesture = none
   }
 }
 
-fn Studio.linger(edit self) { @paint_by((edit gesture) => gesture.linger()) }
+fn Studio.linger(edit self) { @paint_by((edit gesture, wax) => gesture.linger(wax)) }
 
-fn Studio.paint_by(edit self, act: fn(edit Gesture) -> List<Effect>) {
-  effects = if edit @gesture is some(gesture) { act(edit gesture) } else { return }
+fn Studio.paint_by(edit self, act: fn(edit Gesture, Wax) -> List<Effect>) {
+  effects = if edit @gesture is some(gesture) {
+    act(edit gesture, @board.sheet.wax)
+  } else {
+    return
+  }
+
   if effects.is_empty() { return }
   for effect in effects {
     match effect {

@@ -42,6 +42,14 @@ pub fn Score.stroke(edit self, brush: Brush, from: Point, bend: Point, to: Point
   @add(:lift)
 }
 
+// Drags straight from each corner to the next.
+pub fn Score.rule(edit self, brush: Brush, corners: [Point]) {
+  for index in 1..corners.size {
+    (from, to) = (corners[index - 1], corners[index])
+    @stroke(brush, from, from.toward(to, 0.5), to)
+  }
+}
+
 // Lays overlapping dabs along a curve, whose radius passes through each of `radii`, as for a leaf.
 pub fn Score.swell(edit self, liquid: Liquid, from: Point, bend: Point, to: Point, radii: [Int]) {
   length = from.distance_to(bend) + bend.distance_to(to)

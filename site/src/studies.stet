@@ -9,6 +9,7 @@ pub table Study | label: Str {
   poppies       | "Poppies"
   koi           | "Koi pond"
   owl           | "Night owl"
+  lighthouse | "Lighthouse"
 }
 
 pub fn Study.score(self) -> Score {
@@ -17,6 +18,7 @@ pub fn Study.score(self) -> Score {
     :poppies => poppies(edit score)
     :koi => koi_pond(edit score)
     :owl => night_owl(edit score)
+    :lighthouse => lighthouse(edit score)
   }
 
   score
@@ -161,5 +163,99 @@ fn night_owl(edit score: Score) {
 
   for star in [at(130, 130), at(190, 400), at(860, 400)] {
     score.dab(brush(:drips, :filter, 3), star, hold: 8)
+  }
+}
+
+// A place on the tower's left wall (-1), its middle (0) or its right wall (1).
+fn on_tower(side: Int, y: Int) -> Point { at(380 + side * (46 + (y - 280) / 8), y) }
+
+const storeys = [280, 352, 424, 496, 568, 640]
+
+const crags = [
+  at(110, 770),
+  at(165, 700),
+  at(215, 690),
+  at(255, 640),
+  at(660, 640),
+  at(695, 690),
+  at(745, 705),
+  at(800, 770),
+  at(110, 770),
+]
+
+fn lighthouse(edit score: Score) {
+  wax_buildings(edit score)
+  wax_lights(edit score)
+  for storey in 0..5 {
+    liquid = if storey % 2 == 0 { Liquid.espresso } else { Liquid.weak }
+    score.dab(brush(:spill, liquid, 10), at(350, storeys[storey] + 36), hold: 14 + 2 * storey)
+  }
+
+  for place in [at(380, 268), at(380, 160), at(540, 540)] {
+    score.dab(brush(:spill, :espresso, 10), place, hold: 10)
+  }
+
+  score.dab(brush(:spill, :filter, 10), at(546, 620), hold: 8)
+
+  for x in [347, 369, 391, 413] {
+    score.rule(brush(:spoon, :espresso, 1), [at(x, 253), at(x, 186)])
+  }
+
+  score.rest(90)
+  night_sky(edit score)
+  shore(edit score)
+}
+
+// Each puff has a place and a size. The moon shows through the middle of them.
+const cloud = [(690, 160, 4), (770, 130, 8), (895, 105, 10), (830, 185, 6), (1000, 145, 7), (940, 185, 5)]
+
+fn night_sky(edit score: Score) {
+  beam = brush(:spill, :weak, 10)
+  score.stroke(beam, at(1090, 335), at(800, 285), at(440, 222), hold: 8)
+  score.stroke(beam, at(30, 232), at(180, 226), at(325, 220), hold: 6)
+  score.rest(120)
+  for (x, y, size) in cloud { score.dab(brush(:spill, :filter, BrushSize(size)), at(x, y), hold: 4) }
+  for star in [at(120, 70), at(540, 70), at(1060, 40)] {
+    score.dab(brush(:drips, :filter, 2), star, hold: 8)
+  }
+
+  score.rest(120)
+}
+
+fn wax_buildings(edit score: Score) {
+  crayon = brush(:wax, :water, 1)
+  for side in [-1, 1] { score.rule(crayon, [on_tower(side, 280), on_tower(side, 640)]) }
+  for y in storeys { score.rule(crayon, [on_tower(-1, y), on_tower(1, y)]) }
+
+  // These are the gallery, the lantern's roof, the keeper's cottage and the rock.
+  score.rule(crayon, [at(310, 256), at(450, 256), at(440, 280), at(320, 280), at(310, 256)])
+  score.rule(crayon, [at(324, 184), at(380, 120), at(436, 184), at(324, 184)])
+  score.rule(crayon, [on_tower(1, 512), at(600, 512), at(640, 568), on_tower(1, 568)])
+  score.rule(crayon, [at(622, 568), at(622, 640)])
+  score.rule(crayon, crags)
+}
+
+fn wax_lights(edit score: Score) {
+  crayon = brush(:wax, :water, 1)
+  score.rule(crayon, [at(1120, 265), at(424, 204), at(424, 238), at(1120, 415)])
+  score.rule(crayon, [at(0, 170), at(336, 204), at(336, 238), at(0, 300)])
+
+  pane = brush(:wax, :water, 4)
+  for y in [306, 450, 592] { score.rule(pane, [at(380, y), at(380, y + 20)]) }
+  for x in [512, 580] { score.rule(pane, [at(x, 596), at(x, 610)]) }
+
+  // The scraper cuts a full moon down to a crescent.
+  score.rule(brush(:wax, :water, 10), circle(at(875, 128), 28.0))
+  score.rule(brush(:scraper, :water, 10), circle(at(904, 112), 19.0))
+}
+
+fn circle(center: Point, radius: F64) -> List<Point> {
+  List.filled_by(25, step => center.moved(tau * F64(step) / 24.0, radius))
+}
+
+fn shore(edit score: Score) {
+  for x in [200, 370, 540, 710] { score.dab(brush(:spill, :filter, 10), at(x, 710), hold: 10) }
+  for (left, y, right) in [(730, 640, 1130), (-10, 640, 190), (820, 700, 1060), (860, 765, 1130), (40, 812, 460), (560, 815, 950)] {
+    score.stroke(brush(:spill, :weak, 2), at(left, y), at((left + right) / 2, y - 22), at(right, y))
   }
 }

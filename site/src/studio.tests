@@ -682,3 +682,23 @@ test "wax seals a rim and keeps paper clean under water, until it's scraped off"
   drag(edit studio, Brush { tool: :spill, liquid: :water, size: 5 }, [544])
   expect 2 * rim.sum(spot => studio.board.sheet.stain[spot]) < sealed.sum()
 }
+
+test "Lighthouse has white windows and a white moon, and scraping it doesn't change its picture" {
+  set_time_limit(3m)
+  var studio = blank_studio(1)
+  obey(edit studio, :watch(:lighthouse))
+  while status_of(studio).study is not none or status_of(studio).reading.pools > 0 {
+    tick(edit studio, :dryer)
+  }
+
+  stain = copy studio.board.sheet.stain
+  for (x, y) in [(380, 316), (380, 460), (380, 602), (512, 603), (580, 603), (836, 138)] {
+    expect rectangle(x - 8, y - 8, 16, 16).all(spot => stain[spot] == 0)
+    expect stain[y * sheet_width + x - 26] > 0 and stain[y * sheet_width + x + 28] > 0
+  }
+
+  (saved, area) = (picture_to_save(edit studio), studio.board.sheet.wax.area)
+  stroke(edit studio, sized(:scraper, 10), [(380, 700), (380, 100), (900, 130)])
+  is_same = picture_to_save(edit studio) == saved
+  expect is_same and studio.board.sheet.wax.area < area
+}

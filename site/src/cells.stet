@@ -82,4 +82,13 @@ pub fn Bounds.grown(self, margin: Int) -> Bounds {
   }
 }
 
+pub fn Bounds.joined(self, other: Bounds) -> Bounds {
+  Bounds {
+    left: min(@left, other.left),
+    top: min(@top, other.top),
+    right: max(@right, other.right),
+    bottom: max(@bottom, other.bottom),
+  }
+}
+
 pub const whole_sheet = Bounds { left: 0, top: 0, right: sheet_width, bottom: sheet_height }

@@ -7,9 +7,9 @@ import ./wax { Wax }
 // Returns the parts of a stream's splash that it can reach from the hand's path. Each part is a
 // splash of its own, so that it keeps the water that falls on it.
 pub fn dam(splash: Splash, wax: Wax, path: [Cell]) -> List<Splash> {
-  if wax.area == 0 { return [splash] }
+  if wax.area == 0 or splash.drops.is_empty() { return [splash] }
   covered = splash.drops.map(drop => Cell { x: drop.x, y: drop.y })
-  bounds = Bounds.around(covered + path)
+  bounds = Bounds.around(covered).joined(Bounds.around(path))
   if not has_wax_in(wax, bounds) { return [splash] }
 
   // The paper's edge can cut a splash in pieces. If it covers no wax, those all land as usual,

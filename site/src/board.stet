@@ -27,7 +27,8 @@ pub fn Board.for_study(self) -> Board {
   claim if @is_sketchers_own() {
     result.set_aside is some(it)
       and holds(it.file, @sheet)
-      and it.has_painting == (not @sheet.puddles.is_empty() or @sheet.stain.sum() > 0 or @sheet.wax.area > 0)
+      and it.has_painting
+        == (not @sheet.puddles.is_empty() or @sheet.stain.sum() > 0 or @sheet.wax.area > 0)
   }
 
   set_aside = @set_aside

@@ -68,10 +68,10 @@ view Choice(group: Literal, is_chosen: Bool, on.choose, children: view()) {
 }
 
 table outline_of(tool: Tool) -> Literal {
-  :spill => "M4 13c0-6 7-9 11-6s5 3 8 3c7 1 7 10 2 12-3 1-4 5-10 4S4 20 4 13zM10 14c0-3 3-3 5-1s7 1 6 4-3 4-6 3-5-3-5-6z"
-  :spoon => "M28 4 16 16c-2-3-7-2-10 1s-3 7-1 9 6 2 9-1 4-7 2-9"
-  :drips => "M13 4c3 6 7 9 7 14a7 7 0 0 1-14 0c0-5 4-8 7-14zM25 22a2.5 2.5 0 1 0 .01 0zM25 9a1.5 1.5 0 1 0 .01 0z"
-  :cup   => "M5 8h18v7a9 9 0 0 1-18 0zM23 10h2a3.5 3.5 0 0 1 0 7h-2.2M4 27h21"
-  :wax => "M4 28l2.5-8.5L22 4l6 6-15.5 15.5zM6.5 19.5l6 6M10 16l6 6M18.5 7.5l6 6"
+  :spill   => "M4 13c0-6 7-9 11-6s5 3 8 3c7 1 7 10 2 12-3 1-4 5-10 4S4 20 4 13zM10 14c0-3 3-3 5-1s7 1 6 4-3 4-6 3-5-3-5-6z"
+  :spoon   => "M28 4 16 16c-2-3-7-2-10 1s-3 7-1 9 6 2 9-1 4-7 2-9"
+  :drips   => "M13 4c3 6 7 9 7 14a7 7 0 0 1-14 0c0-5 4-8 7-14zM25 22a2.5 2.5 0 1 0 .01 0zM25 9a1.5 1.5 0 1 0 .01 0z"
+  :cup     => "M5 8h18v7a9 9 0 0 1-18 0zM23 10h2a3.5 3.5 0 0 1 0 7h-2.2M4 27h21"
+  :wax     => "M4 28l2.5-8.5L22 4l6 6-15.5 15.5zM6.5 19.5l6 6M10 16l6 6M18.5 7.5l6 6"
   :scraper => "M3 19l10 10 6-12 9-9a2.8 2.8 0 0 0-4-4l-9 9zM15 13l4 4M6.5 17.5l8 8"
 }

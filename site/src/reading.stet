@@ -3,7 +3,13 @@ import ./sheet { Sheet }
 
 const units_in_a_milliliter = 10_000_000
 
-pub data Reading { pools: Int = 0, water: Int = 0, grounds: Int = 0, afloat: Int = 0, has_wax: Bool = false }
+pub data Reading {
+  pools: Int = 0,
+  water: Int = 0,
+  grounds: Int = 0,
+  afloat: Int = 0,
+  has_wax: Bool = false,
+}
 
 pub fn Reading.of(sheet: Sheet) -> Reading {
   claim result.water == sheet.puddles.sum(puddle => puddle.water)

@@ -31,7 +31,10 @@ pub fn glaze(edit pixels: [u8], bounds: Bounds, wax: Wax) {
 // This looks along the diagonals, so the thinnest line is all edge at any angle.
 fn is_on_edge(wax: Wax, x: Int, y: Int) -> Bool {
   (left, right, top, bottom) = (x - edge_width, x + edge_width, y - edge_width, y + edge_width)
-  is_bare(wax, left, top) or is_bare(wax, right, top) or is_bare(wax, left, bottom) or is_bare(wax, right, bottom)
+  is_bare(wax, left, top)
+    or is_bare(wax, right, top)
+    or is_bare(wax, left, bottom)
+    or is_bare(wax, right, bottom)
 }
 
 inline fn is_bare(wax: Wax, x: Int, y: Int) -> Bool {

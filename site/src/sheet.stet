@@ -61,9 +61,13 @@ pub fn Sheet.restored(
   take wax: Wax,
 ) -> Sheet? {
   require stain.size == spot_count
-  claim (result is not none) == every spot: Int { times_wet(puddles, spot) + Int(wax.has(spot)) <= 1 }
+  claim (result is not none)
+    == every spot: Int { times_wet(puddles, spot) + Int(wax.has(spot)) <= 1 }
   claim if result is some(sheet) {
-    sheet.stain == stain and sheet.puddles == puddles and sheet.evaporated == evaporated and sheet.wax == wax
+    sheet.stain == stain
+      and sheet.puddles == puddles
+      and sheet.evaporated == evaporated
+      and sheet.wax == wax
   }
 
   var is_taken = copy wax.spots
@@ -75,7 +79,9 @@ pub fn Sheet.restored(
 
     for done, cell in puddle.cells {
       invariant is_taken.size == spot_count and every spot: Int {
-        times_wet(puddles[..index], spot) + cells_on(puddle.cells[..done], spot) + Int(wax.has(spot))
+        times_wet(puddles[..index], spot)
+            + cells_on(puddle.cells[..done], spot)
+            + Int(wax.has(spot))
           == Int(is_taken.get(spot) == true)
       }
 

@@ -9,7 +9,7 @@ pub table Study | label: Str {
   poppies       | "Poppies"
   koi           | "Koi pond"
   owl           | "Night owl"
-  lighthouse | "Lighthouse"
+  lighthouse    | "Lighthouse"
 }
 
 pub fn Study.score(self) -> Score {
@@ -207,14 +207,19 @@ fn lighthouse(edit score: Score) {
 }
 
 // Each puff has a place and a size. The moon shows through the middle of them.
-const cloud = [(690, 160, 4), (770, 130, 8), (895, 105, 10), (830, 185, 6), (1000, 145, 7), (940, 185, 5)]
+const cloud = [
+  (690, 160, 4), (770, 130, 8), (895, 105, 10), (830, 185, 6), (1000, 145, 7), (940, 185, 5),
+]
 
 fn night_sky(edit score: Score) {
   beam = brush(:spill, :weak, 10)
   score.stroke(beam, at(1090, 335), at(800, 285), at(440, 222), hold: 8)
   score.stroke(beam, at(30, 232), at(180, 226), at(325, 220), hold: 6)
   score.rest(120)
-  for (x, y, size) in cloud { score.dab(brush(:spill, :filter, BrushSize(size)), at(x, y), hold: 4) }
+  for (x, y, size) in cloud {
+    score.dab(brush(:spill, :filter, BrushSize(size)), at(x, y), hold: 4)
+  }
+
   for star in [at(120, 70), at(540, 70), at(1060, 40)] {
     score.dab(brush(:drips, :filter, 2), star, hold: 8)
   }
@@ -224,7 +229,10 @@ fn night_sky(edit score: Score) {
 
 fn wax_buildings(edit score: Score) {
   crayon = brush(:wax, :water, 1)
-  for side in [-1, 1] { score.rule(crayon, [on_tower(side, 280), on_tower(side, 640)]) }
+  for side in [-1, 1] {
+    score.rule(crayon, [on_tower(side, 280), on_tower(side, 640)])
+  }
+
   for y in storeys { score.rule(crayon, [on_tower(-1, y), on_tower(1, y)]) }
 
   // These are the gallery, the lantern's roof, the keeper's cottage and the rock.
@@ -255,7 +263,10 @@ fn circle(center: Point, radius: F64) -> List<Point> {
 
 fn shore(edit score: Score) {
   for x in [200, 370, 540, 710] { score.dab(brush(:spill, :filter, 10), at(x, 710), hold: 10) }
-  for (left, y, right) in [(730, 640, 1130), (-10, 640, 190), (820, 700, 1060), (860, 765, 1130), (40, 812, 460), (560, 815, 950)] {
+  for (left, y, right) in [
+    (730, 640, 1130), (-10, 640, 190), (820, 700, 1060), (860, 765, 1130), (40, 812, 460),
+    (560, 815, 950),
+  ] {
     score.stroke(brush(:spill, :weak, 2), at(left, y), at((left + right) / 2, y - 22), at(right, y))
   }
 }

@@ -4,7 +4,6 @@ import ./cells { Cell, sheet_width, spot_count }
 import ./gesture { Brush, BrushSize, Tool }
 import ./helpers { all_grounds, drawn_afresh, paste, rectangle, wet_spots }
 import ./puddle { Puddle }
-import ./splash { Liquid }
 
 fn blank_studio(seed: Int) -> Studio {
   Studio { board: Board { sheet: Sheet() }, picture: Picture(), rng: random.new(seed) }

@@ -16,7 +16,9 @@ pub fn Wax.on(take spots: List<Bool>) -> Wax {
 pub inline fn Wax.has(self, spot: Int) -> Bool { @spots.get(spot) == true }
 
 pub fn Wax.set(edit self, spot: Spot, is_waxed: Bool) {
-  claim every other: Int { @has(other) == if other == spot { is_waxed } else { old @has(other) } }
+  claim every other: Int {
+    @has(other) == if other == spot { is_waxed } else { old @has(other) }
+  }
 
   @area += Int(is_waxed) - Int(@spots[spot])
   @spots[spot] = is_waxed

@@ -1,6 +1,7 @@
 import ./helpers { rectangle, splash_where }
 
 type Near = Int where 0 <= it < 12
+type Steps = List<(Near, Near)> where it.size >= 1
 type Block = (Near, Near, Near, Near)
 
 fn wax_on(blocks: [Block]) -> Wax {
@@ -20,7 +21,7 @@ test "a splash that covers wax wets just what a slow flood from the path does" (
   across: List<(Near, Near, Near)>,
   down: List<(Near, Near, Near)>,
   holes: List<(Near, Near)>,
-  steps: List<(Near, Near)>,
+  steps: Steps,
 ) {
   set_time_limit(2m)
   splash = splash_where(:filter, (x, y) => x < 12 and y < 12 and (x == 6 or not holes.has((x, y))))

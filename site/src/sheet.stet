@@ -103,20 +103,34 @@ pub fn Sheet.restored(
 // Waxes those of the spots that are dry.
 pub fn Sheet.rub_wax(edit self, spots: [Spot]) {
   claim identical(self, Sheet { ..old self, wax: @wax })
-  claim every spot: Int {
+  claim every spot: Spot {
     @wax.has(spot) == (old @wax.has(spot) or (spots.has(spot) and not is_wet(@puddles, spot)))
   }
 
   // Puddles can't be looked up by place, so it's quickest to wax every spot and then wipe theirs.
   for spot in spots { @wax.set(spot, true) }
-  for puddle in @puddles {
-    for cell in puddle.cells { @wax.set(cell.spot(), false) }
+  spec rubbed = @wax
+  for index, puddle in @puddles {
+    invariant every spot: Int {
+      @wax.has(spot) == (rubbed.has(spot) and not is_wet(@puddles[..index], spot))
+    }
+
+    for done, cell in puddle.cells {
+      invariant every spot: Int {
+        @wax.has(spot)
+          == (rubbed.has(spot)
+            and not is_wet(@puddles[..index], spot)
+            and cells_on(puddle.cells[..done], spot) == 0)
+      }
+
+      @wax.set(cell.spot(), false)
+    }
   }
 }
 
 pub fn Sheet.scrape(edit self, spots: [Spot]) {
   claim identical(self, Sheet { ..old self, wax: @wax })
-  claim every spot: Int {
+  claim every spot: Spot {
     @wax.has(spot) == (old @wax.has(spot) and not spots.has(spot))
   }
 

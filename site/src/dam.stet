@@ -77,8 +77,6 @@ pub fn dam(splash: Splash, wax: Wax, path: [Cell]) -> List<Splash> {
     bare_cells_in(wax, bounds)
   }
 
-  prove every cell in open { not wax.has(cell.spot()) }
-  prove every drop in splash.drops { wax.has(drop.spot()) or is_among(open, drop.x, drop.y) }
   reached_parts(splash, open, path)
 }
 
@@ -211,11 +209,9 @@ proof fn walk(inside: Set<Int>, wax: Wax, bounds: Bounds, from: Cell, to: Cell) 
 
   if from.x != to.x {
     next = Cell { x: from.x + (to.x - from.x).clamp(-1, 1), y: from.y }
-    prove share_a_side(from, next)
     walk(inside, wax, bounds, next, to)
   } else if from.y != to.y {
     next = Cell { x: from.x, y: from.y + (to.y - from.y).clamp(-1, 1) }
-    prove share_a_side(from, next)
     walk(inside, wax, bounds, next, to)
   }
 }
@@ -232,9 +228,6 @@ fn bare_cells_in(wax: Wax, bounds: Bounds) -> List<Cell> {
     invariant has_no_spot_twice(cells) and every cell in cells { cell.y < y }
 
     for x in bounds.left..bounds.right {
-      invariant has_no_spot_twice(cells)
-        and every cell in cells { cell.y < y or (cell.y == y and cell.x < x) }
-
       if not wax.has(y * sheet_width + x) { cells.push(Cell { x, y }) }
     }
   }

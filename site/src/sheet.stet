@@ -160,6 +160,7 @@ pub fn Sheet.dry(edit self, edit rng: Rng) {
       times_wet(@puddles, spot) <= times_wet((old @puddles)[..index], spot)
     }
 
+    // Each of them has let go of its thinnest spots first.
     invariant every done in 0..index { dried_thinnest_first((old @puddles)[done].cells, @puddles) }
 
     @evaporated += drying.evaporation(puddle)

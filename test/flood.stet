@@ -1,4 +1,5 @@
-// Floods the paused sheet and dabs on it twelve times, and checks the most memory that it took.
+// Floods the paused sheet around a dot of wax and dabs on it twelve times, and checks the most
+// memory that it took.
 import unix
 import ../site/src/blot { Point }
 import ../site/src/cells { sheet_height, sheet_width }
@@ -10,6 +11,9 @@ const most_megabytes = 450
 fn main() -> u8 {
   var state = studio.open([], 1)
   studio.obey(edit state, :fresh_sheet)
+  crayon = Brush { tool: :wax, liquid: :filter, size: 1 }
+  studio.obey(edit state, :hand(:press(crayon, Point { x: 560.0, y: 420.0 })))
+  studio.obey(edit state, :hand(:lift))
   wide = Brush { tool: :spill, liquid: :filter, size: 10 }
   studio.obey(edit state, :hand(:press(wide, Point { x: 0.0, y: 0.0 })))
   for y in 0..=sheet_height by 40 {

@@ -15,7 +15,7 @@ import ./wax { Wax }
 pub const ticks_a_second = 30
 const head_start = 4 * ticks_a_second
 
-// Each step keeps a packed sheet, of 1 to 4 MB when it's dry and up to 21 MB when it's flooded.
+// Each step keeps a packed sheet, of 1 to 5 MB when it's dry and up to 22 MB when it's flooded.
 const undo_steps = 12
 
 // `pace` is how many times the sheet dries in each tick.

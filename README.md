@@ -21,7 +21,7 @@ It's written in Stet, whose pages are experimental, and has been tried only in C
 - An edge along wax dries like any other. Scraping doesn't join the puddles that wax divided, but a later pour can.
 - **Paused** and **Hair dryer** stop and hurry the drying. **Tips and keys** has the shortcuts, and how to paint from the keyboard.
 - **Watch** plays one of four studies, which come out differently each time. A first visit opens on one, and touching the paper takes it over.
-- **Undo** goes back up to 12 steps, including a stroke of wax or of the scraper, a fresh sheet or a study. It returns to the moment before that step, so what was wet then dries again. That's its only limit: all 12 are kept however wet the sheet is, since each is packed. A step takes 1 to 4 MB for a dry sheet, and under 30 MB for a flooded one. Outside the browser, a flood and twelve dabs take about 280 MB in all.
+- **Undo** goes back up to 12 steps, including a stroke of wax or of the scraper, a fresh sheet or a study. It returns to the moment before that step, so what was wet then dries again. That's its only limit: all 12 are kept however wet the sheet is, since each is packed. A step takes 1 to 5 MB for a dry sheet, and under 30 MB for a flooded one. Outside the browser, a flood and twelve dabs take about 280 MB in all.
 - **Save picture** downloads a PNG, without the wax. It's disabled while there's nothing else on the sheet.
 - Wax is part of the painting. It's kept between visits and behind a study, Fresh sheet clears it, and a sheet with only wax isn't blank.
 - The browser keeps one painting, from whichever tab you painted in last. It's kept after each stroke, when it stops changing, when its tab is hidden, and otherwise every five seconds, so a reload in mid-drying may go back that far. A tab's drying is kept only until you paint in another.
@@ -34,7 +34,7 @@ If much of the sheet is wet at once, or many long lines are, the page slows down
 
 ## The rules
 
-The sheet is a grid of 1,120 by 840 spots. The proofs are about the functions that pour on it, dry it and keep it, for every call that returns. Undo, a fresh sheet, a study and a reload replace the whole sheet.
+The sheet is a grid of 1,120 by 840 spots. The proofs are about the functions that pour on it, wax it, dry it and keep it, for every call that returns. Undo, a fresh sheet, a study and a reload replace the whole sheet.
 
 **When a puddle splits, its whole units of water and grounds are shared among the pieces, with none lost.**
 - Proved of each split (`Puddle.split`): the pieces are exactly the separate pools. Each spot goes to just one of them, with its grounds. Their water adds up to the puddle's, and each one's is less than a unit away from its share by volume.
@@ -51,19 +51,27 @@ The sheet is a grid of 1,120 by 840 spots. The proofs are about the functions th
 **Dried grounds move again only if a new puddle covers them.**
 - Proved of every method that changes a sheet (`Sheet`): dried grounds leave a spot only when liquid is poured and a puddle then covers that spot.
 - Proved of drying (`Sheet.dry`): it takes dried grounds from no spot, and leaves a dry spot exactly as it was.
-- Proved of a pour (`Sheet.pour`): it wets all the spots that it lands on and no others, and changes the dried grounds only there. It lifts the amount that `lifted_by` gives, and no liquid lifts more than the same amount of water would (`water_lifts_the_most`).
+- Proved of a pour (`Sheet.pour`): it wets all the unwaxed spots that it falls on and no others, and changes the dried grounds only there. It lifts the amount that `lifted_by` gives, and no liquid lifts more than the same amount of water would (`water_lifts_the_most`).
 - Only tested: that a pour lands under the pointer, and that at a spill's usual thickness every liquid lifts some grounds, and a weaker one more.
 
 **A waxed spot is never wet, and its grounds never change.**
+- Proved of any sheet, and of every method that changes one (`Sheet`): no waxed spot is in a puddle, and its dried grounds stay as they are. Pouring and drying leave the wax alone.
+- Proved of the two tools (`Sheet.rub_wax`, `Sheet.scrape`): of the spots that they're given, one waxes just those that are dry, and the other clears them all. Nothing else on the sheet changes.
+- Proved of a pour (`Sheet.pour`): only the liquid that misses the wax counts as poured.
+- Only tested: which spots a stroke covers, and that the puddles go on drying just as they would have.
 
 **While the hand stays inside a closed outline of wax, a spill or a spoon wets nothing outside it.**
+- Proved of each splash of a stream (`dam`): if each spot of the hand's path is inside an outline or on wax, all that lands is inside it. The paper's edge may be part of the outline.
+- Also proved: nothing lands that wasn't in the splash. It does wet its unwaxed spots on the hand's path, and spreads from each to its unwaxed neighbors in the splash.
+- Only tested: working out the path from the hand's moves, that every spill and spoon goes through `dam`, that a splash that covers wax wets only what it can reach, and how thickly it pours beyond a line that the hand has crossed.
+- A splash that covers no wax lands whole, even if the paper's edge cuts it in pieces. But a piece is kept off if wax walls it off from the hand, within the rectangle around the two. That's only tested.
 
 **A kept painting opens as it was kept, wet or dry, with its wax.**
-- Proved (`sheet_file`): if a file that this page packed opens, it gives the very same sheet, with each puddle's spots, water, grounds, depths and edge. So does unpacking a sheet for Undo.
-- Only tested: that every painting's file is accepted, that files of the first form open, and when the page keeps one.
+- Proved (`sheet_file`): if a file that this page packed opens, it gives the very same sheet, with its wax and each puddle's spots, water, grounds, depths and edge. So does unpacking a sheet for Undo.
+- Only tested: that every painting's file is accepted, that earlier pages' files open, and when the page keeps one.
 
-**The three rules above hold for a reopened painting, whatever was in the file.**
-- Proved (`Sheet.restored`): what opens is a `Sheet` like any other, so all the proofs above apply to it, and no spot is wet twice.
+**The rules above hold for a reopened painting, whatever was in the file.**
+- Proved (`Sheet.restored`): what opens is a `Sheet` like any other, so all the proofs above apply to it, and no spot is wet twice, or both wet and waxed.
 - Checked as each file opens: that each puddle is in one piece and touches no other. That check is only tested.
 - A puddle that has stopped spreading keeps the depths that its file gives, since the outline that they were measured from is gone. "Thinnest" goes by those.
 
@@ -72,7 +80,7 @@ The sheet is a grid of 1,120 by 840 spots. The proofs are about the functions th
 - Proved (`studio.obey`, `studio.tick`): if it isn't blank, it stays set aside and unchanged through every tick, and every command but Replace it, Go back to it, Undo and Redo.
 - Only tested: what those four do, that Watch sets the painting aside, and that the page asks and passes on the right answer.
 
-The rest is only tested: that rims and tide lines form, that puddles finish drying, the tools' shapes, the drawing, the figures as they're shown, Undo with its 12 steps and their memory, the notice for a damaged file, and the handlers. The notice for a file that the browser won't hand over was only tried by hand. A downloaded PNG of a dry painting is compared with the sheet's drawing at every pixel, and one of a wet painting at a few.
+The rest is only tested: that rims and tide lines form, that puddles finish drying, the tools' shapes, the drawing with its sheen, that the saved picture has no wax, the figures as they're shown, Undo with its 12 steps and their memory, the notice for a damaged file, and the handlers. The notice for a file that the browser won't hand over was only tried by hand. A downloaded PNG of a dry painting is compared with the sheet's drawing at every pixel, and one of a wet painting at a few.
 
 It isn't proved that the code never panics. Indexes, overflow and each plain `require` are checked at run time, wherever the compiler couldn't show that they're safe.
 
@@ -82,11 +90,11 @@ It's all in site/src, and each file's tests are beside it. saved/ records the ke
 
 | | |
 |-|-|
-| The rules | sheet, puddle, drying, currents, shares |
+| The rules | sheet, puddle, drying, currents, shares, wax, dam |
 | Measuring a puddle | cells, chart, shape, necks, field |
 | The hand | gesture, blot, splash, and score and studies for the pictures that paint themselves |
-| Pixels | picture, look, sepia |
+| Pixels | picture, look, sepia, sheen |
 | What the page calls, as Wasm | studio, board, reading, sheet_file |
-| The page | app, easel, paper, controls, actions, keys, help, question, drawer |
+| The page | app, easel, paper, controls, actions, keys, help, question, drawer, pixels |
 
-The page uses Stet's look, icons, menus, dialog, toasts, shortcuts and extra/undo. It leaves out extra/zoomable, since a drag on the paper has to pour and not pan, and tooltips, since the controls are labeled and a hint is always under the paper. The four tools' pictures are drawn by hand, so that they show a spill and a spoon in one style.
+The page uses Stet's look, icons, menus, dialog, toasts, shortcuts and extra/undo. It leaves out extra/zoomable, since a drag on the paper has to pour and not pan, and tooltips, since the controls are labeled and a hint is always under the paper. The six tools' pictures are drawn by hand, so that they show a spill and a spoon in one style.

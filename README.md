@@ -11,24 +11,33 @@ It's written in Stet, whose pages are experimental, and has been tried only in C
     stet prove
     stet release        # writes the site to site/dist
 
+## Questions for the owner
+
+- **What should Wax margin do while coffee is wet in the margin?** Wax can't go on a wet spot, the press may move no water, and a margin with a gap would let later pours mark it. So for now none of it goes on, and the page says why. It could instead wax the dry part, and leave the gap for a second press.
+- **Should Wax margin take over a study that hides a painting, without asking?** That would replace the painting, so for now it asks first, as a press on the paper does.
+
 ## Using it
 
 - Choose a tool, a liquid and a size, and press on the paper. A spill spreads while you hold it, and thins to a neck as you drag.
 - Pour into a wet puddle to change the rings that it has yet to make, or over a dry one to lift some of its grounds. Water lifts the most.
-- **Wax** draws an even line with round ends, from 4 spots wide at size 1 to 60 at size 10, and **Scraper** takes wax off in the same shape. Both ignore the liquid and the air, and leave the coffee and its drying alone. Wax takes on any dry spot, and skips one that's wet as it passes. It shows as a cool sheen.
+- **Wax** draws an even line with round ends, from 4 spots wide at size 1 to 60 at size 10, and **Scraper** takes wax off in the same shape. Both ignore the liquid and the air, and leave the coffee and its drying alone. Wax takes on any dry spot, and skips one that's wet as it passes. Wax that's held still doesn't take as a puddle dries under it. It shows as a cool sheen.
 - No liquid lands on wax, and the grounds under it are sealed in until it's scraped off. What it keeps off is never poured. Drips and the cup land on both sides of it.
 - Wax dams a spill or a spoon, which wets only the spots that it can reach from the hand's path, side by side, within its usual shape. So it fills a closed outline, leaks through a gap, and pours nothing from a hand that rests on wax. A hand that crosses wax pours on both sides, as thickly as usual. One beyond the paper counts as on the nearest spot.
+- Where the paper's edge cuts a spill in pieces, staying inside an outline outranks landing whole. A hand that wavers on and off wax pours no fresh film.
 - An edge along wax dries like any other. Scraping doesn't join the puddles that wax divided, but a later pour can.
-- **Paused** and **Hair dryer** stop and hurry the drying. **Tips and keys** has the shortcuts, and how to paint from the keyboard.
+- **Wax margin** (key m) puts ordinary wax on the outer 40 spots of all four sides, with square corners, in any air. It seals in any dry stain, and leaves the tool, liquid, size and air as they were. It's one step of Undo, and ends a stroke that's under way. Pressing again mends what was scraped off, and adds no step if the margin is whole.
+- The margin goes on whole or not at all. If any spot of it is wet, the press waxes nothing and adds no step, and the line under the paper says why until the next stroke or step. Puddles farther in don't matter.
+- On a study, Wax margin stops the study and makes the sheet your own, in the same step. It does that even if the margin is too wet to go on.
+- **Paused** and **Hair dryer** stop and hurry the drying. On a screen 390 by 760, the three Drying choices are in view along with the whole paper. **Tips and keys** has the shortcuts, and how to paint from the keyboard.
 - **Watch** plays one of four studies, which come out differently each time. A first visit opens on one, and touching the paper takes it over.
-- **Undo** goes back up to 12 steps, including a stroke of wax or of the scraper, a fresh sheet or a study. It returns to the moment before that step, so what was wet then dries again. That's its only limit: all 12 are kept however wet the sheet is, since each is packed. A step takes 1 to 5 MB for a dry sheet, and under 30 MB for a flooded one. Outside the browser, a flood and twelve dabs take about 280 MB in all.
+- **Undo** goes back up to 12 steps, including a stroke of wax or of the scraper, a margin, a fresh sheet or a study. It returns to the moment before that step, so what was wet then dries again. That's its only limit: all 12 are kept however wet the sheet is, since each is packed. A step takes 1 to 5 MB for a dry sheet, and under 30 MB for a flooded one. Outside the browser, a flood and twelve dabs take about 280 MB in all.
 - **Save picture** downloads a PNG, without the wax. It's disabled while there's nothing else on the sheet.
 - Wax is part of the painting. It's kept between visits and behind a study, Fresh sheet clears it, and a sheet with only wax isn't blank.
 - The browser keeps one painting, from whichever tab you painted in last. It's kept after each stroke, when it stops changing, when its tab is hidden, and otherwise every five seconds, so a reload in mid-drying may go back that far. A tab's drying is kept only until you paint in another.
 - Wet coffee comes back wet, just as it was, and nothing dries between visits. A wet painting opens on Paused, and the line under the paper says why until the air changes. A dry one opens on Room air. Paintings from before the page kept puddles open dry, and those from before it had wax open with none.
 - If the kept file can't be read, the page opens on Poppies, with a notice that stays until it's closed. The file is left alone until you paint or take a fresh sheet. A file can't be read if it's cut short, if its puddles overlap, touch or are in pieces, if it has wax on a wet spot, or if it has impossible amounts. An empty one stands for no painting.
 - If the browser won't hand the file over at all, it may still be sound, so it's never replaced. The notice then says that painting here won't replace it, or be kept.
-- While a study, playing or finished, hides a painting that isn't blank, a press on the paper or Fresh sheet only asks "Replace your painting?" **Replace it** takes the study over, or gives the fresh sheet. **Go back to it** shows the painting as it was set aside, and pauses it if it's wet. Each is one step of Undo, which Redo repeats without asking. Escape changes nothing. Fresh sheet never asks about a painting that's in view.
+- While a study, playing or finished, hides a painting that isn't blank, a press on the paper, Wax margin or Fresh sheet only asks "Replace your painting?" **Replace it** takes the study over, with the margin if that was asked for, or gives the fresh sheet. **Go back to it** shows the painting as it was set aside, and pauses it if it's wet. Each is one step of Undo, which Redo repeats without asking. Escape changes nothing. Fresh sheet never asks about a painting that's in view.
 
 If much of the sheet is wet at once, or many long lines are, the page slows down and the coffee takes longer to dry.
 
@@ -65,6 +74,10 @@ The sheet is a grid of 1,120 by 840 spots. The proofs are about the functions th
 - Also proved: nothing lands that wasn't in the splash. It does wet its unwaxed spots on the hand's path, and spreads from each to its unwaxed neighbors in the splash.
 - Only tested: working out the path from the hand's moves, that every spill and spoon goes through `dam`, that a splash that covers wax wets only what it can reach, and how thickly it pours beyond a line that the hand has crossed.
 - A splash that covers no wax lands whole, even if the paper's edge cuts it in pieces. But a piece is kept off if wax walls it off from the hand, within the rectangle around the two. That's only tested.
+
+**Once the margin is on, nothing that's poured afterward marks any part of it, until it's scraped off or undone.**
+
+**Putting the margin on changes no water or grounds, and no wax farther in.**
 
 **A kept painting opens as it was kept, wet or dry, with its wax.**
 - Proved (`sheet_file`): if a file that this page packed opens, it gives the very same sheet, with its wax and each puddle's spots, water, grounds, depths and edge. So does unpacking a sheet for Undo.

@@ -95,6 +95,13 @@ pub fn rectangle(left: Int, top: Int, width: Int, height: Int) -> List<Spot> {
   List.filled_by(width * height, at => Spot((top + at / width) * sheet_width + left + at % width))
 }
 
+pub fn margin_spots() -> List<Spot> {
+  rectangle(0, 0, 1120, 40)
+    + rectangle(0, 40, 40, 760)
+    + rectangle(1080, 40, 40, 760)
+    + rectangle(0, 800, 1120, 40)
+}
+
 pub fn wet_spots(sheet: Sheet) -> Set<Int> {
   Set.of(sheet.puddles.flat_map(puddle => puddle.cells.map(cell => cell.spot())))
 }

@@ -44,6 +44,10 @@ spec fn kept_sealed(before: Sheet, after: Sheet) -> Bool {
   }
 }
 
+pub spec fn changed_only_wax(before: Sheet, after: Sheet) -> Bool {
+  identical(after, Sheet { ..before, wax: after.wax })
+}
+
 pub fn Sheet.new() -> Sheet { Sheet.stained(List.filled(spot_count, 0)) }
 
 pub fn Sheet.stained(take stain: List<Units>) -> Sheet {

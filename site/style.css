@@ -49,6 +49,8 @@ header p { margin: 0.7rem 0 0; color: var(--latte); font-size: 0.9rem }
   text-align: center;
 }
 
+.hint strong { color: var(--cream) }
+
 /* Where the buttons don't fit, some words are left for screen readers and the icon stands alone. */
 @container (max-width: 32rem) {
   .actions > button { padding-inline: 0.5rem }

@@ -1,4 +1,6 @@
-import test_tabs { css, open_tab, wait }
+import test_tabs { BrowserTab, becomes_true, css, open_tab, wait }
+import ./helpers { margin_spots }
+import ./sheet_file
 import ./sketcher {
   aim, dab, drag, dries_within, figures, is_bare, open_cafe, paleness, reload, settle, shows_wax,
 }
@@ -129,6 +131,80 @@ test "a line of wax is a painting with no figures and no picture to save" {
   tab.click("Go back to it")
   settle()
   expect shows_wax(tab, 550, 400) and tab.is_checked("Room air")
+}
+
+fn shows_margin(tab: BrowserTab) -> Bool {
+  [(20, 400), (1100, 400), (560, 20), (560, 820)].all(((x, y)) => shows_wax(tab, x, y))
+}
+
+test "Wax margin leaves the choices as they were, and lasts until a fresh sheet" {
+  set_time_limit(2m)
+  tab = open_cafe()
+  choices = ["Spoon", "Espresso", "Hair dryer"]
+  for target in choices { tab.click(target) }
+  tab.type("Size", "3")
+  tab.click("Wax margin")
+  settle()
+  expect shows_margin(tab) and not shows_wax(tab, 44, 44)
+  expect choices.all(target => tab.is_checked(target)) and tab.value("Size") == "3"
+  expect figures(tab) == ["0", "0.0 ml", "–"] and tab.is_disabled("Save picture")
+
+  reload(tab)
+  kept = tab.stored_file("painting") else panic("a margin is kept")
+  sheet = sheet_file.decode(kept.body) else panic("the page wrote it")
+  expect sheet.wax.area == 150_400 and margin_spots().all(spot => sheet.wax.has(spot))
+  expect shows_margin(tab)
+  tab.click("Fresh sheet")
+  settle()
+  expect not shows_wax(tab, 20, 400)
+}
+
+test "Wax margin works in any air, and is kept at once while a puddle is wet" {
+  set_time_limit(3m)
+  tab = open_cafe()
+  air = each("Paused", "Room air")
+  dab(tab, 560, 420)
+  wait(1s)
+  tab.click(air)
+  tab.click("Wax margin")
+  settle()
+  expect shows_margin(tab) and tab.is_checked(air)
+  kept = tab.stored_file("painting") else panic("the dab was kept")
+  sheet = sheet_file.decode(kept.body) else panic("the page wrote it")
+  expect sheet.wax.area == 150_400 and sheet.puddles.size == 1
+}
+
+test "the page says why a wet margin doesn't go on, and it goes on once it's dry" {
+  set_time_limit(2m)
+  tab = open_cafe()
+  tab.click("Paused")
+  dab(tab, 30, 400)
+  tab.click("Wax margin")
+  settle()
+  expect tab.has_text(css(".hint [role=alert]"), "coffee was wet there")
+  expect not shows_wax(tab, 1100, 400) and tab.is_checked("Paused")
+  tab.click("Hair dryer")
+  expect dries_within(tab, 5s)
+  tab.click("Wax margin")
+  settle()
+  expect shows_wax(tab, 1100, 400) and tab.has_text(css(".hint"), "Hold to spread")
+}
+
+test "a margin makes the finished Poppies the sketcher's own, and a reload shows both" {
+  set_time_limit(4m)
+  tab = open_tab("/")
+  tab.set_frame_rate(10)
+  tab.click("Hair dryer")
+  wait(400ms)
+  expect becomes_true(30s, () => not tab.has_text(css(".hint"), "Now pouring"))
+  expect dries_within(tab, 10s)
+  tab.click("Wax margin")
+  settle()
+  heart = paleness(tab, 400, 270)
+  expect shows_margin(tab) and not is_bare(tab, 400, 270)
+  reload(tab)
+  expect shows_margin(tab) and paleness(tab, 400, 270) == heart
+  expect tab.has_text(css(".hint"), "Hold to spread") and figures(tab) == ["0", "0.0 ml", "100%"]
 }
 
 test "all six tools fit a phone, where a finger can wax and scrape" {

@@ -50,15 +50,37 @@ legend { margin-bottom: 0.4rem }
 .choice:has(:checked) { background: var(--crema); color: var(--roast) }
 .choice:has(:focus-visible) { outline: 2px solid var(--cream); outline-offset: 2px }
 
-/* Wax and Scraper share a lower row, under the four tools that pour. */
-.tools { grid-auto-flow: row; grid-template-columns: repeat(4, 1fr) }
+/* Wax, Scraper and Wax margin share a lower row, under the four tools that pour. */
+.tools { grid-auto-flow: row; grid-template-columns: repeat(12, minmax(0, 1fr)) }
+.tools .choice { grid-column: span 3 }
 
 .tools .choice:nth-of-type(n + 5) {
-  grid-column: span 2;
+  grid-column: span 4;
   flex-direction: row;
   justify-content: center;
-  padding: 0.4rem 0;
+  min-height: 2.8rem;
+  padding: 0;
 }
+
+.tools .choice:nth-of-type(n + 5) svg { width: 1.7rem; height: 1.7rem }
+
+/* This acts at once and is never chosen, so it has an outline in place of a tile. */
+.margin {
+  display: flex;
+  grid-column: span 4;
+  gap: 0.3rem;
+  align-items: center;
+  justify-content: center;
+  padding: 0 0.4rem;
+  border: 1px solid #ffffff38;
+  border-radius: var(--radius);
+  font-size: 0.82rem;
+  line-height: 1.1;
+  text-align: start;
+}
+
+.margin:hover { background: #ffffff1f }
+.margin :global(svg) { flex: none; width: 1.6rem; height: 1.6rem; stroke-width: 1.4 }
 
 /* The radio button covers its whole tile, unseen. */
 .choice input {

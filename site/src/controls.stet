@@ -1,4 +1,5 @@
 // The panel beside the paper.
+import icons { Icon }
 import ./easel
 import ./gesture { Tool }
 import ./help { Help }
@@ -19,6 +20,9 @@ pub view Controls() {
           {tool.label}
         </Choice>
       }
+      <button class="plain margin" on.click={easel.send(:wax_margin)}>
+        <Icon name={icons.square_square}/>"Wax margin"
+      </button>
     </fieldset>
     <fieldset>
       <legend>"Pour"</legend>

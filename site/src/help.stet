@@ -33,6 +33,10 @@ pub view Help() {
             " to keep paper white, or to dam a spill. Close an outline and pour inside it for straight sides."
           </li>
           <li>
+            <b>"Press Wax margin"</b>
+            " to end a wash in a straight white border. The paper's edges have to be dry. Press it again to mend a scrape."
+          </li>
+          <li>
             <b>"Use the scraper"</b>
             " to open a gap in the wax, or to let coffee reach what it covered."
           </li>

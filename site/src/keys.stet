@@ -5,7 +5,7 @@ import ./splash { Liquid }
 import ./studio { Air }
 import ./easel
 
-pub type Shortcut = tool(Tool) | liquid(Liquid) | resize(Int) | toggle(Air) | undo | redo
+pub type Shortcut = tool(Tool) | liquid(Liquid) | resize(Int) | toggle(Air) | margin | undo | redo
 
 pub const commands: List<Command<Shortcut>> = [
   Command { id: :tool(:spill), label: "Spill", keys: "1" },
@@ -22,6 +22,7 @@ pub const commands: List<Command<Shortcut>> = [
   Command { id: :resize(1), label: "Larger", keys: "]" },
   Command { id: :toggle(:paused), label: "Pause", keys: "p" },
   Command { id: :toggle(:dryer), label: "Hair dryer", keys: "h" },
+  Command { id: :margin, label: "Wax margin", keys: "m" },
   Command { id: :undo, label: "Undo", keys: "mod+z" },
   Command { id: :redo, label: "Redo", keys: "mod+shift+z" },
 ]
@@ -35,6 +36,7 @@ pub fn press(event: KeyEvent) {
     :liquid(liquid) => easel.choose_liquid(liquid)
     :resize(change) => easel.choose_size(easel.brush.size + change)
     :toggle(air) => easel.choose_air(if easel.air == air { :room } else { air })
+    :margin => easel.send(:wax_margin)
     :undo => easel.send(:undo)
     :redo => easel.send(:redo)
   }

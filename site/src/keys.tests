@@ -1,5 +1,5 @@
 import test_tabs { css }
-import ./sketcher { dab, figures, open_cafe, settle }
+import ./sketcher { dab, figures, open_cafe, settle, shows_wax }
 
 with test_tabs
 
@@ -7,7 +7,8 @@ test "each key does what the help says" {
   set_time_limit(2m)
   tab = open_cafe()
   tab.click("Tips and keys")
-  expect tab.texts(css("dl.shortcuts dt")).size == 16
+  expect tab.texts(css("dl.shortcuts dt")).size == 17
+  expect tab.texts(css(".help li b")).has("Press Wax margin")
   tab.click("Close")
   for command in commands[..10] {
     tab.press(command.keys)
@@ -32,4 +33,8 @@ test "each key does what the help says" {
     settle()
     expect figures(tab)[0] == pools
   }
+
+  tab.press("m")
+  settle()
+  expect shows_wax(tab, 20, 400)
 }

@@ -1,5 +1,5 @@
 import test_tabs { BrowserTab, css, wait }
-import ./sketcher { aim, dab, figures, is_bare, open_cafe, reload, settle }
+import ./sketcher { aim, dab, figures, is_bare, open_cafe, reload, settle, shows_wax }
 
 with test_tabs
 
@@ -100,6 +100,18 @@ test "Fresh sheet asks during a study, but not about a painting that's in view" 
   dab(tab, 100, 600)
   tab.click("Fresh sheet")
   expect not is_asking(tab) and figures(tab) == ["0", "0.0 ml", "–"]
+}
+
+test "Wax margin asks during a study, and goes on only after Replace it" {
+  set_time_limit(3m)
+  tab = hide_a_spill()
+  tab.press("m")
+  expect is_asking(tab) and not shows_wax(tab, 20, 400)
+  answer = each("Replace it", "Go back to it")
+  tab.click(answer)
+  reload(tab)
+  is_replaced = answer == "Replace it"
+  expect shows_wax(tab, 20, 400) == is_replaced and shows_wet_spill(tab) != is_replaced
 }
 
 test "a key that's held until the question is up doesn't answer it" {

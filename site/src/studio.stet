@@ -4,6 +4,7 @@ import random { Rng }
 import extra/undo { History }
 import ./board { Board, SetAside, Snapshot }
 import ./gesture { Effect, Gesture, Motion }
+import ./margin
 import ./picture { Patch, Picture }
 import ./reading { Reading }
 import ./score { Score }
@@ -30,12 +31,13 @@ pub type Command =
   | undo
   | redo
   | fresh_sheet
+  | wax_margin
   | watch(Study)
   | answer(Answer)
   | draw_again
 
 // What would replace the painting behind a study, and so waits for the sketcher's Answer.
-type Replacement = study | fresh_sheet
+type Replacement = study | fresh_sheet | margin
 pub type Answer = replace | go_back | neither
 
 pub data Status {
@@ -44,6 +46,7 @@ pub data Status {
   can_redo: Bool = false,
   study: Study? = none,  // The one that's being poured now.
   is_asking: Bool = false,
+  has_refused_margin: Bool = false,
 }
 
 // The most that has happened to the sketcher's own painting since it was last packed.
@@ -59,7 +62,8 @@ pub unique type Studio {
   gesture: Gesture? = none,
   demonstration: Demonstration? = none,
   question: Replacement? = none,
-  has_changed: Bool = true,  // Since it was last drawn.
+  has_refused_margin: Bool = false,  // Since the last step.
+  has_changed: Bool = true,          // Since it was last drawn.
   unkept: Unkept = :nothing,
 }
 
@@ -104,6 +108,7 @@ export fn obey(edit studio: Studio, command: Command) {
   match command {
     :hand(:press(_, _)) if studio.board.hides_painting() => studio.question = :study
     :fresh_sheet if studio.board.hides_painting() => studio.question = :fresh_sheet
+    :wax_margin if studio.board.hides_painting() => studio.question = :margin
     :answer(answer) => if studio.question.take() is some(asked) { studio.settle(asked, answer) }
     :hand(:press(brush, point)) => {
       studio.take_over()
@@ -113,6 +118,7 @@ export fn obey(edit studio: Studio, command: Command) {
     :undo => studio.retrace((edit history, edit now) => history.undo(edit now))
     :redo => studio.retrace((edit history, edit now) => history.redo(edit now))
     :fresh_sheet => studio.take_fresh_sheet()
+    :wax_margin => studio.wax_margin()
     :watch(study) => {
       studio.step_to(studio.board.for_study())
       studio.demonstration = Demonstration { study, score: study.score() }
@@ -146,6 +152,7 @@ export fn status_of(studio: Studio) -> Status {
       none
     },
     is_asking: studio.question is not none,
+    has_refused_margin: studio.has_refused_margin,
   }
 }
 
@@ -163,6 +170,7 @@ fn Studio.settle(edit self, asked: Replacement, answer: Answer) {
   match (answer, asked) {
     (:replace, :study) => @take_over()
     (:replace, :fresh_sheet) => @take_fresh_sheet()
+    (:replace, :margin) => @wax_margin()
     (:go_back, _) => @step_to(@board.without_study())
     (:neither, _) => {}
   }
@@ -173,6 +181,7 @@ fn Studio.take_over(edit self) {
   @history.record(Snapshot.of(@board))
   @gesture = none
   @demonstration = none
+  @has_refused_margin = false
   @board.edition += 1
   if @board.set_aside.take() is not none { @note_change(:edits) }
 }
@@ -198,6 +207,17 @@ fn Studio.take_fresh_sheet(edit self) {
   @note_change(:edits)
 }
 
+// A study is taken over even if the margin can't go on, so that it pours no more there.
+fn Studio.wax_margin(edit self) {
+  state = margin.state_of(@board.sheet)
+  if state == :ready or not @board.is_sketchers_own() { @take_over() }
+  @has_refused_margin = state == :wet
+  if state != :ready { return }
+  margin.put_on(edit @board.sheet)
+  @mark_all_stale()
+  @note_change(:edits)
+}
+
 // Changes to another board, as one step of Undo.
 fn Studio.step_to(edit self, take board: Board) {
   @history.record(Snapshot.of(@board))
@@ -205,9 +225,10 @@ fn Studio.step_to(edit self, take board: Board) {
   @show_other_sheet()
 }
 
-// No gesture, study or question carries over from one sheet to another.
+// No gesture, study, question or refusal carries over from one sheet to another.
 fn Studio.show_other_sheet(edit self) {
   @question = none
+  @has_refused_margin = false
   @gesture = none
   @demonstration = none
   @mark_all_stale()

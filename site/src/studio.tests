@@ -2,7 +2,7 @@ import bytes
 import ./blot { Point }
 import ./cells { Cell, sheet_width, spot_count }
 import ./gesture { Brush, BrushSize, Tool }
-import ./helpers { all_grounds, drawn_afresh, paste, rectangle, wet_spots }
+import ./helpers { all_grounds, drawn_afresh, margin_spots, paste, rectangle, wet_spots }
 import ./puddle { Puddle }
 
 fn blank_studio(seed: Int) -> Studio {
@@ -92,16 +92,17 @@ test "the smallest spill, led into a wide one by the spoon, parts from it and fi
   expect studio.board.sheet.puddles.any(it => it.cells.size > 5000)
 }
 
-type Step = dab | wax | scrape | fresh_sheet | watch | wait | undo | redo | answer(Answer)
+type Step = dab | wax | scrape | margin | fresh_sheet | watch | wait | undo | redo | answer(Answer)
 type Steps = List<Step> where it.size <= 20
 
-fn Step.is_stroke(self) -> Bool { self is :dab | :wax | :scrape }
+fn Step.touches_paper(self) -> Bool { self is :dab | :wax | :scrape | :margin }
 
 fn carry_out(edit studio: Studio, step: Step) {
   match step {
     :dab => drag(edit studio, Brush { tool: :spill, liquid: :filter, size: 1 }, [100])
     :wax => drag(edit studio, sized(:wax, 1), [105, 140])
     :scrape => drag(edit studio, sized(:scraper, 5), [110, 130])
+    :margin => obey(edit studio, :wax_margin)
     :fresh_sheet => obey(edit studio, :fresh_sheet)
     :watch => {
       obey(edit studio, :watch(:poppies))
@@ -155,6 +156,13 @@ fn is_blank(sheet: Sheet) -> Bool {
   sheet.puddles.is_empty() and sheet.grounds_poured == 0 and not sheet.wax.spots.has(true)
 }
 
+// The margin goes on only if all of it is dry.
+fn with_margin(take sheet: Sheet) -> Sheet {
+  wet = wet_spots(sheet)
+  if not margin_spots().any(spot => wet.has(spot)) { sheet.rub_wax(margin_spots()) }
+  sheet
+}
+
 test "Undo, Redo and the question agree with two plain lists of sheets" (
   is_hidden: Bool,
   steps: Steps,
@@ -172,8 +180,11 @@ test "Undo, Redo and the question agree with two plain lists of sheets" (
     var next: Scene? = none
     match step {
       :wait => now.shown = poured
-      :dab | :wax | :scrape | :fresh_sheet if must_ask => asked = step
+      :dab | :wax | :scrape | :margin | :fresh_sheet if must_ask => asked = step
       :dab | :wax | :scrape => next = Scene { shown: poured }
+      :margin => if now.behind is not none or with_margin(now.shown) != now.shown {
+        next = Scene { shown: with_margin(now.shown) }
+      }
       :fresh_sheet => if now.behind is not none or not is_blank(now.shown) {
         next = Scene { shown: Sheet() }
       }
@@ -181,6 +192,7 @@ test "Undo, Redo and the question agree with two plain lists of sheets" (
       :answer(answer) => match (answer, asked.take()) {
         (:neither, _) | (_, none) => {}
         (:replace, some(:dab | :wax | :scrape)) => next = Scene { shown: now.shown }
+        (:replace, some(:margin)) => next = Scene { shown: with_margin(now.shown) }
         (:replace, _) => next = Scene { shown: Sheet() }
         (:go_back, _) => next = Scene { shown: now.behind else panic("it was asked about") }
       }
@@ -223,7 +235,7 @@ test "until the paper is touched again, no steps put a study into what's kept" (
   studio.history.clear()
   carry_out(edit studio, :watch)
   carry_out(edit studio, :undo)
-  for step in steps.filter(it => not it.is_stroke()) { carry_out(edit studio, step) }
+  for step in steps.filter(it => not it.touches_paper()) { carry_out(edit studio, step) }
 
   kept = sheet_file.decode(pack(edit studio)) else panic("the studio packed it")
   expect not has_study_on_it(kept)
@@ -274,7 +286,7 @@ test "a study that has finished asks too, but not if it hides no painting or a b
   carry_out(edit studio, :watch)
   studio.demonstration = Demonstration { study: :poppies, score: Score() }
   expect status_of(studio).study is none
-  carry_out(edit studio, each(Step.dab, :fresh_sheet))
+  carry_out(edit studio, each(Step.dab, :margin, :fresh_sheet))
   expect status_of(studio).is_asking == (behind == 3)
   expect studio.board.is_sketchers_own() == (behind != 3)
 }
@@ -401,7 +413,7 @@ test "going in and out of studies while the painting dries is never an edit" (st
   opening: List<Step> = [:watch, :dab, :answer(:go_back), :wait]
   for step in opening + steps {
     is_edit = step == :answer(:replace)
-      or ((step.is_stroke() or step == :fresh_sheet) and studio.board.is_sketchers_own())
+      or ((step.touches_paper() or step == :fresh_sheet) and studio.board.is_sketchers_own())
     if not is_edit { carry_out(edit studio, step) }
     expect unkept(studio) != :edits
   }
@@ -700,4 +712,179 @@ test "Lighthouse has white windows and a white moon, and scraping it doesn't cha
   stroke(edit studio, sized(:scraper, 10), [(380, 700), (380, 100), (900, 130)])
   is_same = picture_to_save(edit studio) == saved
   expect is_same and studio.board.sheet.wax.area < area
+}
+
+fn has_margin(studio: Studio) -> Bool {
+  margin_spots().all(spot => studio.board.sheet.wax.has(spot))
+}
+
+fn grounds_in_margin(studio: Studio) -> List<Int> {
+  grounds = all_grounds(studio.board.sheet)
+  margin_spots().map(spot => grounds[spot])
+}
+
+test "the margin keeps a spill, a cup and drips off, and leaves a dark rim with a square corner" {
+  set_time_limit(2m)
+  var studio = blank_studio(1), saved = List.filled(4 * spot_count, u8(0))
+  obey(edit studio, :wax_margin)
+  stroke(edit studio, sized(:spill, 10), [(100, 100)], hold: 3 * ticks_a_second)
+  expect studio.board.sheet.puddles.size == 1
+  expect wet_spots(studio.board.sheet).has(40 * sheet_width + 40)
+  poured = studio.board.sheet.water_poured
+  stroke(edit studio, sized(:spill, 10), [(20, 600)], hold: ticks_a_second)
+  expect studio.board.sheet.water_poured == poured
+
+  stroke(edit studio, sized(:cup, 5), [(100, 600)])
+  stroke(edit studio, sized(:drips, 10), [(45, 700)])
+  dry_out(edit studio)
+  expect grounds_in_margin(studio).sum() == 0
+  paste(edit saved, picture_to_save(edit studio))
+  plain = drawn_afresh(Sheet())
+  expect margin_spots().all(spot => saved[4 * spot..][..4] == plain[4 * spot..][..4])
+
+  // Blue is about 232 on bare paper.
+  for spot in rectangle(41, 41, 150, 1) + rectangle(41, 41, 1, 150) {
+    expect saved[4 * spot + 2] < 120
+  }
+}
+
+test "Undo takes the margin off, and leaves all of a line of wax that ran into it" {
+  var studio = blank_studio(1)
+  stroke(edit studio, sized(:wax, 1), [(0, 400), (600, 400)])
+  lined = copy studio.board.sheet
+  obey(edit studio, :wax_margin)
+  expect has_margin(studio) and every x in 0..=600 { is_waxed(studio, x, 400) }
+  expect studio.board.sheet.wax.area == 150_400 + lined.wax.area - 4 * 40
+  bordered = copy studio.board.sheet
+  obey(edit studio, :undo)
+  expect shows(studio, lined) and is_waxed(studio, 0, 400)
+  obey(edit studio, :redo)
+  expect shows(studio, bordered)
+}
+
+test "a second press adds no step to a whole margin, and mends a scraped one in one step" {
+  var studio = blank_studio(1)
+  obey(edit studio, :wax_margin)
+  expect unkept(studio) == :edits
+  _ = pack(edit studio)
+  obey(edit studio, :wax_margin)
+  expect unkept(studio) == :nothing and not status_of(studio).has_refused_margin
+  obey(edit studio, :undo)
+  expect shows(studio, Sheet())
+
+  obey(edit studio, :redo)
+  stroke(edit studio, sized(:scraper, 10), [(20, 400)])
+  scraped = copy studio.board.sheet
+  obey(edit studio, :wax_margin)
+  expect has_margin(studio) and studio.board.sheet.wax.area == 150_400
+  obey(edit studio, :undo)
+  expect shows(studio, scraped) and not is_waxed(studio, 20, 400)
+}
+
+test "the margin leaves a puddle in mid-hold as it is, to dry just as it would have" {
+  var studio = blank_studio(1), untouched = blank_studio(1)
+  drag(edit studio, sized(:spill, 4), [560])
+  drag(edit untouched, sized(:spill, 4), [560])
+  for _ in 0..30 {
+    tick(edit studio, :room)
+    tick(edit untouched, :room)
+  }
+
+  expect studio.board.sheet.puddles[0].edge is :holding(_)
+  obey(edit studio, :wax_margin)
+  is_same = studio.board.sheet.puddles == untouched.board.sheet.puddles
+  expect is_same and has_margin(studio)
+  dry_out(edit studio)
+  dry_out(edit untouched)
+  has_dried_alike = studio.board.sheet.stain == untouched.board.sheet.stain
+  expect has_dried_alike
+}
+
+test "the margin seals in a dry stain" {
+  set_time_limit(2m)
+  var studio = blank_studio(1)
+  stroke(edit studio, Brush { tool: :spill, liquid: :espresso, size: 6 }, [(30, 400)])
+  dry_out(edit studio)
+  sealed = grounds_in_margin(studio)
+  obey(edit studio, :wax_margin)
+  water = Brush { tool: :spill, liquid: :water, size: 10 }
+  stroke(edit studio, water, [(80, 400)], hold: ticks_a_second)
+  dry_out(edit studio)
+  is_same = grounds_in_margin(studio) == sealed
+  expect is_same and sealed.sum() > 0
+}
+
+test "a wet margin takes no wax and adds no step, until it has dried" {
+  set_time_limit(2m)
+  var studio = blank_studio(1)
+  stroke(edit studio, sized(:spill, 4), [(30, 400)])
+  carry_out(edit studio, :dab)
+  obey(edit studio, :undo)
+  (wet, _) = (copy studio.board.sheet, pack(edit studio))
+  obey(edit studio, :wax_margin)
+  expect shows(studio, wet) and unkept(studio) == :nothing
+  expect status_of(studio).has_refused_margin and status_of(studio).can_redo
+
+  dry_out(edit studio)
+  expect status_of(studio).has_refused_margin and studio.board.sheet.wax.area == 0
+  next = each(Step.margin, :dab, :undo, :fresh_sheet, :watch)
+  carry_out(edit studio, next)
+  expect not status_of(studio).has_refused_margin and has_margin(studio) == (next == :margin)
+}
+
+test "the margin stops a study and takes it over in one step, even if it's too wet to go on" {
+  var studio = open([], 1)
+  is_wet = each(false, true)
+
+  // Poppies opens with its stems wet in the margin, and they soon dry.
+  if not is_wet {
+    for _ in 0..5 * ticks_a_second { tick(edit studio, :room) }
+  }
+
+  expect status_of(studio).study is not none
+  study = copy studio.board.sheet
+  obey(edit studio, :wax_margin)
+  expect has_margin(studio) != is_wet and status_of(studio).has_refused_margin == is_wet
+  expect shows_own_painting(studio) and unkept(studio) == :edits
+  for _ in 0..3 { carry_out(edit studio, :wait) }
+  expect studio.board.sheet.water_poured == study.water_poured
+  obey(edit studio, :undo)
+  expect shows(studio, study) and not shows_own_painting(studio) and not status_of(studio).can_undo
+}
+
+test "the margin ends a stroke that's under way" {
+  var studio = blank_studio(1)
+  obey(edit studio, :hand(:press(sized(:scraper, 5), Point { x: 20.0, y: 400.0 })))
+  obey(edit studio, :wax_margin)
+  obey(edit studio, :hand(:move(Point { x: 20.0, y: 500.0 })))
+  expect has_margin(studio)
+}
+
+type Rough = Int where -30 <= it <= 110
+type Marks = List<(Tool, BrushSize, Rough, Rough, Rough)> where it.size <= 3
+
+// Each stroke starts near the top left corner, and some are left to dry a little.
+fn mark(edit studio: Studio, marks: Marks) {
+  for (tool, size, x, y, reach) in marks {
+    stroke(edit studio, sized(tool, size), [(x, y), (reach, x)], hold: 3)
+    for _ in 0..reach / 8 { tick(edit studio, :room) }
+  }
+}
+
+test "whatever came before, the margin is refused or else nothing that's poured later marks it" (
+  before: Marks,
+  after: Marks,
+) {
+  set_time_limit(5m)
+  var studio = blank_studio(before.size)
+  mark(edit studio, before)
+  (earlier, sealed) = (copy studio.board.sheet, grounds_in_margin(studio))
+  obey(edit studio, :wax_margin)
+  expect shows(studio, with_margin(earlier))
+  expect status_of(studio).has_refused_margin != has_margin(studio)
+  if not has_margin(studio) { return }
+
+  mark(edit studio, Marks(after.filter(it => it.0 != :scraper)))
+  is_same = grounds_in_margin(studio) == sealed
+  expect is_same and has_margin(studio)
 }

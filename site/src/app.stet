@@ -27,7 +27,7 @@ view Page() {
           "Now pouring: {study.label}. Touch the paper to take over, or start a fresh sheet."
         } else if easel.status.has_refused_margin {
           <strong role="alert">
-            "The margin didn't go on, as coffee was wet there. Let it dry, and press Wax margin again."
+            "No margin, since coffee was wet there. Let it dry, and press Wax margin again."
           </strong>
         } else if easel.has_paused_itself {
           "Paused, because your painting was still wet when you left it. Choose Room air to let it dry."

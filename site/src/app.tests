@@ -1,4 +1,4 @@
-import test_tabs { BrowserTab, becomes_true, css, open_tab, wait }
+import test_tabs { BoundingBox, BrowserTab, becomes_true, css, open_blank_tab, open_tab, wait }
 import ./helpers { margin_spots }
 import ./sheet_file
 import ./sketcher {
@@ -223,6 +223,41 @@ test "all six tools fit a phone, where a finger can wax and scrape" {
     settle()
     expect tab.has_text(css(".hint"), hint) and shows_wax(tab, 560, 420) == (tool == "Wax")
   }
+}
+
+fn is_on_phone_screen(box: BoundingBox) -> Bool {
+  box.x >= 0.0 and box.y >= 0.0 and box.x + box.width <= 390.0 and box.y + box.height <= 760.0
+}
+
+// The title is in view too, so nothing has scrolled.
+fn shows_paper_and_drying(tab: BrowserTab) -> Bool {
+  is_on_phone_screen(tab.bounding_box(css("h1")))
+    and is_on_phone_screen(tab.bounding_box(css("canvas")))
+    and ["Paused", "Room air", "Hair dryer"].all(air => is_on_phone_screen(tab.bounding_box(air)))
+}
+
+test "a phone shows the whole paper and the Drying choices together, under the longest hints" {
+  set_time_limit(2m)
+  tab = open_blank_tab()
+  tab.add_touch_screen()
+  tab.resize(390, 760)
+  tab.visit("/")
+  tab.set_frame_rate(10)
+  wait(400ms)
+  expect tab.has_text(css(".hint"), "Now pouring") and shows_paper_and_drying(tab)
+  expect not tab.overflows_horizontally(css("html, .tools"))
+  for label in Tool.all.map(tool => Text(tool.label)) + ["Wax margin"] {
+    box = tab.bounding_box(label)
+    expect is_on_phone_screen(box) and min(box.width, box.height) >= 44.0
+  }
+
+  tab.tap("Paused")
+  dab(tab, 30, 400)
+  tab.tap("Wax margin")
+  settle()
+  expect tab.has_text(css(".hint"), "coffee was wet") and shows_paper_and_drying(tab)
+  reload(tab)
+  expect tab.has_text(css(".hint"), "still wet") and shows_paper_and_drying(tab)
 }
 
 test "clicking and typing at random breaks nothing" {

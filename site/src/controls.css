@@ -129,3 +129,12 @@ svg {
 .reading div::after { content: ""; flex: 1; border-bottom: 1px dotted #fff4 }
 .reading dt { color: var(--latte) }
 .reading dd { order: 1; margin: 0 }
+
+/* On a phone the panel is under the paper, and closes up so that Drying shows along with it. */
+@media (max-width: 44rem) {
+  .controls { gap: 0.35rem }
+  legend { margin-bottom: 0.15rem }
+  .choice:has(svg, .cup) { gap: 0.1rem; padding: 0.3rem 0 0.2rem }
+  svg, .cup { width: 1.7rem; height: 1.7rem }
+  .reading { margin-top: 0.5rem }
+}

@@ -62,8 +62,9 @@ pub fn run(canvas: HTMLCanvasElement) {
     now = frame else last_frame
     owed_ticks += min((now - last_frame) / tick_ms, most_ticks_a_frame)
     last_frame = now
-    ends_edit =
-      @commands.any(command => command is :hand(:lift) | :wax_margin | :undo | :redo | :answer(:replace))
+    ends_edit = @commands.any(
+      command => command is :hand(:lift) | :wax_margin | :undo | :redo | :answer(:replace)
+    )
     advance(edit state, edit owed_ticks)
 
     // A wet sheet changes in every tick, which is too often to keep it.

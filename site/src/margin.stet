@@ -30,6 +30,12 @@ pub fn state_of(sheet: Sheet) -> State {
   claim (result == :wet) == not is_dry(sheet)
   claim (result == :whole) == is_whole(sheet)
 
+  prove every puddle in sheet.puddles {
+    every cell in puddle.cells {
+      is_wet(sheet.puddles, cell.spot()) and is_in_margin(cell.spot()) != inside.has(cell.x, cell.y)
+    }
+  }
+
   if sheet.puddles.any(it => it.cells.any(cell => not inside.has(cell.x, cell.y))) { return :wet }
   if spots().all(spot => sheet.wax.has(spot)) { :whole } else { :ready }
 }

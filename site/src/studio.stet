@@ -3,12 +3,13 @@
 import random { Rng }
 import extra/undo { History }
 import ./board { Board, SetAside, Snapshot }
+import ./cells { Spot }
 import ./gesture { Effect, Gesture, Motion }
-import ./margin
+import ./margin { is_in_margin }
 import ./picture { Patch, Picture }
 import ./reading { Reading }
 import ./score { Score }
-import ./sheet { Sheet }
+import ./sheet { Sheet, changed_only_wax }
 import ./sheet_file
 import ./studies { Study }
 import ./wax { Wax }
@@ -105,6 +106,13 @@ export fn obey(edit studio: Studio, command: Command) {
     studio.board.set_aside == old studio.board.set_aside
   }
 
+  // The margin goes on whole, or not at all if it's wet, and nothing else on the sheet changes.
+  spec is_margin = (command == :wax_margin and not (old studio.board).hides_painting())
+    or (command == :answer(:replace) and old studio.question == :margin)
+  claim if is_margin {
+    gained_margin_if_dry(old studio.board.sheet, studio.board.sheet)
+  }
+
   match command {
     :hand(:press(_, _)) if studio.board.hides_painting() => studio.question = :study
     :fresh_sheet if studio.board.hides_painting() => studio.question = :fresh_sheet
@@ -124,6 +132,12 @@ export fn obey(edit studio: Studio, command: Command) {
       studio.demonstration = Demonstration { study, score: study.score() }
     }
     :draw_again => studio.mark_all_stale()
+  }
+}
+
+spec fn gained_margin_if_dry(before: Sheet, after: Sheet) -> Bool {
+  changed_only_wax(before, after) and every spot: Spot {
+    after.wax.has(spot) == (before.wax.has(spot) or (is_in_margin(spot) and margin.is_dry(before)))
   }
 }
 

@@ -13,8 +13,8 @@ It's written in Stet, whose pages are experimental, and has been tried only in C
 
 ## Questions for the owner
 
-- **What should Wax margin do while coffee is wet in the margin?** Wax can't go on a wet spot, the press may move no water, and a margin with a gap would let later pours mark it. So for now none of it goes on, and the page says why. It could instead wax the dry part, and leave the gap for a second press.
-- **Should Wax margin take over a study that hides a painting, without asking?** That would replace the painting, so for now it asks first, as a press on the paper does.
+1. **What should Wax margin do while coffee is wet in the margin?** Wax can't go on a wet spot, the press may move no water, and a margin with a gap would let later pours mark it. So for now none of it goes on, and the page says why. Each study is wet there for a while, as Poppies is for the first four seconds of a first visit. It could instead wax the dry part, and leave the gap for a second press.
+2. **Should Wax margin take over a study that hides a painting, without asking?** That would replace the painting, so for now it asks first, as a press on the paper does.
 
 ## Using it
 
@@ -76,8 +76,13 @@ The sheet is a grid of 1,120 by 840 spots. The proofs are about the functions th
 - A splash that covers no wax lands whole, even if the paper's edge cuts it in pieces. But a piece is kept off if wax walls it off from the hand, within the rectangle around the two. That's only tested.
 
 **Once the margin is on, nothing that's poured afterward marks any part of it, until it's scraped off or undone.**
+- Proved of the button, and of Replace it when the button has asked (`studio.obey`): if the outer 40 spots are dry, every one of them is then waxed. If any is wet, no wax is added, so it never leaves a gap.
+- The margin is ordinary wax, so the proofs above keep it dry, and its grounds as they are, through every pour and tick.
+- Only tested: that no tool but the Scraper takes it off, and that the page says when it didn't go on. A wet puddle beside the margin shades a few of its pixels until it dries, in the saved picture too, as beside any wax.
 
 **Putting the margin on changes no water or grounds, and no wax farther in.**
+- Proved (`studio.obey`): the sheet is the same but for its wax, each puddle's hold included, and so is the wax on every spot outside the margin.
+- Only tested: its step of Undo, that it stops a study, that it's kept, and that the four choices stay as they were.
 
 **A kept painting opens as it was kept, wet or dry, with its wax.**
 - Proved (`sheet_file`): if a file that this page packed opens, it gives the very same sheet, with its wax and each puddle's spots, water, grounds, depths and edge. So does unpacking a sheet for Undo.
@@ -93,7 +98,7 @@ The sheet is a grid of 1,120 by 840 spots. The proofs are about the functions th
 - Proved (`studio.obey`, `studio.tick`): if it isn't blank, it stays set aside and unchanged through every tick, and every command but Replace it, Go back to it, Undo and Redo.
 - Only tested: what those four do, that Watch sets the painting aside, and that the page asks and passes on the right answer.
 
-The rest is only tested: that rims and tide lines form, that puddles finish drying, the tools' shapes, the drawing with its sheen, that the saved picture has no wax, the figures as they're shown, Undo with its 12 steps and their memory, the notice for a damaged file, and the handlers. The notice for a file that the browser won't hand over was only tried by hand. A downloaded PNG of a dry painting is compared with the sheet's drawing at every pixel, and one of a wet painting at a few.
+The rest is only tested: that rims and tide lines form, that puddles finish drying, the tools' shapes, the drawing with its sheen, that the saved picture has no wax, the figures as they're shown, the layout on a phone, Undo with its 12 steps and their memory, the notice for a damaged file, and the handlers. The notice for a file that the browser won't hand over was only tried by hand. A downloaded PNG of a dry painting is compared with the sheet's drawing at every pixel, and one of a wet painting at a few.
 
 It isn't proved that the code never panics. Indexes, overflow and each plain `require` are checked at run time, wherever the compiler couldn't show that they're safe.
 
@@ -103,7 +108,7 @@ It's all in site/src, and each file's tests are beside it. saved/ records the ke
 
 | | |
 |-|-|
-| The rules | sheet, puddle, drying, currents, shares, wax, dam |
+| The rules | sheet, puddle, drying, currents, shares, wax, dam, margin |
 | Measuring a puddle | cells, chart, shape, necks, field |
 | The hand | gesture, blot, splash, and score and studies for the pictures that paint themselves |
 | Pixels | picture, look, sepia, sheen |

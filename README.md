@@ -43,64 +43,68 @@ If much of the sheet is wet at once, or many long lines are, the page slows down
 
 ## The rules
 
-The sheet is a grid of 1,120 by 840 spots. The proofs are about the functions that pour on it, wax it, dry it and keep it, for every call that returns. Undo, a fresh sheet, a study and a reload replace the whole sheet.
+The sheet is a grid of 1,120 by 840 spots, and time passes in ticks. A splash is the liquid that lands at one moment. A new puddle spreads briefly, and then its edge holds and slips by turns.
+
+The proofs are about the functions that pour on the sheet, wax it, dry it and pack it into a file. What joins those to the page is only tested: the pointer, keys and buttons, the drawing, and the browser's storage. Undo, Redo, a fresh sheet, a study and a reload replace the whole sheet, so the rules about coffee and wax hold between those steps.
 
 **When a puddle splits, its whole units of water and grounds are shared among the pieces, with none lost.**
-- Proved of each split (`Puddle.split`): the pieces are exactly the separate pools. Each spot goes to just one of them, with its grounds. Their water adds up to the puddle's, and each one's is less than a unit away from its share by volume.
-- Proved of any sheet (`Sheet`): all the water that was poured is in a puddle or has evaporated, and all the grounds are afloat or dried. No spot is in two puddles, or twice in one, and no splash has two drops on one spot (`Splash`).
+- Proved of each split (`Puddle.split`): the pieces are exactly the separate pools. Each spot goes to just one of them, with its grounds. Their water adds up to the puddle's, and each one's is less than a unit away from its share by volume, which is the sum of its spots' depths.
+- Proved of any sheet (`Sheet`): all the water that was poured is in a puddle or has evaporated, and all the grounds are afloat or dried. No spot is in two puddles, or twice in one, and no splash lands twice on one spot (`Splash`).
 - Only tested: that a puddle is split as soon as it comes apart, and that a pour joins the puddles that it touches and no others.
 
 **An edge lets go first where the liquid is thinnest.**
 - Proved of every tick (`Sheet.dry`): each spot of a puddle that goes dry was thinner than all of that puddle's spots that stay wet, and no dry spot gets wet.
-- Also proved: a puddle that outlasts a tick keeps all its spots unless it's slipping (`drying.dry`), and one that a pour changes goes back to spreading (`Sheet.pour`).
-- Those proofs stop at each spot's depth, which is measured when its puddle stops spreading (`shape.depths`). Only tested: that it's measured well, and again after a second pour; that edges do slip; and that necks dry first.
+- Also proved: until its last water goes, a puddle shrinks only while its edge is slipping (`drying.dry`). Pouring into a puddle sets it spreading again (`Sheet.pour`).
+- "Thinner" goes by each spot's depth, which is measured once, when its puddle stops spreading (`shape.depths`). Only tested: that it's measured well, and afresh after another pour; that edges do slip; and that necks dry first.
 - A neck is narrow if it's less than about half as wide as the pools on both sides of it, and at most 80 spots wide, at any angle. Only tested: that narrow necks part at a puddle's first slip, before any other edge moves. They're tried at up to about a third of the smaller pool's width, between pools with radii from 4 to 250 spots, and at up to 80 spots between pools of radius 100. A broader waist dries along with its pools, and may outlast one.
 - Wet paper buckles, so a wide puddle can be thinnest in its middle. It may then dry from there, which opens an island with an edge of its own.
 
 **Dried grounds move again only if a new puddle covers them.**
-- Proved of every method that changes a sheet (`Sheet`): dried grounds leave a spot only when liquid is poured and a puddle then covers that spot.
+- Proved of every change to a sheet (`Sheet`): dried grounds leave a spot only when liquid is poured and a puddle then covers that spot.
 - Proved of drying (`Sheet.dry`): it takes dried grounds from no spot, and leaves a dry spot exactly as it was.
-- Proved of a pour (`Sheet.pour`): it wets all the unwaxed spots that it falls on and no others, and changes the dried grounds only there. It lifts the amount that `lifted_by` gives, and no liquid lifts more than the same amount of water would (`water_lifts_the_most`).
+- Proved of a pour (`Sheet.pour`): it wets all the unwaxed spots that it falls on and no others, and changes the dried grounds only there. The share that it lifts depends on the liquid and how thickly it lands (`lifted_by`), and no liquid lifts more than the same amount of water would (`water_lifts_the_most`).
 - Only tested: that a pour lands under the pointer, and that at a spill's usual thickness every liquid lifts some grounds, and a weaker one more.
 
 **A waxed spot is never wet, and its grounds never change.**
-- Proved of any sheet, and of every method that changes one (`Sheet`): no waxed spot is in a puddle, and its dried grounds stay as they are. Pouring and drying leave the wax alone.
-- Proved of the two tools (`Sheet.rub_wax`, `Sheet.scrape`): of the spots that they're given, one waxes just those that are dry, and the other clears them all. Nothing else on the sheet changes.
+- Proved of any sheet, and of every change to one (`Sheet`): no waxed spot is in a puddle, and its dried grounds stay as they are. Pouring and drying leave the wax alone.
+- Proved of the two tools (`Sheet.rub_wax`, `Sheet.scrape`): Wax takes on just the dry spots of a stroke, and the Scraper clears all of a stroke's spots. Nothing else on the sheet changes.
 - Proved of a pour (`Sheet.pour`): only the liquid that misses the wax counts as poured.
 - Only tested: which spots a stroke covers, and that the puddles go on drying just as they would have.
 
 **While the hand stays inside a closed outline of wax, a spill or a spoon wets nothing outside it.**
-- Proved of each splash of a stream (`dam`): if each spot of the hand's path is inside an outline or on wax, all that lands is inside it. The paper's edge may be part of the outline.
-- Also proved: nothing lands that wasn't in the splash. It does wet its unwaxed spots on the hand's path, and spreads from each to its unwaxed neighbors in the splash.
-- Only tested: working out the path from the hand's moves, that every spill and spoon goes through `dam`, that a splash that covers wax wets only what it can reach, and how thickly it pours beyond a line that the hand has crossed.
+- Proved of each splash (`dam`): if the hand's whole path is inside an outline or on wax, all that lands is inside the outline. The paper's edge may be part of the outline.
+- Also proved: the splash does wet every spot within its shape that it can reach from the hand's path without crossing wax, and none outside its shape.
+- Only tested: working out the path from the hand's moves, that every spill and spoon goes through `dam`, that a splash stops at wax that isn't a closed outline, and how thickly it pours beyond a line that the hand has crossed.
 - A splash that covers no wax lands whole, even if the paper's edge cuts it in pieces. But a piece is kept off if wax walls it off from the hand, within the rectangle around the two. That's only tested.
 
 **Once the margin is on, nothing that's poured afterward marks any part of it, until it's scraped off or undone.**
-- Proved of the button, and of Replace it when the button has asked (`studio.obey`): if the outer 40 spots are dry, every one of them is then waxed. If any is wet, no wax is added, so it never leaves a gap.
+- Proved of the button, and of Replace it when the button has asked (`studio.obey`): if the outer 40 spots are dry, every one of them is then waxed. If any is wet, no wax is added at all.
 - The margin is ordinary wax, so the proofs above keep it dry, and its grounds as they are, through every pour and tick.
-- Only tested: that no tool but the Scraper takes it off, and that the page says when it didn't go on. A wet puddle beside the margin shades a few of its pixels until it dries, in the saved picture too, as beside any wax.
+- Only tested: that no tool but the Scraper takes it off, and that the page says when it didn't go on.
+- The proofs are about coffee, and not pixels. Until it dries, a puddle beside any wax casts a shadow on it, up to about 6 pixels wide, in the saved picture too.
 
 **Putting the margin on changes no water or grounds, and no wax farther in.**
 - Proved (`studio.obey`): the sheet is the same but for its wax, each puddle's hold included, and so is the wax on every spot outside the margin.
 - Only tested: its step of Undo, that it stops a study, that it's kept, and that the four choices stay as they were.
 
 **A kept painting opens as it was kept, wet or dry, with its wax.**
-- Proved (`sheet_file`): if a file that this page packed opens, it gives the very same sheet, with its wax and each puddle's spots, water, grounds, depths and edge. So does unpacking a sheet for Undo.
-- Only tested: that every painting's file is accepted, that earlier pages' files open, and when the page keeps one.
+- Proved (`sheet_file`): if a file that this page packed opens, it gives the very same sheet, with its wax and each puddle's spots, water, grounds, depths and edge. Undo packs its steps in the same way.
+- Only tested: that every painting's file does open, as do earlier pages' files; that the page keeps the latest painting; and that it shows that sheet unchanged at the next visit.
 
 **The rules above hold for a reopened painting, whatever was in the file.**
-- Proved (`Sheet.restored`): what opens is a `Sheet` like any other, so all the proofs above apply to it, and no spot is wet twice, or both wet and waxed.
+- Proved (`Sheet.restored`): what opens is a sheet like any other, so all the proofs above apply to it, and no spot is wet twice, or both wet and waxed.
 - Checked as each file opens: that each puddle is in one piece and touches no other. That check is only tested.
 - A puddle that has stopped spreading keeps the depths that its file gives, since the outline that they were measured from is gone. "Thinnest" goes by those.
 
 **Nothing replaces the painting behind a study, unless the sketcher agrees.**
-- Proved (`Board`): a study sets the whole painting aside, notes whether it's blank, and gives the same sheet back. Meanwhile that's what is packed for keeping.
-- Proved (`studio.obey`, `studio.tick`): if it isn't blank, it stays set aside and unchanged through every tick, and every command but Replace it, Go back to it, Undo and Redo.
+- Proved (`Board`): a painting that's set aside for a study is set aside whole, and comes back the same. Meanwhile it's the painting that's packed for keeping, and not the study.
+- Proved (`studio.obey`, `studio.tick`): unless it's blank, it stays set aside and unchanged as time passes, whatever is pressed, apart from Replace it, Go back to it, Undo and Redo.
 - Only tested: what those four do, that Watch sets the painting aside, and that the page asks and passes on the right answer.
+- This rule is about one tab. Painting in another tab, or taking over a study there, can replace the kept painting without a question.
 
-The rest is only tested: that rims and tide lines form, that puddles finish drying, the tools' shapes, the drawing with its sheen, that the saved picture has no wax, the figures as they're shown, the layout on a phone, Undo with its 12 steps and their memory, the notice for a damaged file, and the handlers. The notice for a file that the browser won't hand over was only tried by hand. A downloaded PNG of a dry painting is compared with the sheet's drawing at every pixel, and one of a wet painting at a few.
+The rest is only tested: that rims and tide lines form, that puddles finish drying, the tools' shapes, the drawing with its sheen, that the saved picture has no wax, the figures as they're shown, the layout on a phone, Undo with its 12 steps and their memory, and the notice for a damaged file. The notice for a file that the browser won't hand over was only tried by hand. A downloaded PNG of a dry painting is compared with the sheet's drawing at every pixel, and one of a wet painting at a few.
 
-It isn't proved that the code never panics. Indexes, overflow and each plain `require` are checked at run time, wherever the compiler couldn't show that they're safe.
+It isn't proved that the page never stops with an error or hangs, and the proofs say nothing of a step that does. Indexes, overflow and each plain `require` are checked at run time, wherever the compiler couldn't show that they're safe.
 
 ## The code
 

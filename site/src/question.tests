@@ -1,5 +1,8 @@
 import test_tabs { BrowserTab, css, wait }
-import ./sketcher { aim, dab, figures, is_bare, open_cafe, reload, settle, shows_wax }
+import ./sketcher {
+  aim, dab, figures, is_bare, keeps, open_cafe, paint_a_pool, reload, settle, shows_the_pool,
+  shows_wax, watch,
+}
 
 with test_tabs
 
@@ -142,4 +145,44 @@ test "a finger that lifts over Replace it hasn't chosen it, and can paint afterw
   settle()
   dab(tab, 1000, 700)
   expect not is_bare(tab, 1000, 700)
+}
+
+type Haste = click | tap | held_click | click_on_go_back
+
+test "a second dab that lands on a button doesn't answer, but a click after a pause does" {
+  set_time_limit(3m)
+  tab = open_cafe()
+  tab.resize(1400, 900)
+  painting = paint_a_pool(tab)
+  watch(tab, "Night owl")
+  for haste in Haste.all {
+    dab(tab, 400, 480)
+    wait(if haste is :tap | :held_click { 390ms } else { 90ms })
+    match haste {
+      :click => tab.click("Replace it")
+      :tap => tab.tap("Replace it")
+      :held_click => {
+        tab.hover("Replace it")
+        tab.pointer_down()
+        wait(1s)
+        tab.pointer_up()
+      }
+      :click_on_go_back => tab.click("Go back to it")
+    }
+
+    expect is_asking(tab)
+    tab.press("escape")
+    expect not is_asking(tab)
+  }
+
+  reload(tab)
+  expect shows_the_pool(tab) and keeps(tab, painting)
+
+  watch(tab, "Night owl")
+  dab(tab, 400, 480)
+  wait(1390ms)
+  tab.click("Replace it")
+  expect not is_asking(tab)
+  reload(tab)
+  expect is_bare(tab, 150, 700) and not is_bare(tab, 520, 545)
 }

@@ -37,6 +37,35 @@ pub fn dab(tab: BrowserTab, x: Int, y: Int) {
   settle()
 }
 
+// Pauses, and holds a spill at (150, 700) for half a second. Returns the file that's then kept.
+pub fn paint_a_pool(tab: BrowserTab) -> List<u8> {
+  tab.click("Paused")
+  aim(tab, 150, 700)
+  tab.pointer_down()
+  wait(500ms)
+  tab.pointer_up()
+  wait(300ms)
+  expect shows_the_pool(tab)
+  kept_file(tab)
+}
+
+pub fn shows_the_pool(tab: BrowserTab) -> Bool {
+  figures(tab) is ["1", _, "0%"] and not is_bare(tab, 150, 700)
+}
+
+pub fn kept_file(tab: BrowserTab) -> List<u8> {
+  tab.stored_file("painting")?.body else panic("nothing is kept")
+}
+
+// A failing `==` would print both files.
+pub fn keeps(tab: BrowserTab, file: [u8]) -> Bool { kept_file(tab) == file }
+
+pub fn watch(tab: BrowserTab, study: Str) {
+  tab.click("Watch")
+  tab.click(study)
+  settle()
+}
+
 pub fn drag(tab: BrowserTab, places: [(Int, Int)]) {
   for index, (x, y) in places {
     aim(tab, x, y)

@@ -1,3 +1,4 @@
+import random
 import test_tabs { BrowserTab, css, wait }
 import ./sketcher {
   aim, dab, figures, is_bare, keeps, open_cafe, paint_a_pool, reload, settle, shows_the_pool,
@@ -185,4 +186,54 @@ test "a second dab that lands on a button doesn't answer, but a click after a pa
   expect not is_asking(tab)
   reload(tab)
   expect is_bare(tab, 150, 700) and not is_bare(tab, 520, 545)
+}
+
+type Opener = paper | fresh_sheet | margin
+
+fn bring_up(tab: BrowserTab, opener: Opener) {
+  match opener {
+    :paper => {
+      aim(tab, 1000, 100)
+      tab.pointer_down()
+      tab.pointer_up()
+    }
+    :fresh_sheet => tab.click("Fresh sheet")
+    :margin => tab.press("m")
+  }
+}
+
+fn hold(tab: BrowserTab, button: Str, time: Duration, is_finger: Bool) {
+  if is_finger {
+    tab.finger_down(button, 20.0, 15.0)
+    wait(time)
+    tab.finger_up()
+  } else {
+    tab.hover(button)
+    tab.pointer_down()
+    wait(time)
+    tab.pointer_up()
+  }
+}
+
+test "a press answers just if it begins after the question's first second, however long it's held" {
+  set_time_limit(4m)
+  tab = hide_a_spill()
+  tab.click("Paused")
+  tab.set_frame_rate(50)
+  settle()
+  var rng = random.new(1)
+  is_finger = each(false, true)
+  for opener in Opener.all {
+    for button in ["Replace it", "Go back to it"] {
+      // The question is up within two frames.
+      for delay in [rng.between(40, 990), 990, 1050] {
+        bring_up(tab, opener)
+        wait(Duration.from_ms(delay))
+        hold(tab, button, Duration.from_ms(rng.between(10, 1500)), is_finger)
+        expect is_asking(tab) == (delay < 1000)
+        if delay < 1000 { tab.press("escape") } else { tab.click("Undo") }
+        settle()
+      }
+    }
+  }
 }

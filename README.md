@@ -38,6 +38,7 @@ It's written in Stet, whose pages are experimental, and has been tried only in C
 - If the kept file can't be read, the page opens on Poppies, with a notice that stays until it's closed. The file is left alone until you paint or take a fresh sheet. A file can't be read if it's cut short, if its puddles overlap, touch or are in pieces, if it has wax on a wet spot, or if it has impossible amounts. An empty one stands for no painting.
 - If the browser won't hand the file over at all, it may still be sound, so it's never replaced. The notice then says that painting here won't replace it, or be kept.
 - While a study, playing or finished, hides a painting that isn't blank, a press on the paper, Wax margin or Fresh sheet only asks "Replace your painting?" **Replace it** takes the study over, with the margin if that was asked for, or gives the fresh sheet. **Go back to it** shows the painting as it was set aside, and pauses it if it's wet. Each is one step of Undo, which Redo repeats without asking. Escape changes nothing. Fresh sheet never asks about a painting that's in view.
+- For its first second, the question takes no answer from a mouse, pen or finger, and its buttons are dimmed. A press that begins in that second doesn't answer, however late it's let go. Escape works at once, and so do the buttons from the keyboard.
 
 If much of the sheet is wet at once, or many long lines are, the page slows down and the coffee takes longer to dry.
 
@@ -100,6 +101,7 @@ The proofs are about the functions that pour on the sheet, wax it, dry it and pa
 - Proved (`Board`): a painting that's set aside for a study is set aside whole, and comes back the same. Meanwhile it's the painting that's packed for keeping, and not the study.
 - Proved (`studio.obey`, `studio.tick`): unless it's blank, it stays set aside and unchanged as time passes, whatever is pressed, apart from Replace it, Go back to it, Undo and Redo.
 - Only tested: what those four do, that Watch sets the painting aside, and that the page asks and passes on the right answer.
+- Also only tested: that no click or tap that begins in the question's first second answers it.
 - This rule is about one tab. Painting in another tab, or taking over a study there, can replace the kept painting without a question.
 
 The rest is only tested: that rims and tide lines form, that puddles finish drying, the tools' shapes, the drawing with its sheen, that the saved picture has no wax, the figures as they're shown, the layout on a phone, Undo with its 12 steps and their memory, and the notice for a damaged file. The notice for a file that the browser won't hand over was only tried by hand. A downloaded PNG of a dry painting is compared with the sheet's drawing at every pixel, and one of a wet painting at a few.

@@ -2,7 +2,8 @@ import test_tabs { BoundingBox, BrowserTab, becomes_true, css, open_blank_tab, o
 import ./helpers { margin_spots }
 import ./sheet_file
 import ./sketcher {
-  aim, dab, drag, dries_within, figures, is_bare, open_cafe, paleness, reload, settle, shows_wax,
+  aim, answer, dab, drag, dries_within, figures, is_bare, open_cafe, paleness, reload, settle,
+  shows_wax,
 }
 
 with test_tabs
@@ -128,7 +129,7 @@ test "a line of wax is a painting with no figures and no picture to save" {
   for target in ["Watch", "Night owl"] { tab.click(target) }
   dab(tab, 1000, 100)
   expect tab.is_visible("Replace your painting?") and not shows_wax(tab, 550, 400)
-  tab.click("Go back to it")
+  answer(tab, "Go back to it")
   settle()
   expect shows_wax(tab, 550, 400) and tab.is_checked("Room air")
 }

@@ -1,8 +1,8 @@
 import random
 import test_tabs { BrowserTab, css, wait }
 import ./sketcher {
-  aim, dab, figures, is_bare, keeps, open_cafe, paint_a_pool, reload, settle, shows_the_pool,
-  shows_wax, watch,
+  aim, answer, dab, figures, is_bare, keeps, open_cafe, paint_a_pool, reload, settle,
+  shows_the_pool, shows_wax, watch,
 }
 
 with test_tabs
@@ -56,7 +56,7 @@ test "Go back to it shows the wet spill, on Paused, as one step of Undo" {
   tab = hide_a_spill()
   if each(true, false) { dab(tab, 1000, 100) } else { tab.click("Fresh sheet") }
   expect is_asking(tab)
-  tab.click("Go back to it")
+  answer(tab, "Go back to it")
   wait(2s)
   expect not is_asking(tab) and shows_wet_spill(tab)
   expect tab.is_checked("Paused") and tab.has_text(css(".hint"), "still wet")
@@ -72,7 +72,7 @@ test "Replace it stops the study and keeps it, and the next press pours" {
   tab.pointer_down()
   expect is_asking(tab)
   tab.pointer_up()
-  tab.click("Replace it")
+  answer(tab, "Replace it")
   expect not is_asking(tab) and tab.has_text(css(".hint"), "Hold to spread")
   dab(tab, 1000, 700)
   expect not is_asking(tab)
@@ -85,7 +85,7 @@ test "Replace it is kept at once, and Undo puts the spill back" {
   set_time_limit(3m)
   tab = hide_a_spill()
   dab(tab, 1000, 100)
-  tab.click("Replace it")
+  answer(tab, "Replace it")
   settle()
   is_undone = each(false, true)
   if is_undone { tab.click("Undo") }
@@ -98,7 +98,7 @@ test "Fresh sheet asks during a study, but not about a painting that's in view" 
   tab = hide_a_spill()
   tab.click("Fresh sheet")
   expect is_asking(tab)
-  tab.click("Replace it")
+  answer(tab, "Replace it")
   reload(tab)
   expect figures(tab) == ["0", "0.0 ml", "–"]
   dab(tab, 100, 600)
@@ -111,10 +111,10 @@ test "Wax margin asks during a study, and goes on only after Replace it" {
   tab = hide_a_spill()
   tab.press("m")
   expect is_asking(tab) and not shows_wax(tab, 20, 400)
-  answer = each("Replace it", "Go back to it")
-  tab.click(answer)
+  button = each("Replace it", "Go back to it")
+  answer(tab, button)
   reload(tab)
-  is_replaced = answer == "Replace it"
+  is_replaced = button == "Replace it"
   expect shows_wax(tab, 20, 400) == is_replaced and shows_wet_spill(tab) != is_replaced
 }
 
@@ -140,6 +140,7 @@ test "a finger that lifts over Replace it hasn't chosen it, and can paint afterw
   settle()
   tab.finger_down(css("canvas"), button.x - paper.x + 10.0, button.y - paper.y + 10.0)
   expect is_asking(tab)
+  wait(1200ms)
   tab.finger_up()
   expect is_asking(tab)
   tab.tap("Replace it")
@@ -236,4 +237,40 @@ test "a press answers just if it begins after the question's first second, howev
       }
     }
   }
+}
+
+test "the buttons look unready for a second each time, while Escape and the keys work at once" {
+  set_time_limit(2m)
+  tab = hide_a_spill()
+  unready = css(".unready button")
+  tab.press("m")
+  wait(990ms)
+  expect tab.texts(unready) == ["Replace it", "Go back to it"]
+  wait(220ms)
+  expect is_asking(tab) and tab.count(unready) == 0
+  tab.press("escape")
+  settle()
+
+  tab.click("Fresh sheet")
+  expect is_asking(tab) and tab.count(unready) == 2
+  tab.press("escape")
+  expect not is_asking(tab)
+
+  tab.click("Fresh sheet")
+  expect is_asking(tab)
+  tab.press_in("Go back to it", each("enter", "space"))
+  expect not is_asking(tab) and shows_wet_spill(tab)
+}
+
+test "an early press doesn't answer because another pointer has pressed since" {
+  set_time_limit(2m)
+  tab = hide_a_spill()
+  tab.press("m")
+  expect is_asking(tab)
+  tab.hover("Replace it")
+  tab.pointer_down()
+  wait(1200ms)
+  tab.finger_down(css("#at-stake"), 5.0, 5.0)
+  tab.pointer_up()
+  expect is_asking(tab)
 }

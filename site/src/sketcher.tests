@@ -66,6 +66,12 @@ pub fn watch(tab: BrowserTab, study: Str) {
   settle()
 }
 
+// Clicks one of the question's buttons, once its first second is over.
+pub fn answer(tab: BrowserTab, button: Str) {
+  wait(1200ms)
+  tab.click(button)
+}
+
 pub fn drag(tab: BrowserTab, places: [(Int, Int)]) {
   for index, (x, y) in places {
     aim(tab, x, y)

@@ -1,7 +1,9 @@
 import random
-import test_tabs { BrowserTab, css, wait }
+import test_tabs { BrowserTab, becomes_true, css, wait }
+import ./helpers { margin_spots }
+import ./sheet_file
 import ./sketcher {
-  aim, answer, dab, figures, is_bare, keeps, open_cafe, paint_a_pool, reload, settle,
+  aim, answer, dab, figures, is_bare, keeps, kept_file, open_cafe, paint_a_pool, reload, settle,
   shows_the_pool, shows_wax, watch,
 }
 
@@ -116,6 +118,68 @@ test "Wax margin asks during a study, and goes on only after Replace it" {
   reload(tab)
   is_replaced = button == "Replace it"
   expect shows_wax(tab, 20, 400) == is_replaced and shows_wet_spill(tab) != is_replaced
+}
+
+fn says_no_margin(tab: BrowserTab) -> Bool {
+  tab.has_text(css(".hint"), "No margin, since coffee was wet there") and not shows_wax(tab, 20, 20)
+}
+
+// Only a pour adds to the water.
+fn goes_on_pouring(tab: BrowserTab) -> Bool {
+  var last = milliliters(tab)
+  becomes_true(10s, () => {
+    before = replace(edit last, milliliters(tab))
+    last > before
+  })
+}
+
+fn milliliters(tab: BrowserTab) -> F64 {
+  figures(tab)[1].cut(' ').0.to_float() else panic("it begins with a number")
+}
+
+test "a wet margin on a study asks nothing, says why, and leaves the painting behind it" {
+  set_time_limit(4m)
+  tab = open_cafe()
+  painting = paint_a_pool(tab)
+  watch(tab, "Night owl")
+  wait(10s)
+  tab.press("m")
+  expect not is_asking(tab) and says_no_margin(tab)
+  expect goes_on_pouring(tab) and says_no_margin(tab) and keeps(tab, painting)
+  if each(true, false) { reload(tab) } else { tab.click("Undo") }
+  settle()
+  expect shows_the_pool(tab) and not says_no_margin(tab)
+}
+
+test "Replace it is refused if the margin has got wet since it was asked for" {
+  set_time_limit(4m)
+  tab = open_cafe()
+  painting = paint_a_pool(tab)
+  watch(tab, "Lighthouse")
+  wait(5s)
+  tab.press("m")
+  expect is_asking(tab)
+  is_wet = each(true, false)
+  wait(if is_wet { 15s } else { 2s })
+  tab.click("Replace it")
+  expect not is_asking(tab) and says_no_margin(tab) == is_wet
+  if is_wet { expect goes_on_pouring(tab) }
+  reload(tab)
+  kept = sheet_file.decode(kept_file(tab)) else panic("the page wrote it")
+  expect keeps(tab, painting) == is_wet and shows_the_pool(tab) == is_wet
+  expect margin_spots().all(spot => kept.wax.has(spot)) != is_wet
+}
+
+test "a refused margin on the opening study leaves a file that couldn't be read" {
+  set_time_limit(2m)
+  tab = open_cafe()
+  damaged = "coffee rings 1\nspilt".bytes
+  tab.store_file("painting", damaged)
+  reload(tab)
+  tab.press("m")
+  settle()
+  expect says_no_margin(tab) and tab.is_disabled("Undo")
+  expect goes_on_pouring(tab) and keeps(tab, damaged)
 }
 
 test "a key that's held until the question is up doesn't answer it" {

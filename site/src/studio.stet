@@ -107,10 +107,22 @@ export fn obey(edit studio: Studio, command: Command) {
   }
 
   // The margin goes on whole, or not at all if it's wet, and nothing else on the sheet changes.
-  spec is_margin = (command == :wax_margin and not (old studio.board).hides_painting())
-    or (command == :answer(:replace) and old studio.question == :margin)
-  claim if is_margin {
+  spec is_margin_agreed = command == :answer(:replace) and old studio.question == :margin
+  claim if is_margin_agreed
+      or (command == :wax_margin and not (old studio.board).hides_painting()) {
     gained_margin_if_dry(old studio.board.sheet, studio.board.sheet)
+  }
+
+  // A margin that can't go on asks nothing, and changes nothing but the word that it was refused.
+  spec is_margin = is_margin_agreed or command == :wax_margin
+  claim if is_margin and not margin.is_dry(old studio.board.sheet) {
+    question = if is_margin_agreed { none } else { old studio.question }
+    identical(studio, Studio { ..old studio, question, has_refused_margin: true })
+  }
+
+  // Nobody gives up what's behind a study for a margin, and then doesn't get one.
+  claim if is_margin and studio.board.set_aside != old studio.board.set_aside {
+    margin.is_whole(studio.board.sheet)
   }
 
   match command {

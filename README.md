@@ -11,11 +11,6 @@ It's written in Stet, whose pages are experimental, and has been tried only in C
     stet prove
     stet release        # writes the site to site/dist
 
-## Questions for the owner
-
-1. **What should Wax margin do while coffee is wet in the margin?** Wax can't go on a wet spot, the press may move no water, and a margin with a gap would let later pours mark it. So for now none of it goes on, and the page says why. Each study is wet there for a while, as Poppies is for the first four seconds of a first visit. It could instead wax the dry part, and leave the gap for a second press.
-2. **Should Wax margin take over a study that hides a painting, without asking?** That would replace the painting, so for now it asks first, as a press on the paper does.
-
 ## Using it
 
 - Choose a tool, a liquid and a size, and press on the paper. A spill spreads while you hold it, and thins to a neck as you drag.
@@ -26,8 +21,8 @@ It's written in Stet, whose pages are experimental, and has been tried only in C
 - Where the paper's edge cuts a spill in pieces, staying inside an outline outranks landing whole. A hand that wavers on and off wax pours no fresh film.
 - An edge along wax dries like any other. Scraping doesn't join the puddles that wax divided, but a later pour can.
 - **Wax margin** (key m) puts ordinary wax on the outer 40 spots of all four sides, with square corners, in any air. It seals in any dry stain, and leaves the tool, liquid, size and air as they were. It's one step of Undo, and ends a stroke that's under way. Pressing again mends what was scraped off, and adds no step if the margin is whole.
-- The margin goes on whole or not at all. If any spot of it is wet, the press waxes nothing and adds no step, and the line under the paper says why until the next stroke or step. Puddles farther in don't matter.
-- On a study, Wax margin stops the study and makes the sheet your own, in the same step. It does that even if the margin is too wet to go on.
+- The margin goes on whole or not at all. If any spot of it is wet, the press changes nothing, and the line under the paper says why until the next stroke or step, or a press that finds it dry. Puddles farther in don't matter.
+- On a study, Wax margin stops the study and makes the sheet your own, in the same step. If the margin can go on and a painting is behind the study, it asks first. If it can't, nothing is asked and the study plays on. Replace it is refused in the same way if the margin has got wet since the question came up. Each study is wet there for a while, as Poppies is for the first four seconds of a first visit.
 - **Paused** and **Hair dryer** stop and hurry the drying. On a screen 390 by 760, the three Drying choices are in view along with the whole paper. **Tips and keys** has the shortcuts, and how to paint from the keyboard.
 - **Watch** plays one of four studies, which come out differently each time. A first visit opens on one, and touching the paper takes it over.
 - **Undo** goes back up to 12 steps, including a stroke of wax or of the scraper, a margin, a fresh sheet or a study. It returns to the moment before that step, so what was wet then dries again. That's its only limit: all 12 are kept however wet the sheet is, since each is packed. A step takes 1 to 5 MB for a dry sheet, and under 30 MB for a flooded one. Outside the browser, a flood and twelve dabs take about 280 MB in all.
@@ -37,7 +32,7 @@ It's written in Stet, whose pages are experimental, and has been tried only in C
 - Wet coffee comes back wet, just as it was, and nothing dries between visits. A wet painting opens on Paused, and the line under the paper says why until the air changes. A dry one opens on Room air. Paintings from before the page kept puddles open dry, and those from before it had wax open with none.
 - If the kept file can't be read, the page opens on Poppies, with a notice that stays until it's closed. The file is left alone until you paint or take a fresh sheet. A file can't be read if it's cut short, if its puddles overlap, touch or are in pieces, if it has wax on a wet spot, or if it has impossible amounts. An empty one stands for no painting.
 - If the browser won't hand the file over at all, it may still be sound, so it's never replaced. The notice then says that painting here won't replace it, or be kept.
-- While a study, playing or finished, hides a painting that isn't blank, a press on the paper, Wax margin or Fresh sheet only asks "Replace your painting?" **Replace it** takes the study over, with the margin if that was asked for, or gives the fresh sheet. **Go back to it** shows the painting as it was set aside, and pauses it if it's wet. Each is one step of Undo, which Redo repeats without asking. Escape changes nothing. Fresh sheet never asks about a painting that's in view.
+- While a study, playing or finished, hides a painting that isn't blank, a press on the paper, Fresh sheet or a margin that can go on only asks "Replace your painting?" **Replace it** takes the study over, with the margin if that was asked for, or gives the fresh sheet. **Go back to it** shows the painting as it was set aside, and pauses it if it's wet. Each is one step of Undo, which Redo repeats without asking. Escape changes nothing. Fresh sheet never asks about a painting that's in view.
 - For its first second, the question takes no answer from a mouse, pen or finger, and its buttons are dimmed. A press that begins in that second doesn't answer, however late it's let go. Escape works at once, and so do the buttons from the keyboard.
 
 If much of the sheet is wet at once, or many long lines are, the page slows down and the coffee takes longer to dry.
@@ -87,6 +82,11 @@ The proofs are about the functions that pour on the sheet, wax it, dry it and pa
 **Putting the margin on changes no water or grounds, and no wax farther in.**
 - Proved (`studio.obey`): the sheet is the same but for its wax, each puddle's hold included, and so is the wax on every spot outside the margin.
 - Only tested: its step of Undo, that it stops a study, that it's kept, and that the four choices stay as they were.
+
+**A refused margin leaves Undo, Redo and the kept painting alone.**
+- Proved (`studio.obey`): if any spot of the margin is wet, the button asks nothing, and changes nothing but the note that it was refused. So the sheet, the steps, a study that's playing and the painting behind it all stay. The same goes for Replace it, except that the question closes.
+- Also proved: whatever is behind a study is never given up for a margin, unless the whole margin is then on.
+- Only tested: that the page stores nothing for it.
 
 **A kept painting opens as it was kept, wet or dry, with its wax.**
 - Proved (`sheet_file`): if a file that this page packed opens, it gives the very same sheet, with its wax and each puddle's spots, water, grounds, depths and edge. Undo packs its steps in the same way.

@@ -23,12 +23,12 @@ view Page() {
     <div class="table">
       <Paper/>
       <p class="hint">
-        if easel.status.study is some(study) {
-          "Now pouring: {study.label}. Touch the paper to take over, or start a fresh sheet."
-        } else if easel.status.has_refused_margin {
+        if easel.status.has_refused_margin {
           <strong role="alert">
             "No margin, since coffee was wet there. Let it dry, and press Wax margin again."
           </strong>
+        } else if easel.status.study is some(study) {
+          "Now pouring: {study.label}. Touch the paper to take over, or start a fresh sheet."
         } else if easel.has_paused_itself {
           "Paused, because your painting was still wet when you left it. Choose Room air to let it dry."
         } else {

@@ -1,5 +1,5 @@
 import random
-import test_tabs { BrowserTab, becomes_true, css, wait }
+import test_tabs { BrowserTab, css, wait }
 import ./helpers { margin_spots }
 import ./sheet_file
 import ./sketcher {
@@ -126,11 +126,13 @@ fn says_no_margin(tab: BrowserTab) -> Bool {
 
 // Only a pour adds to the water.
 fn goes_on_pouring(tab: BrowserTab) -> Bool {
-  var last = milliliters(tab)
-  becomes_true(10s, () => {
-    before = replace(edit last, milliliters(tab))
-    last > before
-  })
+  for _ in 0..100 {
+    before = milliliters(tab)
+    settle()
+    if milliliters(tab) > before { return true }
+  }
+
+  false
 }
 
 fn milliliters(tab: BrowserTab) -> F64 {

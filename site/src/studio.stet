@@ -128,7 +128,6 @@ export fn obey(edit studio: Studio, command: Command) {
   match command {
     :hand(:press(_, _)) if studio.board.hides_painting() => studio.question = :study
     :fresh_sheet if studio.board.hides_painting() => studio.question = :fresh_sheet
-    :wax_margin if studio.board.hides_painting() => studio.question = :margin
     :answer(answer) => if studio.question.take() is some(asked) { studio.settle(asked, answer) }
     :hand(:press(brush, point)) => {
       studio.take_over()
@@ -138,7 +137,7 @@ export fn obey(edit studio: Studio, command: Command) {
     :undo => studio.retrace((edit history, edit now) => history.undo(edit now))
     :redo => studio.retrace((edit history, edit now) => history.redo(edit now))
     :fresh_sheet => studio.take_fresh_sheet()
-    :wax_margin => studio.wax_margin()
+    :wax_margin => studio.wax_margin(must_ask: studio.board.hides_painting())
     :watch(study) => {
       studio.step_to(studio.board.for_study())
       studio.demonstration = Demonstration { study, score: study.score() }
@@ -196,7 +195,7 @@ fn Studio.settle(edit self, asked: Replacement, answer: Answer) {
   match (answer, asked) {
     (:replace, :study) => @take_over()
     (:replace, :fresh_sheet) => @take_fresh_sheet()
-    (:replace, :margin) => @wax_margin()
+    (:replace, :margin) => @wax_margin(must_ask: false)
     (:go_back, _) => @step_to(@board.without_study())
     (:neither, _) => {}
   }
@@ -233,12 +232,17 @@ fn Studio.take_fresh_sheet(edit self) {
   @note_change(:edits)
 }
 
-// A study is taken over even if the margin can't go on, so that it pours no more there.
-fn Studio.wax_margin(edit self) {
+// A study goes on pouring under the question, so the margin is looked at again after the answer.
+fn Studio.wax_margin(edit self, must_ask: Bool) {
   state = margin.state_of(@board.sheet)
-  if state == :ready or not @board.is_sketchers_own() { @take_over() }
   @has_refused_margin = state == :wet
-  if state != :ready { return }
+  if state == :wet or (state == :whole and @board.is_sketchers_own()) { return }
+  if must_ask {
+    @question = :margin
+    return
+  }
+
+  @take_over()
   margin.put_on(edit @board.sheet)
   @mark_all_stale()
   @note_change(:edits)

@@ -156,10 +156,14 @@ fn is_blank(sheet: Sheet) -> Bool {
   sheet.puddles.is_empty() and sheet.grounds_poured == 0 and not sheet.wax.spots.has(true)
 }
 
+fn is_margin_wet(sheet: Sheet) -> Bool {
+  wet = wet_spots(sheet)
+  margin_spots().any(spot => wet.has(spot))
+}
+
 // The margin goes on only if all of it is dry.
 fn with_margin(take sheet: Sheet) -> Sheet {
-  wet = wet_spots(sheet)
-  if not margin_spots().any(spot => wet.has(spot)) { sheet.rub_wax(margin_spots()) }
+  if not is_margin_wet(sheet) { sheet.rub_wax(margin_spots()) }
   sheet
 }
 
@@ -180,6 +184,7 @@ test "Undo, Redo and the question agree with two plain lists of sheets" (
     var next: Scene? = none
     match step {
       :wait => now.shown = poured
+      :margin if is_margin_wet(now.shown) => {}
       :dab | :wax | :scrape | :margin | :fresh_sheet if must_ask => asked = step
       :dab | :wax | :scrape => next = Scene { shown: poured }
       :margin => if now.behind is not none or with_margin(now.shown) != now.shown {
@@ -192,6 +197,7 @@ test "Undo, Redo and the question agree with two plain lists of sheets" (
       :answer(answer) => match (answer, asked.take()) {
         (:neither, _) | (_, none) => {}
         (:replace, some(:dab | :wax | :scrape)) => next = Scene { shown: now.shown }
+        (:replace, some(:margin)) if is_margin_wet(now.shown) => {}
         (:replace, some(:margin)) => next = Scene { shown: with_margin(now.shown) }
         (:replace, _) => next = Scene { shown: Sheet() }
         (:go_back, _) => next = Scene { shown: now.behind else panic("it was asked about") }
@@ -832,19 +838,34 @@ test "a wet margin takes no wax and adds no step, until it has dried" {
   expect not status_of(studio).has_refused_margin and has_margin(studio) == (next == :margin)
 }
 
-test "the margin stops a study and takes it over in one step, even if it's too wet to go on" {
-  var studio = open([], 1)
-  is_wet = each(false, true)
+test "a study whose margin is refused plays on just as it would have, and Redo is left alone" {
+  var studio = open([], 1), untouched = open([], 1)
 
-  // Poppies opens with its stems wet in the margin, and they soon dry.
-  if not is_wet {
-    for _ in 0..5 * ticks_a_second { tick(edit studio, :room) }
+  // Poppies opens with its stems wet in the margin.
+  obey(edit studio, :wax_margin)
+  for _ in 0..3 {
+    carry_out(edit studio, :wait)
+    carry_out(edit untouched, :wait)
   }
+
+  expect shows(studio, untouched.board.sheet) and unkept(studio) == :nothing
+  expect status_of(studio) == Status { ..status_of(untouched), has_refused_margin: true }
+
+  carry_out(edit studio, :fresh_sheet)
+  obey(edit studio, :undo)
+  obey(edit studio, :wax_margin)
+  expect status_of(studio).has_refused_margin and status_of(studio).can_redo
+}
+
+test "the margin stops a study and takes it over in one step, once it's dry" {
+  var studio = open([], 1)
+  obey(edit studio, :wax_margin)
+  for _ in 0..5 * ticks_a_second { tick(edit studio, :room) }
 
   expect status_of(studio).study is not none
   study = copy studio.board.sheet
   obey(edit studio, :wax_margin)
-  expect has_margin(studio) != is_wet and status_of(studio).has_refused_margin == is_wet
+  expect has_margin(studio) and not status_of(studio).has_refused_margin
   expect shows_own_painting(studio) and unkept(studio) == :edits
   for _ in 0..3 { carry_out(edit studio, :wait) }
   expect studio.board.sheet.water_poured == study.water_poured

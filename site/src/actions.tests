@@ -4,7 +4,9 @@ import ./helpers { drawn_afresh, rectangle, square_splash }
 import ./png_reader { pixels_of }
 import ./sheet { Sheet }
 import ./sheet_file
-import ./sketcher { aim, dab, dries_within, figures, is_bare, open_cafe, reload, settle }
+import ./sketcher {
+  aim, dab, drag, dries_within, figures, is_bare, open_cafe, reload, settle, shows_wax,
+}
 
 with test_tabs
 
@@ -25,6 +27,38 @@ test "Undo takes back one gesture at a time, and Redo brings it back" {
   tab.click("Undo")
   dab(tab, 900, 200)
   expect tab.is_disabled("Redo")
+}
+
+test "strokes that change nothing leave Redo alone, and one that starts idle is one step" {
+  set_time_limit(3m)
+  tab = open_cafe()
+  tab.click("Paused")
+  tab.press("m")
+  dab(tab, 500, 400)
+  tab.click("Undo")
+  dab(tab, 20, 400)
+  tab.click("Wax")
+  tab.type("Size", "1")
+  dab(tab, 20, 400)
+  tab.click("Scraper")
+  dab(tab, 500, 400)
+  expect tab.is_enabled("Redo")
+  tab.click("Redo")
+  settle()
+  expect not is_bare(tab, 500, 400)
+
+  tab.click("Wax")
+  dab(tab, 500, 400)
+  tab.click("Spill")
+  tab.type("Size", "4")
+  drag(tab, [(20, 200), (300, 200)])
+  for steps_left in reverse 0..=3 {
+    expect shows_wax(tab, 20, 400) == (steps_left >= 1)
+    expect is_bare(tab, 500, 400) == (steps_left < 2)
+    expect is_bare(tab, 200, 200) == (steps_left < 3)
+    tab.click("Undo")
+    settle()
+  }
 }
 
 test "a fresh sheet can be undone in one step, even if it was asked for twice" {

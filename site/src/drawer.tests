@@ -4,7 +4,10 @@ import ./helpers { all_grounds, file_with, first_form_file, waxed_file_with }
 import ./puddle { Puddle }
 import ./sheet { Sheet }
 import ./sheet_file
-import ./sketcher { aim, dab, dries_within, figures, is_bare, open_cafe, paleness, reload, settle }
+import ./sketcher {
+  aim, dab, dries_within, figures, is_bare, keeps, kept_file, open_cafe, paint_a_pool, paleness,
+  reload, settle, shows_the_pool, shows_wax,
+}
 
 with test_tabs
 
@@ -135,6 +138,37 @@ test "of two tabs, the one that changed its painting last is kept" {
   tabs[0].reload()
   wait(500ms)
   expect is_bare(tabs[0], 300, 200) and not is_bare(tabs[0], 700, 200)
+}
+
+test "a Scraper dab on bare paper in an old tab doesn't replace a newer painting, but wax does" {
+  set_time_limit(3m)
+  first = open_cafe()
+  second = open_tab("/")
+  second.set_frame_rate(10)
+  wait(400ms)
+  painting = paint_a_pool(second)
+  first.click("Scraper")
+  dab(first, 500, 400)
+  reload(second)
+  expect shows_the_pool(second) and keeps(second, painting)
+
+  first.click("Wax")
+  dab(first, 500, 400)
+  reload(second)
+  expect shows_wax(second, 500, 400) and figures(second) == ["0", "0.0 ml", "–"]
+}
+
+test "an idle stroke or a refused margin stores nothing, even while the painting dries" {
+  set_time_limit(3m)
+  tab = open_cafe()
+  dab(tab, 30, 400)
+  wait(300ms)
+  painting = kept_file(tab)
+  tab.click("Scraper")
+  dab(tab, 500, 400)
+  tab.press("m")
+  wait(300ms)
+  expect tab.has_text(css(".hint"), "No margin") and keeps(tab, painting)
 }
 
 test "the opening study is kept only once it's been touched" {

@@ -125,6 +125,13 @@ export fn obey(edit studio: Studio, command: Command) {
     margin.is_whole(studio.board.sheet)
   }
 
+  // A hand that leaves the sketcher's own sheet as it was hasn't painted.
+  claim if command is :hand(_)
+      and (old studio.board).is_sketchers_own()
+      and studio.board.sheet == old studio.board.sheet {
+    has_not_painted(old studio, studio) and studio.unkept == old studio.unkept
+  }
+
   match command {
     :hand(:press(_, _)) if studio.board.hides_painting() => studio.question = :study
     :fresh_sheet if studio.board.hides_painting() => studio.question = :fresh_sheet
@@ -152,10 +159,25 @@ spec fn gained_margin_if_dry(before: Sheet, after: Sheet) -> Bool {
   }
 }
 
+// Undo and Redo are as they were, and there's no new edit to put in place of another tab's
+// painting.
+spec fn has_not_painted(before: Studio, after: Studio) -> Bool {
+  identical(after.history, before.history)
+    and after.board.edition == before.board.edition
+    and (after.unkept == :edits) == (before.unkept == :edits)
+}
+
 // The sketcher's own hand moves in real time. A study keeps pace with the drying, since what it
 // paints depends on when each pour lands.
 export fn tick(edit studio: Studio, air: Air) {
   claim studio.board.set_aside == old studio.board.set_aside
+
+  // Neither drying nor a resting hand is painting, unless water or wax is put on or taken off.
+  claim if old studio.demonstration is none
+      and studio.board.sheet.water_poured == old studio.board.sheet.water_poured
+      and studio.board.sheet.wax == old studio.board.sheet.wax {
+    has_not_painted(old studio, studio)
+  }
 
   if studio.demonstration is none { studio.linger() }
   for _ in 0..air.pace {

@@ -186,7 +186,9 @@ test "Undo, Redo and the question agree with two plain lists of sheets" (
       :wait => now.shown = poured
       :margin if is_margin_wet(now.shown) => {}
       :dab | :wax | :scrape | :margin | :fresh_sheet if must_ask => asked = step
-      :dab | :wax | :scrape => next = Scene { shown: poured }
+      :dab | :wax | :scrape => if now.behind is not none or poured != now.shown {
+        next = Scene { shown: poured }
+      }
       :margin => if now.behind is not none or with_margin(now.shown) != now.shown {
         next = Scene { shown: with_margin(now.shown) }
       }
@@ -908,4 +910,32 @@ test "whatever came before, the margin is refused or else nothing that's poured 
   mark(edit studio, Marks(after.filter(it => it.0 != :scraper)))
   is_same = grounds_in_margin(studio) == sealed
   expect is_same and has_margin(studio)
+}
+
+type Near = Int where -60 <= it <= 140
+type Places = List<(Near, Near)> where 1 <= it.size <= 3
+
+test "a stroke is one step and an edit if it changes the sheet, and otherwise leaves no trace" (
+  brush: Brush,
+  places: Places,
+  rests: Bool,
+) {
+  set_time_limit(5m)
+
+  // The corner has wax, a puddle and bare paper, and there's one step to undo and one to redo.
+  var studio = blank_studio(places.size)
+  studio.board.sheet.rub_wax(rectangle(0, 0, 60, 200))
+  first = copy studio.board.sheet
+  stroke(edit studio, sized(:spill, 4), [(100, 20)])
+  carry_out(edit studio, :dab)
+  obey(edit studio, :undo)
+  (before, _) = (copy studio.board.sheet, pack(edit studio))
+
+  small = Brush { ..brush, size: 1 + brush.size % 4 }
+  stroke(edit studio, small, places.map(((x, y)) => (Int(x), Int(y))), hold: 10 * Int(rests))
+  is_idle = shows(studio, before)
+  expect status_of(studio).can_redo == is_idle
+  expect unkept(studio) == if is_idle { :nothing } else { :edits }
+  obey(edit studio, :undo)
+  expect shows(studio, if is_idle { first } else { before })
 }

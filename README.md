@@ -26,9 +26,11 @@ It's written in Stet, whose pages are experimental, and has been tried only in C
 - **Paused** and **Hair dryer** stop and hurry the drying. On a screen 390 by 760, the three Drying choices are in view along with the whole paper. **Tips and keys** has the shortcuts, and how to paint from the keyboard.
 - **Watch** plays one of four studies, which come out differently each time. A first visit opens on one, and touching the paper takes it over.
 - **Undo** goes back up to 12 steps, including a stroke of wax or of the scraper, a margin, a fresh sheet or a study. It returns to the moment before that step, so what was wet then dries again. That's its only limit: all 12 are kept however wet the sheet is, since each is packed. A step takes 1 to 5 MB for a dry sheet, and under 30 MB for a flooded one. Outside the browser, a flood and twelve dabs take about 280 MB in all.
+- A stroke on your own sheet that changes no water, grounds or wax is no step, and leaves Redo alone, whatever the tool. One that starts idle and then changes something is one step, which goes back to its press. Any touch on a study still takes it over, or asks.
 - **Save picture** downloads a PNG, without the wax. It's disabled while there's nothing else on the sheet.
 - Wax is part of the painting. It's kept between visits and behind a study, Fresh sheet clears it, and a sheet with only wax isn't blank.
 - The browser keeps one painting, from whichever tab you painted in last. It's kept after each stroke, when it stops changing, when its tab is hidden, and otherwise every five seconds, so a reload in mid-drying may go back that far. A tab's drying is kept only until you paint in another.
+- The tab last painted in wins, and nothing is asked. Taking over a study counts as painting, and so does a fresh sheet, unless your own was blank already. A stroke that changes nothing doesn't count, and nor does a refused margin.
 - Wet coffee comes back wet, just as it was, and nothing dries between visits. A wet painting opens on Paused, and the line under the paper says why until the air changes. A dry one opens on Room air. Paintings from before the page kept puddles open dry, and those from before it had wax open with none.
 - If the kept file can't be read, the page opens on Poppies, with a notice that stays until it's closed. The file is left alone until you paint or take a fresh sheet. A file can't be read if it's cut short, if its puddles overlap, touch or are in pieces, if it has wax on a wet spot, or if it has impossible amounts. An empty one stands for no painting.
 - If the browser won't hand the file over at all, it may still be sound, so it's never replaced. The notice then says that painting here won't replace it, or be kept.
@@ -87,6 +89,10 @@ The proofs are about the functions that pour on the sheet, wax it, dry it and pa
 - Proved (`studio.obey`): if any spot of the margin is wet, the button asks nothing, and changes nothing but the note that it was refused. So the sheet, the steps, a study that's playing and the painting behind it all stay. The same goes for Replace it, except that the question closes.
 - Also proved: whatever is behind a study is never given up for a margin, unless the whole margin is then on.
 - Only tested: that the page stores nothing for it.
+
+**A stroke on your own sheet that changes nothing leaves Undo, Redo and the kept painting alone.**
+- Proved (`studio.obey`, `studio.tick`): a press, move or lift that leaves the sheet as it was adds no step, leaves Redo alone, and isn't marked as an edit to keep. The same goes for a tick with no study playing, if it pours no water and changes no wax.
+- Only tested: that a stroke that does change something is one step and is kept, and that the page stores nothing for one that doesn't.
 
 **A kept painting opens as it was kept, wet or dry, with its wax.**
 - Proved (`sheet_file`): if a file that this page packed opens, it gives the very same sheet, with its wax and each puddle's spots, water, grounds, depths and edge. Undo packs its steps in the same way.

@@ -62,7 +62,7 @@ pub fn run(canvas: HTMLCanvasElement) {
     now = frame else last_frame
     owed_ticks += min((now - last_frame) / tick_ms, most_ticks_a_frame)
     last_frame = now
-    ends_edit = @commands.any(
+    may_end_edit = @commands.any(
       command => command is :hand(:lift) | :wax_margin | :undo | :redo | :answer(:replace)
     )
     advance(edit state, edit owed_ticks)
@@ -70,6 +70,7 @@ pub fn run(canvas: HTMLCanvasElement) {
     // A wet sheet changes in every tick, which is too often to keep it.
     has_stopped = frame is none or studio.is_at_rest(state, @air)
     unkept = studio.unkept(state)
+    ends_edit = may_end_edit and unkept == :edits
     if unkept != :nothing and (has_stopped or ends_edit or now - kept_at > keep_every_ms) {
       drawer.keep(studio.pack(edit state), is_edited: unkept == :edits)
       kept_at = now

@@ -2,9 +2,10 @@
 // only a handle to the Studio.
 import random { Rng }
 import extra/undo { History }
+import ./blot { Point }
 import ./board { Board, SetAside, Snapshot }
 import ./cells { Spot }
-import ./gesture { Effect, Gesture, Motion }
+import ./gesture { Brush, Effect, Gesture, Motion }
 import ./margin { is_in_margin }
 import ./picture { Patch, Picture }
 import ./reading { Reading }
@@ -55,15 +56,19 @@ pub type Unkept = nothing | drying | edits
 
 data Demonstration { study: Study, score: Score }
 
+// `before` is the step of Undo that the stroke will add if it changes anything. It's none once it
+// has, and for a study's stroke or one that took a study over.
+data Stroke { gesture: Gesture, before: Snapshot? }
+
 pub unique type Studio {
   board: Board,
   picture: Picture,
   rng: Rng,
   history: History<Snapshot> = History<Snapshot>.new(max_steps: undo_steps),
-  gesture: Gesture? = none,
+  stroke: Stroke? = none,
   demonstration: Demonstration? = none,
   question: Replacement? = none,
-  has_refused_margin: Bool = false,  // Since the last step.
+  has_refused_margin: Bool = false,  // Since the last stroke or step.
   has_changed: Bool = true,          // Since it was last drawn.
   unkept: Unkept = :nothing,
 }
@@ -96,7 +101,7 @@ export fn shows_own_painting(studio: Studio) -> Bool { studio.board.is_sketchers
 // Whether the sketcher's own painting will stay as it is until they do something.
 export fn is_at_rest(studio: Studio, air: Air) -> Bool {
   is_drying = air.pace > 0 and not studio.board.sheet.puddles.is_empty()
-  not studio.board.is_sketchers_own() or (studio.gesture is none and not is_drying)
+  not studio.board.is_sketchers_own() or (studio.stroke is none and not is_drying)
 }
 
 export fn obey(edit studio: Studio, command: Command) {
@@ -136,6 +141,10 @@ export fn obey(edit studio: Studio, command: Command) {
     :hand(:press(_, _)) if studio.board.hides_painting() => studio.question = :study
     :fresh_sheet if studio.board.hides_painting() => studio.question = :fresh_sheet
     :answer(answer) => if studio.question.take() is some(asked) { studio.settle(asked, answer) }
+    :hand(:press(brush, point)) if studio.board.is_sketchers_own() => {
+      studio.has_refused_margin = false
+      studio.press(brush, point, Snapshot.of(studio.board))
+    }
     :hand(:press(brush, point)) => {
       studio.take_over()
       studio.follow(:press(brush, point))
@@ -180,7 +189,15 @@ export fn tick(edit studio: Studio, air: Air) {
   }
 
   if studio.demonstration is none { studio.linger() }
+  spec lingered = studio
   for _ in 0..air.pace {
+    invariant if old studio.demonstration is none {
+      studio.demonstration is none
+        and has_not_painted(lingered, studio)
+        and studio.board.sheet.water_poured == lingered.board.sheet.water_poured
+        and studio.board.sheet.wax == lingered.board.sheet.wax
+    }
+
     studio.demonstrate()
     if studio.board.sheet.puddles.is_empty() { continue }
     studio.board.sheet.dry(edit studio.rng)
@@ -225,12 +242,16 @@ fn Studio.settle(edit self, asked: Replacement, answer: Answer) {
 
 // Begins a step of Undo in which the sheet is the sketcher's own, even if it was a study.
 fn Studio.take_over(edit self) {
-  @history.record(Snapshot.of(@board))
-  @gesture = none
+  @begin_edit(Snapshot.of(@board))
+  @stroke = none
   @demonstration = none
   @has_refused_margin = false
-  @board.edition += 1
   if @board.set_aside.take() is not none { @note_change(:edits) }
+}
+
+fn Studio.begin_edit(edit self, take before: Snapshot) {
+  @history.record(before)
+  @board.edition += 1
 }
 
 fn Studio.retrace(edit self, step: fn(edit History<Snapshot>, edit Snapshot) -> Bool) {
@@ -277,11 +298,11 @@ fn Studio.step_to(edit self, take board: Board) {
   @show_other_sheet()
 }
 
-// No gesture, study, question or refusal carries over from one sheet to another.
+// No stroke, study, question or refusal carries over from one sheet to another.
 fn Studio.show_other_sheet(edit self) {
   @question = none
   @has_refused_margin = false
-  @gesture = none
+  @stroke = none
   @demonstration = none
   @mark_all_stale()
 }
@@ -305,26 +326,30 @@ fn Studio.demonstrate(edit self) {
 
 fn Studio.follow(edit self, motion: Motion) {
   match motion {
-    :press(brush, point) => {
-      // Wax draws no random number, so the puddles dry just as they would have without it.
-      @gesture = Gesture(brush, point, if brush.tool.pours() { @rng.next() } else { 0 })
-      @paint_by((edit gesture, wax) => gesture.press(wax))
-    }
+    :press(brush, point) => @press(brush, point, none)
     :move(point) => @paint_by((edit gesture, wax) => gesture.move_to(point, wax))
-    :lift => @gesture = none
+    :lift => @stroke = none
   }
+}
+
+fn Studio.press(edit self, brush: Brush, point: Point, take before: Snapshot?) {
+  // Wax draws no random number, so the puddles dry just as they would have without it.
+  seed = if brush.tool.pours() { @rng.next() } else { 0 }
+  @stroke = Stroke { gesture: Gesture(brush, point, seed), before }
+  @paint_by((edit gesture, wax) => gesture.press(wax))
 }
 
 fn Studio.linger(edit self) { @paint_by((edit gesture, wax) => gesture.linger(wax)) }
 
 fn Studio.paint_by(edit self, act: fn(edit Gesture, Wax) -> List<Effect>) {
-  effects = if edit @gesture is some(gesture) {
-    act(edit gesture, @board.sheet.wax)
+  effects = if edit @stroke is some(stroke) {
+    act(edit stroke.gesture, @board.sheet.wax)
   } else {
     return
   }
 
-  if effects.is_empty() { return }
+  // A tool only adds water, only adds wax or only takes wax off, so any change shows in these.
+  (water, wax_area) = (@board.sheet.water_poured, @board.sheet.wax.area)
   for effect in effects {
     match effect {
       :pour(splash) => @board.sheet.pour(splash)
@@ -335,6 +360,8 @@ fn Studio.paint_by(edit self, act: fn(edit Gesture, Wax) -> List<Effect>) {
     if effect is :wax(band) | :scrape(band) { @picture.mark_stale(band.bounds()) }
   }
 
+  if @board.sheet.water_poured == water and @board.sheet.wax.area == wax_area { return }
+  if edit @stroke is some(stroke) and stroke.before.take() is some(before) { @begin_edit(before) }
   if effects.any(effect => effect is :pour(_)) { @picture.mark_puddles_stale(@board.sheet) }
   @note_change(:edits)
 }

@@ -303,7 +303,7 @@ test "a study that's taken over in mid-stroke pours no more" {
   var studio = blank_studio(1)
   carry_out(edit studio, :dab)
   carry_out(edit studio, :watch)
-  while studio.gesture is none { tick(edit studio, :room) }
+  while studio.stroke is none { tick(edit studio, :room) }
 
   carry_out(edit studio, :dab)
   carry_out(edit studio, :answer(:replace))
@@ -312,8 +312,7 @@ test "a study that's taken over in mid-stroke pours no more" {
   expect studio.board.sheet.water_poured == poured
 }
 
-type Stroke = (Brush, u8, u8, u8, u8)
-type Strokes = List<Stroke> where it.size <= 5
+type Strokes = List<(Brush, u8, u8, u8, u8)> where it.size <= 5
 
 // A file that's refused loses the painting, so this looks for puddles that `decode` doesn't expect.
 test "whatever the real tools have painted opens again" (strokes: Strokes) {
@@ -938,4 +937,25 @@ test "a stroke is one step and an edit if it changes the sheet, and otherwise le
   expect unkept(studio) == if is_idle { :nothing } else { :edits }
   obey(edit studio, :undo)
   expect shows(studio, if is_idle { first } else { before })
+}
+
+test "a stroke that starts idle goes back to the moment of its press, as any other does" {
+  var studio = divided_studio()
+  carry_out(edit studio, :dab)
+  before = copy studio.board.sheet
+  obey(edit studio, :hand(:press(sized(:scraper, 1), Point { x: 500.0, y: 400.0 })))
+  carry_out(edit studio, :wait)
+  for y in [400.0, 500.0] { obey(edit studio, :hand(:move(Point { x: 560.0, y }))) }
+  expect not is_waxed(studio, 560, 450)
+  obey(edit studio, :undo)
+  expect shows(studio, before)
+}
+
+test "a touch that changes nothing still takes a study over, and any stroke there is one step" {
+  var studio = open([], 1)
+  study = copy studio.board.sheet
+  drag(edit studio, sized(each(Tool.scraper, :spill), 1), [20, 60])
+  expect shows_own_painting(studio) and unkept(studio) == :edits
+  obey(edit studio, :undo)
+  expect shows(studio, study) and not shows_own_painting(studio) and not status_of(studio).can_undo
 }

@@ -1,6 +1,8 @@
+import random
 import test_tabs { BrowserTab, css, wait }
 import ./sketcher {
-  answer, dab, dries_within, figures, keeps, open_cafe, paint_a_pool, settle, shows_the_pool,
+  answer, dab, dries_within, figures, keeps, open_cafe, paint_a_pool, reload, settle,
+  shows_the_pool,
 }
 
 with test_tabs
@@ -47,4 +49,57 @@ test "Undo leaves the air alone after a stroke on a wet sheet, or Watch on a dry
   sketcher.watch(tab, "Poppies")
   press(tab, "Undo")
   expect figures(tab) == ["0", "0.0 ml", "100%"] and tab.is_checked("Room air")
+}
+
+type Move = undo | redo | watch | dab | dry
+
+// The sheet's figures are those from the moment when it was left.
+data Visit { is_study: Bool, figures: List<Text> }
+
+test "on any walk through the steps, Undo and Redo pause just on leaving a study for a wet sheet" {
+  set_time_limit(5m)
+  tab = open_cafe()
+  reload(tab)
+  var rng = random.new(each(1, 2)), past = List<Visit>(), future = List<Visit>()
+  var is_study = false, pauses = 0
+  moves: List<Move> = [:undo, :undo, :undo, :redo, :redo, :watch, :watch, :dab, :dab, :dry]
+  for _ in 0..50 {
+    chosen = ["Room air", "Room air", "Paused"][rng.below(3)]
+    tab.click(chosen)
+    left = Visit { is_study, figures: figures(tab) }
+    move = moves[rng.below(moves.size)]
+    match move {
+      :undo | :redo => {
+        visit = (if move == :undo { past.pop() } else { future.pop() }) else continue
+        if move == :undo { future.push(left) } else { past.push(left) }
+        press(tab, if move == :undo { "Undo" } else { "Redo" })
+        if is_study and not visit.is_study and visit.figures[0] != "0" {
+          expect has_paused_and_says_why(tab) and figures(tab) == visit.figures
+          pauses += 1
+        } else {
+          expect tab.is_checked(chosen)
+        }
+
+        is_study = visit.is_study
+      }
+      :watch | :dab => {
+        if move == :watch { sketcher.watch(tab, "Poppies") } else { dab(tab, 150, 700) }
+        if tab.is_visible("Replace your painting?") {
+          tab.press_in(["Replace it", "Go back to it"][rng.below(2)], "enter")
+          settle()
+        }
+
+        past.push(left)
+        if past.size > 12 { past.remove(0) }
+        future.clear()
+        is_study = move == :watch
+      }
+      :dry => if not is_study {
+        tab.click("Hair dryer")
+        expect dries_within(tab, 20s)
+      }
+    }
+  }
+
+  expect pauses > 1
 }

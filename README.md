@@ -25,7 +25,8 @@ It's written in Stet, whose pages are experimental, and has been tried only in C
 - On a study, Wax margin stops the study and makes the sheet your own, in the same step. If the margin can go on and a painting is behind the study, it asks first. If it can't, nothing is asked and the study plays on. Replace it is refused in the same way if the margin has got wet since the question came up. Each study is wet there for a while, as Poppies is for the first four seconds of a first visit.
 - **Paused** and **Hair dryer** stop and hurry the drying. On a screen 390 by 760, the three Drying choices are in view along with the whole paper. **Tips and keys** has the shortcuts, and how to paint from the keyboard.
 - **Watch** plays one of four studies, which come out differently each time. A first visit opens on one, and touching the paper takes it over.
-- **Undo** goes back up to 12 steps, including a stroke of wax or of the scraper, a margin, a fresh sheet or a study. It returns to the moment before that step, so what was wet then dries again. That's its only limit: all 12 are kept however wet the sheet is, since each is packed. A step takes 1 to 5 MB for a dry sheet, and under 30 MB for a flooded one. Outside the browser, a flood and twelve dabs take about 280 MB in all.
+- **Undo** goes back up to 12 steps, including a stroke of wax or of the scraper, a margin, a fresh sheet or a study. It returns to the moment before that step, so what was wet then is wet again. That's its only limit: all 12 are kept however wet the sheet is, since each is packed. A step takes 1 to 5 MB for a dry sheet, and under 30 MB for a flooded one. Outside the browser, a flood and twelve dabs take about 280 MB in all.
+- Whenever Undo or Redo leaves a study for a wet sheet of your own, the page pauses, and the line under the paper says why. That includes Redo of taking a wet study over. Every other Undo or Redo leaves the air alone.
 - A stroke on your own sheet that changes no water, grounds or wax is no step, and leaves Redo alone, whatever the tool. One that starts idle and then changes something is one step, which goes back to its press. Any touch on a study still takes it over, or asks.
 - **Save picture** downloads a PNG, without the wax. It's disabled while there's nothing else on the sheet.
 - Wax is part of the painting. It's kept between visits and behind a study, Fresh sheet clears it, and a sheet with only wax isn't blank.
@@ -108,6 +109,7 @@ The proofs are about the functions that pour on the sheet, wax it, dry it and pa
 - Proved (`studio.obey`, `studio.tick`): unless it's blank, it stays set aside and unchanged as time passes, whatever is pressed, apart from Replace it, Go back to it, Undo and Redo.
 - Only tested: what those four do, that Watch sets the painting aside, and that the page asks and passes on the right answer.
 - Also only tested: that no click or tap that begins in the question's first second answers it.
+- Also only tested: that a wet painting that comes back from behind a study is paused before any of it dries.
 - This rule is about one tab. Painting in another tab, or taking over a study there, can replace the kept painting without a question.
 
 The rest is only tested: that rims and tide lines form, that puddles finish drying, the tools' shapes, the drawing with its sheen, that the saved picture has no wax, the figures as they're shown, the layout on a phone, Undo with its 12 steps and their memory, and the notice for a damaged file. The notice for a file that the browser won't hand over was only tried by hand. A downloaded PNG of a dry painting is compared with the sheet's drawing at every pixel, and one of a wet painting at a few.

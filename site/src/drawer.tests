@@ -5,8 +5,8 @@ import ./puddle { Puddle }
 import ./sheet { Sheet }
 import ./sheet_file
 import ./sketcher {
-  aim, dab, dries_within, figures, is_bare, keeps, kept_file, open_cafe, paint_a_pool, paleness,
-  reload, settle, shows_the_pool, shows_wax,
+  aim, answer, dab, dries_within, figures, is_bare, keeps, kept_file, open_cafe, paint_a_pool,
+  paleness, reload, settle, shows_the_pool, shows_wax, watch,
 }
 
 with test_tabs
@@ -95,7 +95,9 @@ test "the line under the paper explains the pause until the air changes" {
   if each(false, true) {
     tab.press("p")
   } else {
-    for target in ["Watch", "Night owl", "Undo"] { tab.click(target) }
+    watch(tab, "Night owl")
+    dab(tab, 1000, 100)
+    answer(tab, "Replace it")
   }
 
   expect tab.is_checked("Room air")

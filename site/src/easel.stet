@@ -84,6 +84,7 @@ pub fn run(canvas: HTMLCanvasElement) {
   }
 }
 
+// A study counts as at rest, so this pauses only the sketcher's own painting.
 fn pause_if_wet(state: Studio) {
   if studio.is_at_rest(state, :room) { return }
   @air = :paused
@@ -104,8 +105,9 @@ fn frame_unless_hidden() -> F64? {
 fn advance(edit state: Studio, edit owed_ticks: F64) {
   if not @commands.is_empty() {
     for command in replace(edit @commands, []) {
+      was_study = not studio.shows_own_painting(state)
       studio.obey(edit state, command)
-      if command is :answer(:go_back) { pause_if_wet(state) }
+      if was_study and command is :undo | :redo | :answer(:go_back) { pause_if_wet(state) }
     }
   }
 

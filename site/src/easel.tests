@@ -63,7 +63,7 @@ test "on any walk through the steps, Undo and Redo pause just on leaving a study
   var rng = random.new(each(1, 2)), past = List<Visit>(), future = List<Visit>()
   var is_study = false, pauses = 0
   moves: List<Move> = [:undo, :undo, :undo, :redo, :redo, :watch, :watch, :dab, :dab, :dry]
-  for _ in 0..50 {
+  while pauses < 5 {
     chosen = ["Room air", "Room air", "Paused"][rng.below(3)]
     tab.click(chosen)
     left = Visit { is_study, figures: figures(tab) }
@@ -100,6 +100,4 @@ test "on any walk through the steps, Undo and Redo pause just on leaving a study
       }
     }
   }
-
-  expect pauses > 1
 }

@@ -10,8 +10,8 @@ import time
 
 from support import chromium
 
-# For each control, the share of its pixels that stand out from the page's background. An outline
-# or a label covers only a little of a tile, so one that's mostly covered can't be taken for those.
+# An outline or a label covers only a little of a tile, so a mark is one that's mostly filled in.
+# A ring is a line just outside a tile, and words are legible if some of their box stands out.
 MEASURE = """async png => {
   const bitmap = await createImageBitmap(new Blob([Uint8Array.from(atob(png), c => c.charCodeAt())]));
   const pen = new OffscreenCanvas(bitmap.width, bitmap.height).getContext("2d");
@@ -25,7 +25,17 @@ MEASURE = """async png => {
   const [background] = shades(0, 0, 1, 1);
   return [...document.querySelectorAll("fieldset :is(label, button)")].map(control => {
     const { x, y, width, height } = control.getBoundingClientRect();
-    return { name: control.textContent, cover: share(shades(x, y, width, height), background) };
+    const words = new Range();
+    words.selectNode([...control.childNodes].find(it => it.nodeName == "#text" && it.data));
+    const box = words.getBoundingClientRect();
+    const ink = share(shades(box.x, box.y, box.width, box.height), background);
+    return {
+      name: control.textContent,
+      group: control.querySelector("input")?.name,
+      is_marked: share(shades(x, y, width, height), background) > 0.5,
+      has_ring: share(shades(x + 10, y - 4, width - 20, 3), background) > 0.3,
+      is_legible: 0.04 < ink && ink < 0.96,
+    };
   });
 }"""
 
@@ -37,10 +47,13 @@ def measure(tab):
     return tab.evaluate(f"({MEASURE})({json.dumps(png)})")
 
 
-def expect_marks(tab, theme, chosen):
-    marked = [control["name"] for control in measure(tab) if control["cover"] > 0.5]
-    if marked != chosen:
-        sys.exit(f"failed: in a {theme} theme, {chosen} are chosen, but {marked} are marked")
+def expect_marks(tab, theme, chosen, focused):
+    controls = measure(tab)
+    everything = [it["name"] for it in controls]
+    for look, expected in [("is_marked", chosen), ("has_ring", [focused]), ("is_legible", everything)]:
+        found = [it["name"] for it in controls if it[look]]
+        if found != expected:
+            sys.exit(f"failed: in a {theme} theme, {look} holds of {found}, and not {expected}")
 
 
 def control(name):
@@ -60,14 +73,28 @@ with chromium.open_tab(os.environ["SITE"], ["--window-size=1400,1000"]) as tab:
             {"name": "forced-colors", "value": "active"},
             {"name": "prefers-color-scheme", "value": theme},
         ])
+
+        # Each choice in turn, with the keyboard's focus on it.
+        chosen = {"tool": "Spoon", "liquid": "Espresso", "air": "Paused"}
+        for name in chosen.values():
+            tab.evaluate(f"{control(name)}.click()")
+
+        for it in measure(tab):
+            if "group" in it:
+                chosen[it["group"]] = it["name"]
+                tab.evaluate(f"{control(it['name'])}.click()")
+                tab.evaluate(f"{control(it['name'])}.control.blur()")
+                tab.evaluate(f"{control(it['name'])}.control.focus({{ focusVisible: true }})")
+                expect_marks(tab, theme, list(chosen.values()), it["name"])
+
         for name in ["Spoon", "Espresso", "Paused"]:
             tab.evaluate(f"{control(name)}.click()")
 
         tab.evaluate(f"{control('Wax margin')}.focus({{ focusVisible: true }})")
-        expect_marks(tab, theme, ["Spoon", "Espresso", "Paused"])
+        expect_marks(tab, theme, ["Spoon", "Espresso", "Paused"], "Wax margin")
         for key in "5h":
             press(tab, key)
 
-        expect_marks(tab, theme, ["Wax", "Espresso", "Hair dryer"])
+        expect_marks(tab, theme, ["Wax", "Espresso", "Hair dryer"], "Wax margin")
 
 print("passed")

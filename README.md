@@ -6,7 +6,7 @@ It's written in Stet, whose pages are experimental, and has been tried only in C
 
     stet run --watch    # serves the page, and prints its address
     stet test           # needs Node 22.15 or later, and Chromium
-    stet test --scripts # also measures the memory that a flooded sheet takes
+    stet test --scripts # also measures a flooded sheet's memory, and tries forced colors (Python 3)
     slow/lost_canvas.py # resets Chromium's graphics, which a page test can't do
     stet prove
     stet release        # writes the site to site/dist
@@ -24,6 +24,7 @@ It's written in Stet, whose pages are experimental, and has been tried only in C
 - The margin goes on whole or not at all. If any spot of it is wet, the press changes nothing, and the line under the paper says why until the next stroke or step, or a press that finds it dry. Puddles farther in don't matter.
 - On a study, Wax margin stops the study and makes the sheet your own, in the same step. If the margin can go on and a painting is behind the study, it asks first. If it can't, nothing is asked and the study plays on. Replace it is refused in the same way if the margin has got wet since the question came up. Each study is wet there for a while, as Poppies is for the first four seconds of a first visit.
 - **Paused** and **Hair dryer** stop and hurry the drying. On a screen 390 by 760, the three Drying choices are in view along with the whole paper. **Tips and keys** has the shortcuts, and how to paint from the keyboard.
+- In a high-contrast theme, the chosen tool, liquid and air are filled with the theme's highlight color. The keyboard's focus is a ring, and Wax margin has only an outline.
 - **Watch** plays one of four studies, which come out differently each time. A first visit opens on one, and touching the paper takes it over.
 - **Undo** goes back up to 12 steps, including a stroke of wax or of the scraper, a margin, a fresh sheet or a study. It returns to the moment before that step, so what was wet then is wet again. That's its only limit: all 12 are kept however wet the sheet is, since each is packed. A step takes 1 to 5 MB for a dry sheet, and under 30 MB for a flooded one. Outside the browser, a flood and twelve dabs take about 280 MB in all.
 - Whenever Undo or Redo leaves a study for a wet sheet of your own, the page pauses, and the line under the paper says why. That includes Redo of taking a wet study over. Every other Undo or Redo leaves the air alone.
@@ -112,7 +113,7 @@ The proofs are about the functions that pour on the sheet, wax it, dry it and pa
 - Also only tested: that a wet painting that comes back from behind a study is paused before any of it dries.
 - This rule is about one tab. Painting in another tab, or taking over a study there, can replace the kept painting without a question.
 
-The rest is only tested: that rims and tide lines form, that puddles finish drying, the tools' shapes, the drawing with its sheen, that the saved picture has no wax, the figures as they're shown, the layout on a phone, Undo with its 12 steps and their memory, and the notice for a damaged file. The notice for a file that the browser won't hand over was only tried by hand. A downloaded PNG of a dry painting is compared with the sheet's drawing at every pixel, and one of a wet painting at a few.
+The rest is only tested: that rims and tide lines form, that puddles finish drying, the tools' shapes, the drawing with its sheen, that the saved picture has no wax, the figures as they're shown, the layout on a phone, the choices' marks under forced colors as Chromium emulates them, Undo with its 12 steps and their memory, and the notice for a damaged file. The notice for a file that the browser won't hand over was only tried by hand. A downloaded PNG of a dry painting is compared with the sheet's drawing at every pixel, and one of a wet painting at a few.
 
 It isn't proved that the page never stops with an error or hangs, and the proofs say nothing of a step that does. Indexes, overflow and each plain `require` are checked at run time, wherever the compiler couldn't show that they're safe.
 

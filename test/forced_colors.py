@@ -6,7 +6,6 @@ A page test can't force colors, so this drives Chromium itself, and reads its sc
 import json
 import os
 import sys
-import time
 
 from support import chromium
 
@@ -41,9 +40,11 @@ MEASURE = """async png => {
 
 
 def measure(tab):
-    time.sleep(0.2)
+    tab.evaluate("new Promise(done => requestAnimationFrame(() => requestAnimationFrame(done)))")
     tab.expect_soon("document.getAnimations().length == 0", "the tiles never stopped fading")
-    png = tab.call("Page.captureScreenshot")["data"]
+    panel = tab.evaluate("document.querySelector('.controls').getBoundingClientRect().toJSON()")
+    clip = {"x": 0, "y": 0, "width": panel["right"] + 10, "height": panel["bottom"], "scale": 1}
+    png = tab.call("Page.captureScreenshot", clip=clip)["data"]
     return tab.evaluate(f"({MEASURE})({json.dumps(png)})")
 
 

@@ -50,6 +50,17 @@ legend { margin-bottom: 0.4rem }
 .choice:has(:checked) { background: var(--crema); color: var(--roast) }
 .choice:has(:focus-visible) { outline: 2px solid var(--cream); outline-offset: 2px }
 
+/* A high-contrast theme drops the tiles' colors, so the chosen one is filled with the theme's own.
+   Left to adjust it, the browser would put a plate behind the label that hides the words. */
+@media (forced-colors: active) {
+  .choice:has(:checked) {
+    forced-color-adjust: none;
+    background: Highlight;
+    color: HighlightText;
+    outline-color: CanvasText;
+  }
+}
+
 /* Wax, Scraper and Wax margin share a lower row, under the four tools that pour. */
 .tools { grid-auto-flow: row; grid-template-columns: repeat(12, minmax(0, 1fr)) }
 .tools .choice { grid-column: span 3 }

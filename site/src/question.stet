@@ -27,9 +27,10 @@ pub view Question() {
     }
   }
 
+  // A stray click also takes the focus, which goes back so that a key can't finish what it began.
   fn choose(answer: Answer, click: PointerEvent) {
     is_by_key = click.click_count == 0
-    if is_by_key or @was_timely { easel.send(:answer(answer)) }
+    if is_by_key or @was_timely { easel.send(:answer(answer)) } else { Window.focus("question") }
   }
 
   <dialog.AlertDialog

@@ -328,6 +328,16 @@ test "the buttons look unready for a second each time, while Escape and the keys
   expect not is_asking(tab) and shows_wet_spill(tab)
 }
 
+test "an early click doesn't leave the focus on Replace it, for a key to answer by" {
+  set_time_limit(2m)
+  tab = hide_a_spill()
+  tab.click("Fresh sheet")
+  wait(500ms)
+  tab.click("Replace it")
+  tab.press("enter")
+  expect is_asking(tab)
+}
+
 test "an early press doesn't answer because another pointer has pressed since" {
   set_time_limit(2m)
   tab = hide_a_spill()

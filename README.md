@@ -18,10 +18,11 @@ It's written in Stet, whose pages are experimental, and has been tried only in C
 - **Wax** draws an even line with round ends, from 4 spots wide at size 1 to 60 at size 10, and **Scraper** takes wax off in the same shape. Both ignore the liquid and the air, and leave the coffee and its drying alone. Wax takes on any dry spot, and skips one that's wet as it passes. Wax that's held still doesn't take as a puddle dries under it. It shows as a cool sheen.
 - No liquid lands on wax, and the grounds under it are sealed in until it's scraped off. What it keeps off is never poured. Drips and the cup land on both sides of it.
 - Wax dams a spill or a spoon, which wets only the spots that it can reach from the hand's path, side by side, within its usual shape. So it fills a closed outline, leaks through a gap, and pours nothing from a hand that rests on wax. A hand that crosses wax pours on both sides, as thickly as usual. One beyond the paper counts as on the nearest spot.
-- Where the paper's edge cuts a spill in pieces, staying inside an outline outranks landing whole. A hand that wavers on and off wax pours no fresh film.
+- A hand that wavers on and off wax pours no fresh film. One that comes back across wax in the same stroke counts as wavering, however late.
+- Where the paper's edge cuts a spill in pieces, staying inside an outline outranks landing whole.
 - An edge along wax dries like any other. Scraping doesn't join the puddles that wax divided, but a later pour can.
 - **Wax margin** (key m) puts ordinary wax on the outer 40 spots of all four sides, with square corners, in any air. It seals in any dry stain, and leaves the tool, liquid, size and air as they were. It's one step of Undo, and ends a stroke that's under way. Pressing again mends what was scraped off, and adds no step if the margin is whole.
-- The margin goes on whole or not at all. If any spot of it is wet, the press changes nothing, and the line under the paper says why until the next stroke or step, or a press that finds it dry. Puddles farther in don't matter.
+- The margin goes on whole or not at all. If any spot of it is wet, the press changes nothing, and the line under the paper says why until the next stroke or step, or a press that finds it dry. Puddles farther in don't matter, though a wet one may cast a shadow on the margin.
 - On a study, Wax margin stops the study and makes the sheet your own, in the same step. If the margin can go on and a painting is behind the study, it asks first. If it can't, nothing is asked and the study plays on. Replace it is refused in the same way if the margin has got wet since the question came up. Each study is wet there for a while, as Poppies is for the first four seconds of a first visit.
 - **Paused** and **Hair dryer** stop and hurry the drying. On a screen 390 by 760, the three Drying choices are in view along with the whole paper. **Tips and keys** has the shortcuts, and how to paint from the keyboard.
 - In a high-contrast theme, the chosen tool, liquid and air are filled with the theme's highlight color. The keyboard's focus is a ring, and Wax margin has only an outline.
@@ -56,7 +57,7 @@ The proofs are about the functions that pour on the sheet, wax it, dry it and pa
 - Proved of every tick (`Sheet.dry`): each spot of a puddle that goes dry was thinner than all of that puddle's spots that stay wet, and no dry spot gets wet.
 - Also proved: until its last water goes, a puddle shrinks only while its edge is slipping (`drying.dry`). Pouring into a puddle sets it spreading again (`Sheet.pour`).
 - "Thinner" goes by each spot's depth, which is measured once, when its puddle stops spreading (`shape.depths`). Only tested: that it's measured well, and afresh after another pour; that edges do slip; and that necks dry first.
-- A neck is narrow if it's less than about half as wide as the pools on both sides of it, and at most 80 spots wide, at any angle. Only tested: that narrow necks part at a puddle's first slip, before any other edge moves. They're tried at up to about a third of the smaller pool's width, between pools with radii from 4 to 250 spots, and at up to 80 spots between pools of radius 100. A broader waist dries along with its pools, and may outlast one.
+- A neck is narrow if it's less than about half as wide as the pools on both sides of it, and at most 80 spots wide, at any angle. Only tested: that narrow necks part at a puddle's first slip, before any other edge moves. They're tried at up to about a third of the smaller pool's width, between pools with radii from 4 to 250 spots, and at up to 80 spots between pools of radius 100. A broader waist, such as any over 80 spots wide, needn't dry first. It dries along with its pools, and may outlast one.
 - Wet paper buckles, so a wide puddle can be thinnest in its middle. It may then dry from there, which opens an island with an edge of its own.
 
 **Dried grounds move again only if a new puddle covers them.**
@@ -109,7 +110,7 @@ The proofs are about the functions that pour on the sheet, wax it, dry it and pa
 - Proved (`Board`): a painting that's set aside for a study is set aside whole, and comes back the same. Meanwhile it's the painting that's packed for keeping, and not the study.
 - Proved (`studio.obey`, `studio.tick`): unless it's blank, it stays set aside and unchanged as time passes, whatever is pressed, apart from Replace it, Go back to it, Undo and Redo.
 - Only tested: what those four do, that Watch sets the painting aside, and that the page asks and passes on the right answer.
-- Also only tested: that no click or tap that begins in the question's first second answers it.
+- Also only tested: that no click or tap that begins in the question's first second answers it. A pen, and a page too busy to hear a press at once, were only tried by hand.
 - Also only tested: that a wet painting that comes back from behind a study is paused before any of it dries.
 - This rule is about one tab. Painting in another tab, or taking over a study there, can replace the kept painting without a question.
 

@@ -89,7 +89,7 @@ The proofs are about the functions that pour on the sheet, wax it, dry it and pa
 - Only tested: its step of Undo, that it stops a study, that it's kept, and that the four choices stay as they were.
 
 **A refused margin leaves Undo, Redo and the kept painting alone.**
-- Proved (`studio.obey`): if any spot of the margin is wet, the button asks nothing, and changes nothing but the note that it was refused. So the sheet, the steps, a study that's playing and the painting behind it all stay. The same goes for Replace it, except that the question closes.
+- Proved (`studio.obey`): if any spot of the margin is wet, the button asks nothing, and changes nothing but the note that it was refused. So the sheet, the steps, a study that's playing and the painting behind it all stay. The same goes for Replace it when the button has asked, except that the question closes.
 - Also proved: whatever is behind a study is never given up for a margin, unless the whole margin is then on.
 - Only tested: that the page stores nothing for it.
 

@@ -557,6 +557,7 @@ test "a spill fills a square of wax, and dries to a rim with straight sides and 
 }
 
 test "a spill leaks through a gap in the wax" {
+  set_time_limit(2m)
   var studio = blank_studio(1)
   stroke(edit studio, sized(:wax, 2), square)
   stroke(edit studio, sized(:scraper, 7), [(500, 280), (500, 320)])

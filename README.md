@@ -40,7 +40,7 @@ It's written in Stet, whose pages are experimental, and has been tried only in C
 - While a study, playing or finished, hides a painting that isn't blank, a press on the paper, Fresh sheet or a margin that can go on only asks "Replace your painting?" **Replace it** takes the study over, with the margin if that was asked for, or gives the fresh sheet. **Go back to it** shows the painting as it was set aside, and pauses it if it's wet. Each is one step of Undo, which Redo repeats without asking. Escape changes nothing. Fresh sheet never asks about a painting that's in view.
 - For its first second, the question takes no answer from a mouse, pen or finger, and its buttons are dimmed. A press that begins in that second doesn't answer, however late it's let go. Escape works at once, and so do the buttons from the keyboard.
 
-If much of the sheet is wet at once, or many long lines are, the page slows down and the coffee takes longer to dry.
+If much of the sheet is wet at once, or many long lines are, the page slows down and the coffee takes longer to dry. On a screen 320 wide, Save picture runs 4 pixels off the edge. A tab that's closed just as the hand lifts loses that stroke.
 
 ## The rules
 

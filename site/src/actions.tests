@@ -1,11 +1,12 @@
-import test_tabs { becomes_true, wait }
+import test_tabs { wait }
 import ./cells { sheet_width, spot_count }
 import ./helpers { drawn_afresh, rectangle, square_splash }
 import ./png_reader { pixels_of }
 import ./sheet { Sheet }
 import ./sheet_file
 import ./sketcher {
-  aim, dab, drag, dries_within, figures, is_bare, open_cafe, reload, settle, shows_wax,
+  aim, dab, drag, dries_within, figures, is_bare, kept_sheet, open_cafe, reload, saved_picture,
+  settle, shows_wax,
 }
 
 with test_tabs
@@ -91,18 +92,15 @@ test "the saved picture is a PNG of the whole sheet, as it is at that moment" {
   set_time_limit(2m)
   tab = open_cafe()
   expect tab.is_disabled("Save picture")
-  for count in 1..=2 {
-    dab(tab, 300 * count, 200)
-    tab.click("Save picture")
-    expect becomes_true(5s, () => tab.downloads().size == count)
-  }
-
-  [first, second] = tab.downloads() else panic("there are two")
-  expect first.name == "coffee-rings.png" and first.body[1..4] == "PNG".bytes
-  expect first.body.be32(16) == 1120 and first.body.be32(20) == 840
-  expect first.body != second.body
-  expect coffee_in(first.body) == [true, false, false]
-  expect coffee_in(second.body) == [true, true, false]
+  dab(tab, 300, 200)
+  first = saved_picture(tab)
+  dab(tab, 600, 200)
+  second = saved_picture(tab)
+  expect tab.downloads().size == 2 and first[1..4] == "PNG".bytes
+  expect first.be32(16) == 1120 and first.be32(20) == 840
+  expect first != second
+  expect coffee_in(first) == [true, false, false]
+  expect coffee_in(second) == [true, true, false]
 }
 
 // Whether the picture is as dark as wet coffee at three places along row 200.
@@ -119,14 +117,12 @@ test "each pixel of the saved picture is the painting's, with nothing that was u
   tab.click("Undo")
   settle()
   expect dries_within(tab, 10s)
-  tab.click("Save picture")
-  expect becomes_true(5s, () => tab.downloads().size == 1)
+  saved = pixels_of(saved_picture(tab))
 
   wait(200ms)
-  kept = tab.stored_file("painting") else panic("a dry painting is kept")
-  sheet = sheet_file.decode(kept.body) else panic("the page wrote it")
+  sheet = kept_sheet(tab)
   expect sheet.stain[600 * sheet_width + 400] > 0 and sheet.stain[200 * sheet_width + 800] == 0
-  (saved, drawn) = (pixels_of(tab.downloads()[0].body), drawn_afresh(sheet))
+  drawn = drawn_afresh(sheet)
   expect saved.size == drawn.size
   for index, byte in saved { expect byte == drawn[index] }
 }
@@ -141,8 +137,6 @@ test "the saved picture leaves out the wax that the paper shows" {
   tab.store_file("painting", sheet_file.encode(sheet))
   reload(tab)
   expect sketcher.paleness(tab, 200, 200) > sketcher.paleness(tab, 600, 200) + 40
-  tab.click("Save picture")
-  expect becomes_true(5s, () => tab.downloads().size == 1)
-  is_same = pixels_of(tab.downloads()[0].body) == plain
+  is_same = pixels_of(saved_picture(tab)) == plain
   expect is_same
 }

@@ -1,9 +1,8 @@
-import test_tabs { BoundingBox, BrowserTab, becomes_true, css, open_blank_tab, open_tab, wait }
+import test_tabs { BoundingBox, BrowserTab, becomes_true, css, open_blank_tab, wait }
 import ./helpers { margin_spots }
-import ./sheet_file
 import ./sketcher {
-  aim, answer, dab, drag, dries_within, figures, is_bare, open_cafe, paleness, reload, settle,
-  shows_wax,
+  aim, answer, dab, drag, dries_within, figures, is_bare, kept_sheet, open_cafe, open_page,
+  paleness, reload, settle, shows_wax, watch,
 }
 
 with test_tabs
@@ -102,9 +101,7 @@ test "the page fits a phone, where a finger paints in the right place" {
 
 test "a first visit opens on a study, which a touch of the paper stops" {
   set_time_limit(2m)
-  tab = open_tab("/")
-  tab.set_frame_rate(10)
-  wait(400ms)
+  tab = open_page()
   expect tab.has_text(css(".hint"), "Now pouring: Poppies") and not is_bare(tab, 420, 160)
   dab(tab, 60, 60)
   expect tab.has_text(css(".hint"), "Hold to spread") and not is_bare(tab, 420, 160)
@@ -126,7 +123,7 @@ test "a line of wax is a painting with no figures and no picture to save" {
   reload(tab)
   expect shows_wax(tab, 550, 400) and tab.is_checked("Room air")
 
-  for target in ["Watch", "Night owl"] { tab.click(target) }
+  watch(tab, "Night owl")
   dab(tab, 1000, 100)
   expect tab.is_visible("Replace your painting?") and not shows_wax(tab, 550, 400)
   answer(tab, "Go back to it")
@@ -151,8 +148,7 @@ test "Wax margin leaves the choices as they were, and lasts until a fresh sheet"
   expect figures(tab) == ["0", "0.0 ml", "–"] and tab.is_disabled("Save picture")
 
   reload(tab)
-  kept = tab.stored_file("painting") else panic("a margin is kept")
-  sheet = sheet_file.decode(kept.body) else panic("the page wrote it")
+  sheet = kept_sheet(tab)
   expect sheet.wax.area == 150_400 and margin_spots().all(spot => sheet.wax.has(spot))
   expect shows_margin(tab)
   tab.click("Fresh sheet")
@@ -170,8 +166,7 @@ test "Wax margin works in any air, and is kept at once while a puddle is wet" {
   tab.click("Wax margin")
   settle()
   expect shows_margin(tab) and tab.is_checked(air)
-  kept = tab.stored_file("painting") else panic("the dab was kept")
-  sheet = sheet_file.decode(kept.body) else panic("the page wrote it")
+  sheet = kept_sheet(tab)
   expect sheet.wax.area == 150_400 and sheet.puddles.size == 1
 }
 
@@ -193,10 +188,8 @@ test "the page says why a wet margin doesn't go on, and it goes on once it's dry
 
 test "a margin makes the finished Poppies the sketcher's own, and a reload shows both" {
   set_time_limit(4m)
-  tab = open_tab("/")
-  tab.set_frame_rate(10)
+  tab = open_page()
   tab.click("Hair dryer")
-  wait(400ms)
   expect becomes_true(30s, () => not tab.has_text(css(".hint"), "Now pouring"))
   expect dries_within(tab, 10s)
   tab.click("Wax margin")

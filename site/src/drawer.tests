@@ -1,12 +1,13 @@
-import test_tabs { BrowserTab, becomes_true, css, open_tab, wait }
+import test_tabs { BrowserTab, css, wait }
 import ./cells { Cell, sheet_width }
 import ./helpers { all_grounds, file_with, first_form_file, waxed_file_with }
 import ./puddle { Puddle }
 import ./sheet { Sheet }
 import ./sheet_file
 import ./sketcher {
-  aim, answer, dab, dries_within, figures, is_bare, keeps, kept_file, open_cafe, paint_a_pool,
-  paleness, reload, settle, shows_the_pool, shows_wax, watch,
+  aim, answer, dab, dries_within, figures, is_bare, keeps, kept_file, kept_sheet, open_cafe,
+  open_page, paint_a_pool, paleness, reload, saved_picture, settle, shows_the_pool, shows_wax,
+  watch,
 }
 
 with test_tabs
@@ -18,24 +19,13 @@ test "a painting is still there after a reload, and so is a fresh sheet" {
   dab(tab, 300, 200)
   expect dries_within(tab, 5s)
   line = List.filled_by(12, x => paleness(tab, 260 + 4 * x, 200))
-  wait(200ms)
-  tab.reload()
-  wait(500ms)
+  reload(tab, after: 200ms)
   expect List.filled_by(12, x => paleness(tab, 260 + 4 * x, 200)) == line
   expect figures(tab) == ["0", "0.0 ml", "100%"] and tab.is_checked("Room air")
 
   tab.click("Fresh sheet")
-  wait(300ms)
-  tab.reload()
-  wait(500ms)
+  reload(tab)
   expect figures(tab) == ["0", "0.0 ml", "–"]
-}
-
-fn saved_picture(tab: BrowserTab) -> List<u8> {
-  count = tab.downloads().size
-  tab.click("Save picture")
-  expect becomes_true(5s, () => tab.downloads().size > count)
-  tab.downloads()[count].body
 }
 
 // How pale the paper is at each spot of row 400, from `left` to 160 spots further on.
@@ -67,8 +57,8 @@ test "two spills that were wet at a reload are still wet, and go on to make thei
   for x in [300, 700] { dab(tab, x, 400) }
   wait(300ms)
   (poured, picture) = (figures(tab), saved_picture(tab))
-  tab.reload()
-  wait(2s)
+  reload(tab, after: 0s)
+  wait(1500ms)
   expect figures(tab)[0] == "2" and figures(tab) == poured
   expect tab.is_checked("Paused") and tab.has_text(css(".hint"), "still wet")
   is_same = saved_picture(tab) == picture
@@ -123,9 +113,7 @@ test "what Undo took back stays gone after a reload" {
   dab(tab, 300, 200)
   dab(tab, 700, 200)
   tab.click("Undo")
-  wait(300ms)
-  tab.reload()
-  wait(500ms)
+  reload(tab)
   expect not is_bare(tab, 300, 200) and is_bare(tab, 700, 200)
 }
 
@@ -136,18 +124,14 @@ test "of two tabs, the one that changed its painting last is kept" {
   last = each(0, 1)
   dab(tabs[1 - last], 300, 200)
   dab(tabs[last], 700, 200)
-  wait(6s)
-  tabs[0].reload()
-  wait(500ms)
+  reload(tabs[0], after: 6s)
   expect is_bare(tabs[0], 300, 200) and not is_bare(tabs[0], 700, 200)
 }
 
 test "a Scraper dab on bare paper in an old tab doesn't replace a newer painting, but wax does" {
   set_time_limit(3m)
   first = open_cafe()
-  second = open_tab("/")
-  second.set_frame_rate(10)
-  wait(400ms)
+  second = open_page()
   painting = paint_a_pool(second)
   first.click("Scraper")
   dab(first, 500, 400)
@@ -175,9 +159,7 @@ test "an idle stroke or a refused margin stores nothing, even while the painting
 
 test "the opening study is kept only once it's been touched" {
   set_time_limit(2m)
-  tab = open_tab("/")
-  tab.set_frame_rate(10)
-  wait(400ms)
+  tab = open_page()
   tab.click("Paused")
   wait(6s)
   tab.click("Room air")
@@ -192,8 +174,7 @@ test "a damaged painting doesn't stop the page" {
   set_time_limit(2m)
   tab = open_cafe()
   tab.store_file(key, "coffee rings 1\nspilt".bytes)
-  tab.reload()
-  wait(500ms)
+  reload(tab, after: 0s)
   dab(tab, 100, 100)
   expect not is_bare(tab, 100, 100)
 }
@@ -235,13 +216,13 @@ test "just the files that can't be read get the notice, and stay until they're p
     :later_form => concat(["coffee rings 3\n"])
   }
 
-  tab = open_tab("/")
-  tab.set_frame_rate(10)
+  tab = open_page()
   if file is some(bytes) { tab.store_file(key, bytes) }
   reload(tab)
   expect has_notice(tab) == (kept is :cut_short | :overlapping | :wet_wax | :later_form)
   expect tab.has_text(css(".hint"), "Now pouring: Poppies") == (kept != :sound)
-  for target in ["Watch", "Night owl", "Undo", "Paused"] {
+  watch(tab, "Night owl")
+  for target in ["Undo", "Paused"] {
     tab.click(target)
     settle()
   }
@@ -271,12 +252,11 @@ test "watching a study, even from a pause, loses nothing of the painting" {
   tab.click("Paused")
   dab(tab, 100, 600)
   wait(300ms)
-  tab.click("Watch")
-  tab.click("Night owl")
+  watch(tab, "Night owl")
   wait(6s)
   expect is_bare(tab, 100, 600) and not is_bare(tab, 520, 545)
-  if each(true, false) { tab.click("Undo") } else { tab.reload() }
-  wait(500ms)
+  if each(true, false) { tab.click("Undo") } else { reload(tab) }
+  settle()
   expect not is_bare(tab, 100, 600) and is_bare(tab, 520, 545)
 }
 
@@ -284,14 +264,13 @@ test "a study that Redo brings back doesn't replace the painting" {
   set_time_limit(2m)
   tab = open_cafe()
   dab(tab, 100, 600)
-  tab.click("Watch")
-  for step in ["Night owl", "Undo", "Redo"] {
-    tab.click(step)
+  watch(tab, "Night owl")
+  for button in ["Undo", "Redo"] {
     wait(300ms)
+    tab.click(button)
   }
 
-  tab.reload()
-  wait(500ms)
+  reload(tab)
   expect not is_bare(tab, 100, 600)
 }
 
@@ -303,8 +282,7 @@ test "a rim that had dried before a pause is still there after a reload" {
   tab.click("Paused")
   wait(300ms)
   rim = List.filled_by(20, x => paleness(tab, 255 + x, 200)).min()
-  tab.reload()
-  wait(500ms)
+  reload(tab, after: 0s)
   expect List.filled_by(20, x => paleness(tab, 255 + x, 200)).min() == rim
 }
 
@@ -318,8 +296,7 @@ test "a stroke that was under way when the tab was hidden is there at the next v
   tab.hide()
   wait(300ms)
   tab.close()
-  next = open_tab("/")
-  wait(500ms)
+  next = open_page()
   expect not is_bare(next, 400, 200)
 }
 
@@ -341,12 +318,12 @@ test "whatever brings the painting to a stop, all that was on the paper is kept"
   match interruption {
     :pause => tab.press("p")
     :hide => tab.hide()
+    // This goes by the keyboard, since the pointer may be in mid-stroke.
     :watch => for target in ["Watch", "Night owl"] { tab.press_in(target, "enter") }
   }
 
   wait(300ms)
-  kept = tab.stored_file(key) else panic("the dab was kept")
-  grounds = all_grounds(sheet_file.decode(kept.body) else panic("the page wrote it"))
+  grounds = all_grounds(kept_sheet(tab))
 
   // Filter coffee lands with 750 grounds on a spot, so only a rim has twice that.
   expect grounds[200 * sheet_width..][..sheet_width].any(amount => amount > 1500)
@@ -355,9 +332,7 @@ test "whatever brings the painting to a stop, all that was on the paper is kept"
 
 // Paints at (700, 200) in a new tab, and closes it.
 fn paint_in_another_tab() {
-  other = open_tab("/")
-  other.set_frame_rate(10)
-  wait(400ms)
+  other = open_page()
   dab(other, 700, 200)
   wait(200ms)
   other.close()
@@ -372,9 +347,7 @@ test "an old tab that goes on drying doesn't replace a newer painting" {
   paint_in_another_tab()
   tab.show()
   expect dries_within(tab, 5s)
-  wait(200ms)
-  tab.reload()
-  wait(500ms)
+  reload(tab, after: 200ms)
   expect not is_bare(tab, 700, 200)
 }
 
@@ -386,18 +359,24 @@ test "nothing short of changing its painting lets an old tab replace a newer one
   dab(tab, 300, 200)
   tab.click("Paused")
   paint_in_another_tab()
-  newer = tab.stored_file(key)
+  newer = kept_file(tab)
   tab.click("Room air")
   settle()
   match Idling.all[each(0..Idling.all.size)] {
     :drying => wait(6s)
     :empty_redo => tab.press("ctrl+shift+z")
-    :study_undone => for target in ["Watch", "Night owl", "Undo"] {
-      tab.click(target)
+    :study_undone => {
+      watch(tab, "Night owl")
+      tab.click("Undo")
       settle()
     }
-    :study_redone => for target in ["Watch", "Night owl", "Undo", "Redo", "Undo"] {
-      tab.click(target)
+    :study_redone => {
+      watch(tab, "Night owl")
+      for button in ["Undo", "Redo", "Undo"] {
+        wait(500ms)
+        tab.click(button)
+      }
+
       wait(500ms)
     }
     :leaving => {
@@ -407,13 +386,11 @@ test "nothing short of changing its painting lets an old tab replace a newer one
   }
 
   wait(300ms)
-  is_untouched = tab.stored_file(key) == newer
-  expect is_untouched
+  expect keeps(tab, newer)
 
   dab(tab, 500, 500)
   wait(200ms)
-  is_replaced = tab.stored_file(key) != newer
-  expect is_replaced
+  expect not keeps(tab, newer)
 }
 
 test "the rings that a reopened painting goes on to make are kept" {
@@ -436,9 +413,7 @@ test "a reopened painting's drying is kept just if nobody has painted since it o
   first.click("Paused")
   dab(first, 300, 200)
   wait(300ms)
-  second = open_tab("/")
-  second.set_frame_rate(10)
-  wait(400ms)
+  second = open_page()
   match rival {
     :nobody => {}
     :first_tab => dab(first, 700, 200)

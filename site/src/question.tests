@@ -1,9 +1,8 @@
 import random
 import test_tabs { BrowserTab, css, wait }
 import ./helpers { margin_spots }
-import ./sheet_file
 import ./sketcher {
-  aim, answer, dab, figures, is_bare, keeps, kept_file, open_cafe, paint_a_pool, reload, settle,
+  aim, answer, dab, figures, is_bare, keeps, kept_sheet, open_cafe, paint_a_pool, reload, settle,
   shows_the_pool, shows_wax, watch,
 }
 
@@ -14,7 +13,7 @@ fn hide_a_spill() -> BrowserTab {
   tab = open_cafe()
   tab.click("Paused")
   dab(tab, 100, 600)
-  for target in ["Watch", "Night owl"] { tab.click(target) }
+  watch(tab, "Night owl")
   wait(2s)
   expect is_bare(tab, 100, 600) and not is_bare(tab, 520, 545)
   tab
@@ -167,7 +166,7 @@ test "Replace it is refused if the margin has got wet since it was asked for" {
   expect not is_asking(tab) and says_no_margin(tab) == is_wet
   if is_wet { expect goes_on_pouring(tab) }
   reload(tab)
-  kept = sheet_file.decode(kept_file(tab)) else panic("the page wrote it")
+  kept = kept_sheet(tab)
   expect keeps(tab, painting) == is_wet and shows_the_pool(tab) == is_wet
   expect margin_spots().all(spot => kept.wax.has(spot)) != is_wet
 }

@@ -2,8 +2,19 @@
 // at.
 import test_tabs { BrowserTab, becomes_true, css, open_tab, wait }
 import ./cells { sheet_width }
+import ./sheet { Sheet }
+import ./sheet_file
 
-// Opens the page with a blank sheet. Ten frames a second are enough for every tick to run.
+// Opens a tab on whatever the browser has kept. Ten frames a second are enough for every tick to
+// run.
+pub fn open_page() -> BrowserTab {
+  tab = open_tab("/")
+  tab.set_frame_rate(10)
+  wait(400ms)
+  tab
+}
+
+// Opens the page with a blank sheet.
 pub fn open_cafe() -> BrowserTab {
   tab = open_tab("/")
   tab.set_frame_rate(10)
@@ -13,8 +24,8 @@ pub fn open_cafe() -> BrowserTab {
 }
 
 // Lets the page keep what it has, and opens it again.
-pub fn reload(tab: BrowserTab) {
-  wait(300ms)
+pub fn reload(tab: BrowserTab, after: Duration = 300ms) {
+  wait(after)
   tab.reload()
   wait(500ms)
 }
@@ -57,6 +68,10 @@ pub fn kept_file(tab: BrowserTab) -> List<u8> {
   tab.stored_file("painting")?.body else panic("nothing is kept")
 }
 
+pub fn kept_sheet(tab: BrowserTab) -> Sheet {
+  sheet_file.decode(kept_file(tab)) else panic("the page wrote it")
+}
+
 // A failing `==` would print both files.
 pub fn keeps(tab: BrowserTab, file: [u8]) -> Bool { kept_file(tab) == file }
 
@@ -64,6 +79,15 @@ pub fn watch(tab: BrowserTab, study: Str) {
   tab.click("Watch")
   tab.click(study)
   settle()
+}
+
+// Presses Save picture, and returns the PNG.
+pub fn saved_picture(tab: BrowserTab) -> List<u8> {
+  count = tab.downloads().size
+  tab.click("Save picture")
+  expect becomes_true(5s, () => tab.downloads().size == count + 1)
+  expect tab.downloads()[count].name == "coffee-rings.png"
+  tab.downloads()[count].body
 }
 
 // Clicks one of the question's buttons, once its first second is over.

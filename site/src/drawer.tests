@@ -6,8 +6,8 @@ import ./sheet { Sheet }
 import ./sheet_file
 import ./sketcher {
   aim, answer, dab, dries_within, figures, is_bare, keeps, kept_file, kept_sheet, open_cafe,
-  open_page, paint_a_pool, paleness, reload, saved_picture, settle, shows_the_pool, shows_wax,
-  watch,
+  open_page, paint_a_pool, paleness, reload, saved_picture, settle, shows_only_the_owl,
+  shows_the_pool, shows_wax, watch,
 }
 
 with test_tabs
@@ -249,15 +249,13 @@ test "the sketcher is told once that storage is full" {
 test "watching a study, even from a pause, loses nothing of the painting" {
   set_time_limit(3m)
   tab = open_cafe()
-  tab.click("Paused")
-  dab(tab, 100, 600)
-  wait(300ms)
+  _ = paint_a_pool(tab)
   watch(tab, "Night owl")
   wait(6s)
-  expect is_bare(tab, 100, 600) and not is_bare(tab, 520, 545)
+  expect shows_only_the_owl(tab)
   if each(true, false) { tab.click("Undo") } else { reload(tab) }
   settle()
-  expect not is_bare(tab, 100, 600) and is_bare(tab, 520, 545)
+  expect shows_the_pool(tab)
 }
 
 test "a study that Redo brings back doesn't replace the painting" {

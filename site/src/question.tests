@@ -2,45 +2,33 @@ import random
 import test_tabs { BrowserTab, css, wait }
 import ./helpers { margin_spots }
 import ./sketcher {
-  aim, answer, dab, figures, is_bare, keeps, kept_sheet, open_cafe, paint_a_pool, reload, settle,
-  shows_the_pool, shows_wax, watch,
+  aim, answer, dab, figures, is_asking, is_bare, keeps, kept_sheet, open_cafe, paint_a_pool, reload,
+  settle, shows_only_the_owl, shows_the_pool, shows_wax, watch,
 }
 
 with test_tabs
 
-// Pours a spill at (100, 600) on a paused sheet, and plays Night owl until it's at (520, 545).
-fn hide_a_spill() -> BrowserTab {
+// Opens the page, paints the pool, and plays Night owl in front of it.
+fn hide_the_pool() -> BrowserTab {
   tab = open_cafe()
-  tab.click("Paused")
-  dab(tab, 100, 600)
+  _ = paint_a_pool(tab)
   watch(tab, "Night owl")
   wait(2s)
-  expect is_bare(tab, 100, 600) and not is_bare(tab, 520, 545)
+  expect shows_only_the_owl(tab)
   tab
 }
 
 test "one touch of a study, or Fresh sheet, doesn't lose the painting behind it" {
   set_time_limit(3m)
-  tab = hide_a_spill()
+  tab = hide_the_pool()
   if each(true, false) { dab(tab, 1000, 100) } else { tab.click("Fresh sheet") }
   reload(tab)
-  expect figures(tab)[0] == "1" and not is_bare(tab, 100, 600) and is_bare(tab, 520, 545)
-}
-
-fn is_asking(tab: BrowserTab) -> Bool {
-  settle()
-  tab.is_visible("Replace your painting?")
-}
-
-fn shows_wet_spill(tab: BrowserTab) -> Bool {
-  figures(tab) is ["1", "0.4 ml" | "0.5 ml", "0%"]
-    and not is_bare(tab, 100, 600)
-    and is_bare(tab, 520, 545)
+  expect shows_the_pool(tab)
 }
 
 test "a press on the study asks and pours nothing, and Escape changes nothing" {
   set_time_limit(2m)
-  tab = hide_a_spill()
+  tab = hide_the_pool()
   dab(tab, 1000, 100)
   expect is_asking(tab) and is_bare(tab, 1000, 100)
   tab.press("escape")
@@ -49,26 +37,26 @@ test "a press on the study asks and pours nothing, and Escape changes nothing" {
   expect is_asking(tab)
   tab.press("escape")
   reload(tab)
-  expect shows_wet_spill(tab)
+  expect shows_the_pool(tab)
 }
 
 test "Go back to it shows the wet spill, on Paused, as one step of Undo" {
   set_time_limit(3m)
-  tab = hide_a_spill()
+  tab = hide_the_pool()
   if each(true, false) { dab(tab, 1000, 100) } else { tab.click("Fresh sheet") }
   expect is_asking(tab)
   answer(tab, "Go back to it")
   wait(2s)
-  expect not is_asking(tab) and shows_wet_spill(tab)
+  expect not is_asking(tab) and shows_the_pool(tab)
   expect tab.is_checked("Paused") and tab.has_text(css(".hint"), "still wet")
   tab.click("Undo")
   settle()
-  expect is_bare(tab, 100, 600) and not is_bare(tab, 520, 545)
+  expect shows_only_the_owl(tab)
 }
 
 test "Replace it stops the study and keeps it, and the next press pours" {
   set_time_limit(2m)
-  tab = hide_a_spill()
+  tab = hide_the_pool()
   aim(tab, 1000, 100)
   tab.pointer_down()
   expect is_asking(tab)
@@ -78,25 +66,24 @@ test "Replace it stops the study and keeps it, and the next press pours" {
   dab(tab, 1000, 700)
   expect not is_asking(tab)
   reload(tab)
-  expect not is_bare(tab, 520, 545) and not is_bare(tab, 1000, 700)
-  expect is_bare(tab, 100, 600) and is_bare(tab, 1000, 100)
+  expect shows_only_the_owl(tab) and not is_bare(tab, 1000, 700) and is_bare(tab, 1000, 100)
 }
 
 test "Replace it is kept at once, and Undo puts the spill back" {
   set_time_limit(3m)
-  tab = hide_a_spill()
+  tab = hide_the_pool()
   dab(tab, 1000, 100)
   answer(tab, "Replace it")
   settle()
   is_undone = each(false, true)
   if is_undone { tab.click("Undo") }
   reload(tab)
-  expect if is_undone { shows_wet_spill(tab) } else { not is_bare(tab, 520, 545) }
+  expect if is_undone { shows_the_pool(tab) } else { shows_only_the_owl(tab) }
 }
 
 test "Fresh sheet asks during a study, but not about a painting that's in view" {
   set_time_limit(2m)
-  tab = hide_a_spill()
+  tab = hide_the_pool()
   tab.click("Fresh sheet")
   expect is_asking(tab)
   answer(tab, "Replace it")
@@ -109,14 +96,14 @@ test "Fresh sheet asks during a study, but not about a painting that's in view" 
 
 test "Wax margin asks during a study, and goes on only after Replace it" {
   set_time_limit(3m)
-  tab = hide_a_spill()
+  tab = hide_the_pool()
   tab.press("m")
   expect is_asking(tab) and not shows_wax(tab, 20, 400)
   button = each("Replace it", "Go back to it")
   answer(tab, button)
   reload(tab)
   is_replaced = button == "Replace it"
-  expect shows_wax(tab, 20, 400) == is_replaced and shows_wet_spill(tab) != is_replaced
+  expect shows_wax(tab, 20, 400) == is_replaced and shows_the_pool(tab) != is_replaced
 }
 
 fn says_no_margin(tab: BrowserTab) -> Bool {
@@ -185,7 +172,7 @@ test "a refused margin on the opening study leaves a file that couldn't be read"
 
 test "a key that's held until the question is up doesn't answer it" {
   set_time_limit(3m)
-  tab = hide_a_spill()
+  tab = hide_the_pool()
   (target, key) = each((css("canvas"), "space"), ("Fresh sheet", "enter"))
   tab.focus(target)
   tab.key_down(key)
@@ -197,7 +184,7 @@ test "a key that's held until the question is up doesn't answer it" {
 
 test "a finger that lifts over Replace it hasn't chosen it, and can paint afterward" {
   set_time_limit(2m)
-  tab = hide_a_spill()
+  tab = hide_the_pool()
   tab.click("Fresh sheet")
   expect is_asking(tab)
   (button, paper) = (tab.bounding_box("Replace it"), tab.bounding_box(css("canvas")))
@@ -251,7 +238,7 @@ test "a second dab that lands on a button doesn't answer, but a click after a pa
   tab.click("Replace it")
   expect not is_asking(tab)
   reload(tab)
-  expect is_bare(tab, 150, 700) and not is_bare(tab, 520, 545)
+  expect shows_only_the_owl(tab)
 }
 
 type Opener = paper | fresh_sheet | margin
@@ -283,7 +270,7 @@ fn hold(tab: BrowserTab, button: Str, time: Duration, is_finger: Bool) {
 
 test "a press answers just if it begins after the question's first second, however long it's held" {
   set_time_limit(4m)
-  tab = hide_a_spill()
+  tab = hide_the_pool()
   tab.click("Paused")
   tab.set_frame_rate(50)
   settle()
@@ -306,7 +293,7 @@ test "a press answers just if it begins after the question's first second, howev
 
 test "the buttons look unready for a second each time, while Escape and the keys work at once" {
   set_time_limit(2m)
-  tab = hide_a_spill()
+  tab = hide_the_pool()
   unready = css(".unready button")
   tab.press("m")
   wait(990ms)
@@ -324,12 +311,12 @@ test "the buttons look unready for a second each time, while Escape and the keys
   tab.click("Fresh sheet")
   expect is_asking(tab)
   tab.press_in("Go back to it", each("enter", "space"))
-  expect not is_asking(tab) and shows_wet_spill(tab)
+  expect not is_asking(tab) and shows_the_pool(tab)
 }
 
 test "an early click doesn't leave the focus on Replace it, for a key to answer by" {
   set_time_limit(2m)
-  tab = hide_a_spill()
+  tab = hide_the_pool()
   tab.click("Fresh sheet")
   wait(500ms)
   tab.click("Replace it")
@@ -339,7 +326,7 @@ test "an early click doesn't leave the focus on Replace it, for a key to answer 
 
 test "an early press doesn't answer because another pointer has pressed since" {
   set_time_limit(2m)
-  tab = hide_a_spill()
+  tab = hide_the_pool()
   tab.press("m")
   expect is_asking(tab)
   tab.hover("Replace it")

@@ -60,8 +60,14 @@ pub fn paint_a_pool(tab: BrowserTab) -> List<u8> {
   kept_file(tab)
 }
 
+// Whether that pool is on the paper, with none of it dried and no Night owl beside it.
 pub fn shows_the_pool(tab: BrowserTab) -> Bool {
-  figures(tab) is ["1", _, "0%"] and not is_bare(tab, 150, 700)
+  figures(tab) is ["1", "1.3 ml", "0%"] and not is_bare(tab, 150, 700) and is_bare(tab, 520, 545)
+}
+
+// Night owl reaches (520, 545) within two seconds.
+pub fn shows_only_the_owl(tab: BrowserTab) -> Bool {
+  is_bare(tab, 150, 700) and not is_bare(tab, 520, 545)
 }
 
 pub fn kept_file(tab: BrowserTab) -> List<u8> {
@@ -88,6 +94,11 @@ pub fn saved_picture(tab: BrowserTab) -> List<u8> {
   expect becomes_true(5s, () => tab.downloads().size == count + 1)
   expect tab.downloads()[count].name == "coffee-rings.png"
   tab.downloads()[count].body
+}
+
+pub fn is_asking(tab: BrowserTab) -> Bool {
+  settle()
+  tab.is_visible("Replace your painting?")
 }
 
 // Clicks one of the question's buttons, once its first second is over.

@@ -5,8 +5,8 @@ import ./png_reader { pixels_of }
 import ./sheet { Sheet }
 import ./sheet_file
 import ./sketcher {
-  aim, dab, drag, dries_within, figures, is_bare, kept_sheet, open_cafe, reload, saved_picture,
-  settle, shows_wax,
+  aim, dab, drag, dries_within, figures, goes_on_pouring, is_asking, is_bare, kept_sheet, open_cafe,
+  paint_a_pool, reload, saved_picture, settle, shows_the_pool, shows_wax, watch,
 }
 
 with test_tabs
@@ -75,6 +75,22 @@ test "a fresh sheet can be undone in one step, even if it was asked for twice" {
   expect not is_bare(tab, 200, 200)
 }
 
+test "Fresh sheet on a blank sheet leaves Redo alone" {
+  set_time_limit(2m)
+  tab = open_cafe()
+  tab.click("Paused")
+  dab(tab, 500, 400)
+  for button in ["Undo", "Fresh sheet"] {
+    tab.click(button)
+    settle()
+    expect is_bare(tab, 500, 400)
+  }
+
+  tab.click("Redo")
+  settle()
+  expect not is_bare(tab, 500, 400)
+}
+
 test "Undo in the middle of a drag ends it" {
   set_time_limit(2m)
   tab = open_cafe()
@@ -139,4 +155,18 @@ test "the saved picture leaves out the wax that the paper shows" {
   expect sketcher.paleness(tab, 200, 200) > sketcher.paleness(tab, 600, 200) + 40
   is_same = pixels_of(saved_picture(tab)) == plain
   expect is_same
+}
+
+test "the saved picture of a study is the study so far, and saving it changes nothing" {
+  set_time_limit(3m)
+  tab = open_cafe()
+  _ = paint_a_pool(tab)
+  watch(tab, "Night owl")
+  wait(3s)
+  pixels = pixels_of(saved_picture(tab))
+  expect pixels[4 * (545 * sheet_width + 520) + 2] <= 224
+  expect pixels[4 * (700 * sheet_width + 150) + 2] > 224
+  expect not is_asking(tab) and goes_on_pouring(tab)
+  reload(tab)
+  expect shows_the_pool(tab)
 }

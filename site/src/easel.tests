@@ -1,8 +1,8 @@
 import random
 import test_tabs { BrowserTab, css, wait }
 import ./sketcher {
-  answer, dab, dries_within, figures, keeps, open_cafe, paint_a_pool, reload, settle,
-  shows_the_pool,
+  answer, dab, dries_within, figures, goes_on_pouring, keeps, open_cafe, paint_a_pool, reload,
+  settle, shows_the_pool,
 }
 
 with test_tabs
@@ -49,6 +49,42 @@ test "Undo leaves the air alone after a stroke on a wet sheet, or Watch on a dry
   sketcher.watch(tab, "Poppies")
   press(tab, "Undo")
   expect figures(tab) == ["0", "0.0 ml", "100%"] and tab.is_checked("Room air")
+}
+
+test "Watch leaves the hair dryer on, and a pause holds the study until it's lifted" {
+  set_time_limit(2m)
+  tab = open_cafe()
+  tab.click("Hair dryer")
+  sketcher.watch(tab, "Koi pond")
+  wait(1s)
+  expect tab.is_checked("Hair dryer")
+  tab.press("p")
+  settle()
+  held = figures(tab)
+  for _ in 0..5 {
+    wait(1s)
+    expect figures(tab) == held and tab.has_text(css(".hint"), "Now pouring: Koi pond")
+  }
+
+  tab.press("p")
+  expect tab.is_checked("Room air") and goes_on_pouring(tab)
+}
+
+test "the line under the paper goes from a refused margin to the pause, and then to the hint" {
+  set_time_limit(2m)
+  tab = open_cafe()
+  tab.click("Paused")
+  dab(tab, 30, 400)
+  reload(tab)
+  tab.press_in(css("canvas"), "m")
+  settle()
+  expect tab.has_text(css(".hint"), "No margin")
+  press(tab, "Scraper")
+  expect tab.has_text(css(".hint"), "No margin")
+  dab(tab, 500, 400)
+  expect has_paused_and_says_why(tab) and tab.is_disabled("Undo")
+  press(tab, "Room air")
+  expect tab.has_text(css(".hint"), "scrape wax off")
 }
 
 type Move = undo | redo | watch | dab | dry

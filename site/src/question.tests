@@ -2,8 +2,8 @@ import random
 import test_tabs { BrowserTab, css, wait }
 import ./helpers { margin_spots }
 import ./sketcher {
-  aim, answer, dab, figures, is_asking, is_bare, keeps, kept_sheet, open_cafe, paint_a_pool, reload,
-  settle, shows_only_the_owl, shows_the_pool, shows_wax, watch,
+  aim, answer, dab, dries_within, figures, goes_on_pouring, is_asking, is_bare, keeps, kept_sheet,
+  open_cafe, paint_a_pool, reload, settle, shows_only_the_owl, shows_the_pool, shows_wax, watch,
 }
 
 with test_tabs
@@ -94,6 +94,44 @@ test "Fresh sheet asks during a study, but not about a painting that's in view" 
   expect not is_asking(tab) and figures(tab) == ["0", "0.0 ml", "–"]
 }
 
+test "a study that Undo brings back pours no more, and still hides the painting" {
+  set_time_limit(4m)
+  tab = hide_the_pool()
+  watch(tab, "Koi pond")
+  wait(2s)
+  tab.click("Undo")
+  settle()
+  expect shows_only_the_owl(tab) and tab.is_checked("Room air")
+  expect tab.has_text(css(".hint"), "Hold to spread")
+  expect not goes_on_pouring(tab) and dries_within(tab, 30s)
+  dab(tab, 1000, 100)
+  expect is_asking(tab)
+  tab.press("escape")
+  tab.click("Undo")
+  settle()
+  expect shows_the_pool(tab) and tab.is_checked("Paused")
+}
+
+test "clean water is a painting while it's wet, and leaves a blank sheet" {
+  set_time_limit(3m)
+  tab = open_cafe()
+  for target in ["Paused", "Water"] { tab.click(target) }
+  dab(tab, 500, 400)
+  expect figures(tab) is ["1", _, "–"] and tab.is_enabled("Save picture")
+  watch(tab, "Poppies")
+  dab(tab, 1000, 100)
+  expect is_asking(tab)
+  answer(tab, "Go back to it")
+  settle()
+  tab.click("Room air")
+  expect dries_within(tab, 20s) and tab.is_disabled("Save picture")
+
+  watch(tab, "Poppies")
+  expect tab.has_text(css(".hint"), "Now pouring")
+  dab(tab, 1000, 100)
+  expect not is_asking(tab) and tab.has_text(css(".hint"), "Water thins")
+}
+
 test "Wax margin asks during a study, and goes on only after Replace it" {
   set_time_limit(3m)
   tab = hide_the_pool()
@@ -108,21 +146,6 @@ test "Wax margin asks during a study, and goes on only after Replace it" {
 
 fn says_no_margin(tab: BrowserTab) -> Bool {
   tab.has_text(css(".hint"), "No margin, since coffee was wet there") and not shows_wax(tab, 20, 20)
-}
-
-// Only a pour adds to the water.
-fn goes_on_pouring(tab: BrowserTab) -> Bool {
-  for _ in 0..100 {
-    before = milliliters(tab)
-    settle()
-    if milliliters(tab) > before { return true }
-  }
-
-  false
-}
-
-fn milliliters(tab: BrowserTab) -> F64 {
-  figures(tab)[1].cut(' ').0.to_float() else panic("it begins with a number")
 }
 
 test "a wet margin on a study asks nothing, says why, and leaves the painting behind it" {

@@ -136,3 +136,18 @@ pub fn figures(tab: BrowserTab) -> List<Text> { tab.texts(css(".reading dd")) }
 pub fn dries_within(tab: BrowserTab, time: Duration) -> Bool {
   becomes_true(time, () => figures(tab)[0] == "0")
 }
+
+// Only a pour adds to the water.
+pub fn goes_on_pouring(tab: BrowserTab) -> Bool {
+  for _ in 0..100 {
+    before = milliliters(tab)
+    settle()
+    if milliliters(tab) > before { return true }
+  }
+
+  false
+}
+
+fn milliliters(tab: BrowserTab) -> F64 {
+  figures(tab)[1].cut(' ').0.to_float() else panic("it begins with a number")
+}

@@ -7,9 +7,8 @@ import ./sheet_file { holds }
 // blank, or if there's none that can be read.
 pub data SetAside { file: List<u8>, has_painting: Bool }
 
-// `set_aside` is there for as long as `sheet` is a study. `edition` goes up with each edit of the
-// sketcher's own painting, and not as that dries or is set aside.
-pub data Board { sheet: Sheet, set_aside: SetAside? = none, edition: Int = 0 }
+// `set_aside` is there for as long as `sheet` is a study.
+pub data Board { sheet: Sheet, set_aside: SetAside? = none }
 
 pub fn Board.is_sketchers_own(self) -> Bool { @set_aside is none }
 pub fn Board.hides_painting(self) -> Bool { @set_aside is some(it) and it.has_painting }
@@ -33,7 +32,7 @@ pub fn Board.for_study(self) -> Board {
 
   set_aside = @set_aside
     else SetAside { file: @pack(), has_painting: not Reading.of(@sheet).is_blank() }
-  Board { sheet: Sheet(), set_aside, edition: @edition }
+  Board { sheet: Sheet(), set_aside }
 }
 
 // The sketcher's own painting, back in view.
@@ -42,23 +41,20 @@ pub fn Board.without_study(self) -> Board {
     if @set_aside is some(it) and holds(it.file, painting) { result.sheet == painting }
   }
 
-  Board { sheet: sheet_file.unpack(@pack()), edition: @edition }
+  Board { sheet: sheet_file.unpack(@pack()) }
 }
 
-// A Board whose sheet is packed too, and so takes half the memory or less.
+// A Board whose sheet is packed too, and so takes half the memory or less. `edition` is the
+// `keeping.Ledger`'s at that moment.
 pub type Snapshot { sheet: List<u8>, set_aside: SetAside?, pub readonly edition: Int }
 
-pub fn Snapshot.of(board: Board) -> Snapshot {
-  Snapshot {
-    sheet: sheet_file.encode(board.sheet),
-    set_aside: board.set_aside,
-    edition: board.edition,
-  }
+pub fn Snapshot.of(board: Board, edition: Int) -> Snapshot {
+  Snapshot { sheet: sheet_file.encode(board.sheet), set_aside: board.set_aside, edition }
 }
 
 // What `pack` gives for the snapshot's Board.
 pub fn Snapshot.painting(self) -> List<u8> { @set_aside?.file else @sheet }
 
 pub fn Snapshot.unpack(self) -> Board {
-  Board { sheet: sheet_file.unpack(@sheet), set_aside: @set_aside, edition: @edition }
+  Board { sheet: sheet_file.unpack(@sheet), set_aside: @set_aside }
 }

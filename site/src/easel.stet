@@ -2,6 +2,7 @@
 import browser
 import ./drawer
 import ./gesture { Brush, Tool }
+import ./keeping
 import ./pixels
 import ./splash { Liquid }
 import ./studio { Air, Command, Status, Studio, ticks_a_second }
@@ -12,8 +13,6 @@ const tick_ms = 1000.0 / F64(ticks_a_second)
 // A slow or hidden page lets the coffee dry more slowly, and doesn't try to catch up.
 const most_ticks_a_frame = 3.0
 const time_for_ticks = 15ms
-
-const keep_every_ms = 5000.0
 
 pub var brush = Brush { tool: :spill, liquid: :filter, size: 4 }
 pub var air = Air.room
@@ -48,40 +47,29 @@ pub fn run(canvas: HTMLCanvasElement) {
 
   // After its graphics are reset, a browser hands the canvas back empty.
   canvas.on_contextrestored(_ => send(:draw_again))
-  kept = await drawer.fetch()
-  var state = studio.open(kept, Random.below(1_000_000_000))
-  if not kept.is_empty() and not studio.shows_own_painting(state) {
-    drawer.warn("The kept painting couldn't be read. Painting here will replace it.")
-  }
-
-  pause_if_wet(state)
+  var state = open_painting(await drawer.fetch())
   draw(edit state, pen)
   var last_frame = await Window.next_frame(), owed_ticks = 0.0, kept_at = last_frame
   loop {
     frame = await frame_unless_hidden()
     now = frame else last_frame
-    owed_ticks += min((now - last_frame) / tick_ms, most_ticks_a_frame)
+    obeyed = obey_commands(edit state)
+    pass_time(edit state, edit owed_ticks, now - last_frame)
     last_frame = now
-    may_end_edit = @commands.any(
-      command => command is :hand(:lift) | :wax_margin | :undo | :redo | :answer(:replace)
-    )
-    advance(edit state, edit owed_ticks)
-
-    // A wet sheet changes in every tick, which is too often to keep it.
-    has_stopped = frame is none or studio.is_at_rest(state, @air)
-    unkept = studio.unkept(state)
-    ends_edit = may_end_edit and unkept == :edits
-    if unkept != :nothing and (has_stopped or ends_edit or now - kept_at > keep_every_ms) {
-      drawer.keep(studio.pack(edit state), is_edited: unkept == :edits)
-      kept_at = now
-    }
-
+    if keep_if_due(edit state, obeyed, frame is none, now - kept_at) { kept_at = now }
     draw(edit state, pen)
-    if @wants_picture {
-      @wants_picture = false
-      pixels.download(studio.picture_to_save(edit state))
-    }
+    download_if_wanted(edit state)
   }
+}
+
+fn open_painting(kept: [u8]) -> Studio {
+  state = studio.open(kept, Random.below(1_000_000_000))
+  if not kept.is_empty() and not studio.shows_own_painting(state) {
+    drawer.warn("The kept painting couldn't be read. Painting here will replace it.")
+  }
+
+  pause_if_wet(state)
+  state
 }
 
 // A study counts as at rest, so this pauses only the sketcher's own painting.
@@ -102,15 +90,21 @@ fn frame_unless_hidden() -> F64? {
   )
 }
 
-fn advance(edit state: Studio, edit owed_ticks: F64) {
-  if not @commands.is_empty() {
-    for command in replace(edit @commands, []) {
-      was_study = not studio.shows_own_painting(state)
-      studio.obey(edit state, command)
-      if was_study and command is :undo | :redo | :answer(:go_back) { pause_if_wet(state) }
-    }
+// Returns the commands that were waiting.
+fn obey_commands(edit state: Studio) -> List<Command> {
+  if @commands.is_empty() { return [] }
+  waiting = replace(edit @commands, [])
+  for command in waiting {
+    was_study = not studio.shows_own_painting(state)
+    studio.obey(edit state, command)
+    if was_study and command is :undo | :redo | :answer(:go_back) { pause_if_wet(state) }
   }
 
+  waiting
+}
+
+fn pass_time(edit state: Studio, edit owed_ticks: F64, elapsed_ms: F64) {
+  owed_ticks += min(elapsed_ms / tick_ms, most_ticks_a_frame)
   deadline = Clock.monotonic() + time_for_ticks
   while owed_ticks >= 1.0 {
     if Clock.monotonic() < deadline { studio.tick(edit state, @air) }
@@ -118,8 +112,23 @@ fn advance(edit state: Studio, edit owed_ticks: F64) {
   }
 }
 
+// Returns whether the painting was stored.
+fn keep_if_due(edit state: Studio, obeyed: [Command], is_hidden: Bool, waited_ms: F64) -> Bool {
+  unkept = studio.unkept(state)
+  has_stopped = is_hidden or studio.is_at_rest(state, @air)
+  if not keeping.is_due(unkept, obeyed, has_stopped, waited_ms) { return false }
+  drawer.keep(studio.pack(edit state), is_edited: unkept == :edits)
+  true
+}
+
 fn draw(edit state: Studio, pen: CanvasRenderingContext2D) {
   pixels.paste(pen, studio.redraw(edit state))
   latest = studio.status_of(state)
   if latest != @status { @status = latest }
+}
+
+fn download_if_wanted(edit state: Studio) {
+  if not @wants_picture { return }
+  @wants_picture = false
+  pixels.download(studio.picture_to_save(edit state))
 }

@@ -6,6 +6,7 @@ import ./blot { Point }
 import ./board { Board, SetAside, Snapshot }
 import ./cells { Spot }
 import ./gesture { Brush, Effect, Gesture, Motion }
+import ./keeping { Ledger, Unkept }
 import ./margin { is_in_margin }
 import ./picture { Patch, Picture }
 import ./reading { Reading }
@@ -51,9 +52,6 @@ pub data Status {
   has_refused_margin: Bool = false,
 }
 
-// The most that has happened to the sketcher's own painting since it was last packed.
-pub type Unkept = nothing | drying | edits
-
 data Demonstration { study: Study, score: Score }
 
 // `before` is the step of Undo that the stroke will add if it changes anything. It's none once it
@@ -65,12 +63,12 @@ pub unique type Studio {
   picture: Picture,
   rng: Rng,
   history: History<Snapshot> = History<Snapshot>.new(max_steps: undo_steps),
+  ledger: Ledger = Ledger(),
   stroke: Stroke? = none,
   demonstration: Demonstration? = none,
   question: Replacement? = none,
   has_refused_margin: Bool = false,  // Since the last stroke or step.
   has_changed: Bool = true,          // Since it was last drawn.
-  unkept: Unkept = :nothing,
 }
 
 // `kept` is what `pack` gave on an earlier visit. Without one, the page opens on a study that's
@@ -90,11 +88,11 @@ export fn open(kept: [u8], seed: Int) -> Studio {
 }
 
 export fn pack(edit studio: Studio) -> List<u8> {
-  studio.unkept = :nothing
+  studio.ledger.note_packed()
   studio.board.pack()
 }
 
-export fn unkept(studio: Studio) -> Unkept { studio.unkept }
+export fn unkept(studio: Studio) -> Unkept { studio.ledger.unkept }
 
 export fn shows_own_painting(studio: Studio) -> Bool { studio.board.is_sketchers_own() }
 
@@ -134,7 +132,7 @@ export fn obey(edit studio: Studio, command: Command) {
   claim if command is :hand(_)
       and (old studio.board).is_sketchers_own()
       and studio.board.sheet == old studio.board.sheet {
-    has_not_painted(old studio, studio) and studio.unkept == old studio.unkept
+    has_not_painted(old studio, studio) and studio.ledger.unkept == old studio.ledger.unkept
   }
 
   match command {
@@ -143,7 +141,7 @@ export fn obey(edit studio: Studio, command: Command) {
     :answer(answer) => if studio.question.take() is some(asked) { studio.settle(asked, answer) }
     :hand(:press(brush, point)) if studio.board.is_sketchers_own() => {
       studio.has_refused_margin = false
-      studio.press(brush, point, Snapshot.of(studio.board))
+      studio.press(brush, point, studio.snapshot())
     }
     :hand(:press(brush, point)) => {
       studio.take_over()
@@ -172,8 +170,8 @@ spec fn gained_margin_if_dry(before: Sheet, after: Sheet) -> Bool {
 // painting.
 spec fn has_not_painted(before: Studio, after: Studio) -> Bool {
   identical(after.history, before.history)
-    and after.board.edition == before.board.edition
-    and (after.unkept == :edits) == (before.unkept == :edits)
+    and after.ledger.edition == before.ledger.edition
+    and (after.ledger.unkept == :edits) == (before.ledger.unkept == :edits)
 }
 
 // The sketcher's own hand moves in real time. A study keeps pace with the drying, since what it
@@ -201,7 +199,8 @@ export fn tick(edit studio: Studio, air: Air) {
     studio.demonstrate()
     if studio.board.sheet.puddles.is_empty() { continue }
     studio.board.sheet.dry(edit studio.rng)
-    studio.note_change(:drying)
+    studio.ledger.note_drying(studio.board)
+    studio.has_changed = true
   }
 }
 
@@ -242,28 +241,21 @@ fn Studio.settle(edit self, asked: Replacement, answer: Answer) {
 
 // Begins a step of Undo in which the sheet is the sketcher's own, even if it was a study.
 fn Studio.take_over(edit self) {
-  @begin_edit(Snapshot.of(@board))
+  @history.record(@snapshot())
   @stroke = none
   @demonstration = none
   @has_refused_margin = false
-  if @board.set_aside.take() is not none { @note_change(:edits) }
+  @board.set_aside = none
+  @ledger.note_edit(@board)
 }
 
-fn Studio.begin_edit(edit self, take before: Snapshot) {
-  @history.record(before)
-  @board.edition += 1
-}
+fn Studio.snapshot(self) -> Snapshot { Snapshot.of(@board, @ledger.edition) }
 
 fn Studio.retrace(edit self, step: fn(edit History<Snapshot>, edit Snapshot) -> Bool) {
-  var snapshot = Snapshot.of(@board)
+  var snapshot = @snapshot()
   before = snapshot.painting()
   if not step(edit @history, edit snapshot) { return }
-
-  // A step into a study, or out of one, changes at most how far the sketcher's painting has dried.
-  if snapshot.painting() != before and @unkept != :edits {
-    @unkept = if snapshot.edition == @board.edition { :drying } else { :edits }
-  }
-
+  @ledger.note_retracing(before, snapshot)
   @board = snapshot.unpack()
   @show_other_sheet()
 }
@@ -271,8 +263,8 @@ fn Studio.retrace(edit self, step: fn(edit History<Snapshot>, edit Snapshot) -> 
 fn Studio.take_fresh_sheet(edit self) {
   is_fresh = @board.is_sketchers_own() and Reading.of(@board.sheet).is_blank()
   if is_fresh { return @show_other_sheet() }
-  @step_to(Board { sheet: Sheet(), edition: @board.edition + 1 })
-  @note_change(:edits)
+  @step_to(Board { sheet: Sheet() })
+  @ledger.note_edit(@board)
 }
 
 // A study goes on pouring under the question, so the margin is looked at again after the answer.
@@ -288,12 +280,12 @@ fn Studio.wax_margin(edit self, must_ask: Bool) {
   @take_over()
   margin.put_on(edit @board.sheet)
   @mark_all_stale()
-  @note_change(:edits)
+  @ledger.note_edit(@board)
 }
 
 // Changes to another board, as one step of Undo.
 fn Studio.step_to(edit self, take board: Board) {
-  @history.record(Snapshot.of(@board))
+  @history.record(@snapshot())
   @board = board
   @show_other_sheet()
 }
@@ -361,12 +353,11 @@ fn Studio.paint_by(edit self, act: fn(edit Gesture, Wax) -> List<Effect>) {
   }
 
   if @board.sheet.water_poured == water and @board.sheet.wax.area == wax_area { return }
-  if edit @stroke is some(stroke) and stroke.before.take() is some(before) { @begin_edit(before) }
-  if effects.any(effect => effect is :pour(_)) { @picture.mark_puddles_stale(@board.sheet) }
-  @note_change(:edits)
-}
+  if edit @stroke is some(stroke) and stroke.before.take() is some(before) {
+    @history.record(before)
+  }
 
-fn Studio.note_change(edit self, change: Unkept) {
+  if effects.any(effect => effect is :pour(_)) { @picture.mark_puddles_stale(@board.sheet) }
+  @ledger.note_edit(@board)
   @has_changed = true
-  if @board.is_sketchers_own() and @unkept != :edits { @unkept = change }
 }

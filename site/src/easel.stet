@@ -72,9 +72,8 @@ fn open_painting(kept: [u8]) -> Studio {
   state
 }
 
-// A study counts as at rest, so this pauses only the sketcher's own painting.
 fn pause_if_wet(state: Studio) {
-  if studio.is_at_rest(state, :room) { return }
+  if not studio.shows_own_wet_painting(state) { return }
   @air = :paused
   @has_paused_itself = true
 }
@@ -115,7 +114,7 @@ fn pass_time(edit state: Studio, edit owed_ticks: F64, elapsed_ms: F64) {
 // Returns whether the painting was stored.
 fn keep_if_due(edit state: Studio, obeyed: [Command], is_hidden: Bool, waited_ms: F64) -> Bool {
   unkept = studio.unkept(state)
-  has_stopped = is_hidden or studio.is_at_rest(state, @air)
+  has_stopped = is_hidden or not studio.is_own_painting_changing(state, @air)
   if not keeping.is_due(unkept, obeyed, has_stopped, waited_ms) { return false }
   drawer.keep(studio.pack(edit state), is_edited: unkept == :edits)
   true

@@ -43,6 +43,13 @@ pub type Command =
 type Replacement = study | fresh_sheet | margin
 pub type Answer = replace | go_back | neither
 
+table replacement_by(command: Command) -> Replacement? {
+  :hand(:press(_, _)) => :study
+  :fresh_sheet        => :fresh_sheet
+  :wax_margin         => :margin
+  else                => none
+}
+
 pub data Status {
   reading: Reading = Reading {},
   can_undo: Bool = false,
@@ -96,10 +103,14 @@ export fn unkept(studio: Studio) -> Unkept { studio.ledger.unkept }
 
 export fn shows_own_painting(studio: Studio) -> Bool { studio.board.is_sketchers_own() }
 
-// Whether the sketcher's own painting will stay as it is until they do something.
-export fn is_at_rest(studio: Studio, air: Air) -> Bool {
-  is_drying = air.pace > 0 and not studio.board.sheet.puddles.is_empty()
-  not studio.board.is_sketchers_own() or (studio.stroke is none and not is_drying)
+export fn shows_own_wet_painting(studio: Studio) -> Bool {
+  shows_own_painting(studio) and not studio.board.sheet.puddles.is_empty()
+}
+
+// Whether the sketcher's own painting is under the hand, or drying. One behind a study is neither.
+export fn is_own_painting_changing(studio: Studio, air: Air) -> Bool {
+  (shows_own_painting(studio) and studio.stroke is not none)
+    or (shows_own_wet_painting(studio) and air.pace > 0)
 }
 
 export fn obey(edit studio: Studio, command: Command) {
@@ -135,23 +146,18 @@ export fn obey(edit studio: Studio, command: Command) {
     has_not_painted(old studio, studio) and studio.ledger.unkept == old studio.ledger.unkept
   }
 
+  if studio.board.hides_painting() and replacement_by(command) is some(replacement) {
+    return studio.ask_about(replacement)
+  }
+
   match command {
-    :hand(:press(_, _)) if studio.board.hides_painting() => studio.question = :study
-    :fresh_sheet if studio.board.hides_painting() => studio.question = :fresh_sheet
-    :answer(answer) => if studio.question.take() is some(asked) { studio.settle(asked, answer) }
-    :hand(:press(brush, point)) if studio.board.is_sketchers_own() => {
-      studio.has_refused_margin = false
-      studio.press(brush, point, studio.snapshot())
-    }
-    :hand(:press(brush, point)) => {
-      studio.take_over()
-      studio.follow(:press(brush, point))
-    }
+    :hand(:press(brush, point)) => studio.press(brush, point)
     :hand(motion) => if studio.demonstration is none { studio.follow(motion) }
+    :answer(answer) => if studio.question.take() is some(asked) { studio.settle(asked, answer) }
     :undo => studio.retrace((edit history, edit now) => history.undo(edit now))
     :redo => studio.retrace((edit history, edit now) => history.redo(edit now))
     :fresh_sheet => studio.take_fresh_sheet()
-    :wax_margin => studio.wax_margin(must_ask: studio.board.hides_painting())
+    :wax_margin => studio.wax_margin()
     :watch(study) => {
       studio.step_to(studio.board.for_study())
       studio.demonstration = Demonstration { study, score: study.score() }
@@ -229,73 +235,94 @@ export fn picture_to_save(edit studio: Studio) -> List<Patch> {
   studio.picture.without_wax(studio.board.sheet)
 }
 
+// A margin that can't go on is refused without asking.
+fn Studio.ask_about(edit self, replacement: Replacement) {
+  if replacement == :margin and @check_margin() == :wet { return }
+  @question = replacement
+}
+
 fn Studio.settle(edit self, asked: Replacement, answer: Answer) {
   match (answer, asked) {
-    (:replace, :study) => @take_over()
+    (:replace, :study) => @take_over_study()
     (:replace, :fresh_sheet) => @take_fresh_sheet()
-    (:replace, :margin) => @wax_margin(must_ask: false)
+    (:replace, :margin) => @wax_margin()
     (:go_back, _) => @step_to(@board.without_study())
     (:neither, _) => {}
   }
 }
 
-// Begins a step of Undo in which the sheet is the sketcher's own, even if it was a study.
-fn Studio.take_over(edit self) {
-  @history.record(@snapshot())
-  @stroke = none
-  @demonstration = none
+// Taking a study over is the stroke's step of Undo. On the sketcher's own sheet, that step waits
+// until the stroke changes something.
+fn Studio.press(edit self, brush: Brush, point: Point) {
+  var before: Snapshot? = none
+  if @board.is_sketchers_own() { before = @snapshot() } else { @take_over_study() }
   @has_refused_margin = false
+  @begin_stroke(brush, point, before)
+}
+
+// Makes the study the sketcher's own painting, as one step of Undo.
+fn Studio.take_over_study(edit self) {
+  @begin_step()
   @board.set_aside = none
   @ledger.note_edit(@board)
 }
 
-fn Studio.snapshot(self) -> Snapshot { Snapshot.of(@board, @ledger.edition) }
+fn Studio.take_fresh_sheet(edit self) {
+  is_fresh = @board.is_sketchers_own() and Reading.of(@board.sheet).is_blank()
+  if is_fresh { return @stop_everything() }
+  @step_to(Board { sheet: Sheet() })
+  @ledger.note_edit(@board)
+}
+
+// A study goes on pouring under the question, so the margin is checked here even if it was before.
+fn Studio.wax_margin(edit self) {
+  state = @check_margin()
+  if state == :wet or (state == :whole and @board.is_sketchers_own()) { return }
+  if @board.is_sketchers_own() { @begin_step() } else { @take_over_study() }
+  margin.put_on(edit @board.sheet)
+  @ledger.note_edit(@board)
+  @mark_all_stale()
+}
+
+// Returns the margin's state, and has the page say so if it's wet.
+fn Studio.check_margin(edit self) -> margin.State {
+  state = margin.state_of(@board.sheet)
+  @has_refused_margin = state == :wet
+  state
+}
 
 fn Studio.retrace(edit self, step: fn(edit History<Snapshot>, edit Snapshot) -> Bool) {
   var snapshot = @snapshot()
   before = snapshot.painting()
   if not step(edit @history, edit snapshot) { return }
+  @stop_everything()
   @ledger.note_retracing(before, snapshot)
-  @board = snapshot.unpack()
-  @show_other_sheet()
-}
-
-fn Studio.take_fresh_sheet(edit self) {
-  is_fresh = @board.is_sketchers_own() and Reading.of(@board.sheet).is_blank()
-  if is_fresh { return @show_other_sheet() }
-  @step_to(Board { sheet: Sheet() })
-  @ledger.note_edit(@board)
-}
-
-// A study goes on pouring under the question, so the margin is looked at again after the answer.
-fn Studio.wax_margin(edit self, must_ask: Bool) {
-  state = margin.state_of(@board.sheet)
-  @has_refused_margin = state == :wet
-  if state == :wet or (state == :whole and @board.is_sketchers_own()) { return }
-  if must_ask {
-    @question = :margin
-    return
-  }
-
-  @take_over()
-  margin.put_on(edit @board.sheet)
-  @mark_all_stale()
-  @ledger.note_edit(@board)
+  @show(snapshot.unpack())
 }
 
 // Changes to another board, as one step of Undo.
 fn Studio.step_to(edit self, take board: Board) {
-  @history.record(@snapshot())
-  @board = board
-  @show_other_sheet()
+  @begin_step()
+  @show(board)
 }
 
-// No stroke, study, question or refusal carries over from one sheet to another.
-fn Studio.show_other_sheet(edit self) {
-  @question = none
-  @has_refused_margin = false
+fn Studio.begin_step(edit self) {
+  @history.record(@snapshot())
+  @stop_everything()
+}
+
+fn Studio.snapshot(self) -> Snapshot { Snapshot.of(@board, @ledger.edition) }
+
+// No stroke, playing study, question or refusal carries over from one step to the next.
+fn Studio.stop_everything(edit self) {
   @stroke = none
   @demonstration = none
+  @question = none
+  @has_refused_margin = false
+}
+
+fn Studio.show(edit self, take board: Board) {
+  @board = board
   @mark_all_stale()
 }
 
@@ -316,15 +343,16 @@ fn Studio.demonstrate(edit self) {
   }
 }
 
+// The only presses that come here are a study's own, which are no steps of Undo.
 fn Studio.follow(edit self, motion: Motion) {
   match motion {
-    :press(brush, point) => @press(brush, point, none)
+    :press(brush, point) => @begin_stroke(brush, point, none)
     :move(point) => @paint_by((edit gesture, wax) => gesture.move_to(point, wax))
     :lift => @stroke = none
   }
 }
 
-fn Studio.press(edit self, brush: Brush, point: Point, take before: Snapshot?) {
+fn Studio.begin_stroke(edit self, brush: Brush, point: Point, take before: Snapshot?) {
   // Wax draws no random number, so the puddles dry just as they would have without it.
   seed = if brush.tool.pours() { @rng.next() } else { 0 }
   @stroke = Stroke { gesture: Gesture(brush, point, seed), before }

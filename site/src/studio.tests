@@ -277,7 +277,7 @@ test "a dumbbell that's reopened once it has parted dries on as if it had never 
   reopened.rng = copy studio.rng
   loop {
     expect shows(reopened, studio.board.sheet)
-    if is_at_rest(reopened, :room) { break }
+    if not shows_own_wet_painting(reopened) { break }
     tick(edit studio, :dryer)
     tick(edit reopened, :dryer)
   }
@@ -400,7 +400,7 @@ test "short of Replace it, nothing in a study changes the painting that it hides
   set_time_limit(3m)
   var studio = blank_studio(1)
   carry_out(edit studio, :dab)
-  while is_dry and not is_at_rest(studio, :room) { tick(edit studio, :room) }
+  while is_dry and shows_own_wet_painting(studio) { tick(edit studio, :room) }
 
   painting = pack(edit studio)
   for step in steps.filter(it => it != :answer(:replace)) {
@@ -530,7 +530,7 @@ test "wax, a pour and a scrape are each a step of Undo, and are kept and cleared
 }
 
 fn dry_out(edit studio: Studio) {
-  while not is_at_rest(studio, :room) { tick(edit studio, :dryer) }
+  while shows_own_wet_painting(studio) { tick(edit studio, :dryer) }
 }
 
 const square = [(400, 300), (600, 300), (600, 500), (400, 500), (400, 300)]

@@ -92,6 +92,44 @@ test "the smallest spill, led into a wide one by the spoon, parts from it and fi
   expect studio.board.sheet.puddles.any(it => it.cells.size > 5000)
 }
 
+type Near = Int where -60 <= it <= 255
+type Place = (Near, Near)
+type Hold = Int where 0 <= it <= 10
+type Wait = Int where 0 <= it <= 63
+
+// A stroke for a test to generate, in or around the top left corner. `hold` is the ticks that the
+// hand rests after it presses, and `wait` the ticks that the sheet then dries.
+data Scribble { brush: Brush, from: Place, via: Place?, to: Place?, hold: Hold, wait: Wait }
+
+// A small `largest` size keeps a test quick.
+fn scribble(edit studio: Studio, it: Scribble, largest: BrushSize = 10) {
+  brush = Brush { ..it.brush, size: 1 + (it.brush.size - 1) % largest }
+  places = [some(it.from), it.via, it.to].filter_map(place => place)
+  stroke(edit studio, brush, places.map(((x, y)) => (Int(x), Int(y))), hold: it.hold)
+  for _ in 0..it.wait { tick(edit studio, :room) }
+}
+
+// `moments` are the sheets at one step after another, and the studio shows the last. This undoes
+// its way to the first, and checks each.
+fn undo_through(edit studio: Studio, moments: [Sheet]) {
+  for moment in reverse moments[..moments.size - 1] {
+    expect status_of(studio).can_undo
+    obey(edit studio, :undo)
+    expect shows(studio, moment)
+  }
+}
+
+// The same, from the first to the last.
+fn redo_through(edit studio: Studio, moments: [Sheet]) {
+  expect shows(studio, moments[0])
+  for moment in moments[1..] {
+    obey(edit studio, :redo)
+    expect shows(studio, moment)
+  }
+
+  expect not status_of(studio).can_redo
+}
+
 type Step = dab | wax | scrape | margin | fresh_sheet | watch | wait | undo | redo | answer(Answer)
 type Steps = List<Step> where it.size <= 20
 
@@ -125,20 +163,10 @@ test "Undo goes back 12 steps and no further, each to the very moment before it"
   }
 
   moments.push(studio.board.sheet)
-  for moment in reverse moments[2..14] {
-    expect status_of(studio).can_undo
-    obey(edit studio, :undo)
-    expect studio.board.sheet == moment
-  }
-
+  undo_through(edit studio, moments[2..])
   expect not status_of(studio).can_undo
   obey(edit studio, :undo)
-  for moment in moments[2..] {
-    expect studio.board.sheet == moment
-    obey(edit studio, :redo)
-  }
-
-  expect not status_of(studio).can_redo and studio.board.sheet == moments[14]
+  redo_through(edit studio, moments[2..])
 }
 
 test "a study that's watched on a blank sheet can be undone, but the opening one is no step" {
@@ -312,19 +340,13 @@ test "a study that's taken over in mid-stroke pours no more" {
   expect studio.board.sheet.water_poured == poured
 }
 
-type Strokes = List<(Brush, u8, u8, u8, u8)> where it.size <= 5
+type Scribbles = List<Scribble> where it.size <= 5
 
 // A file that's refused loses the painting, so this looks for puddles that `decode` doesn't expect.
-test "whatever the real tools have painted opens again" (strokes: Strokes) {
+test "whatever the real tools have painted opens again" (strokes: Scribbles) {
   set_time_limit(3m)
   var studio = blank_studio(strokes.size)
-  for (brush, x, y, reach, ticks) in strokes {
-    small = Brush { ..brush, size: 1 + brush.size % 3 }
-    obey(edit studio, :hand(:press(small, Point { x: F64(x), y: F64(y) })))
-    obey(edit studio, :hand(:move(Point { x: F64(reach), y: F64(x) })))
-    obey(edit studio, :hand(:lift))
-    for _ in 0..ticks % 64 { tick(edit studio, :room) }
-  }
+  for it in strokes { scribble(edit studio, it, largest: 3) }
 
   is_same = sheet_file.decode(pack(edit studio)) == studio.board.sheet
   expect is_same
@@ -377,16 +399,8 @@ test "dabs on a flood or on a fresh sheet are undone and redone exactly, and reo
   }
 
   moments.push(studio.board.sheet)
-  for moment in reverse moments[..undos] {
-    obey(edit studio, :undo)
-    expect shows(studio, moment)
-  }
-
-  for moment in moments[1..] {
-    obey(edit studio, :redo)
-    expect shows(studio, moment)
-  }
-
+  undo_through(edit studio, moments)
+  redo_through(edit studio, moments)
   expect shows(open(pack(edit studio), 2), moments[undos])
 }
 
@@ -512,16 +526,8 @@ test "wax, a pour and a scrape are each a step of Undo, and are kept and cleared
   }
 
   moments.push(studio.board.sheet)
-  for moment in reverse moments[..3] {
-    obey(edit studio, :undo)
-    expect shows(studio, moment)
-  }
-
-  for moment in moments[1..] {
-    obey(edit studio, :redo)
-    expect shows(studio, moment)
-  }
-
+  undo_through(edit studio, moments)
+  redo_through(edit studio, moments)
   expect shows(open(pack(edit studio), 2), moments[3])
   obey(edit studio, :fresh_sheet)
   expect shows(studio, Sheet())
@@ -883,47 +889,37 @@ test "the margin ends a stroke that's under way" {
   expect has_margin(studio)
 }
 
-type Rough = Int where -30 <= it <= 110
-type Marks = List<(Tool, BrushSize, Rough, Rough, Rough)> where it.size <= 3
-
-// Each stroke starts near the top left corner, and some are left to dry a little.
-fn mark(edit studio: Studio, marks: Marks) {
-  for (tool, size, x, y, reach) in marks {
-    stroke(edit studio, sized(tool, size), [(x, y), (reach, x)], hold: 3)
-    for _ in 0..reach / 8 { tick(edit studio, :room) }
-  }
-}
+type Few = List<Scribble> where it.size <= 3
 
 test "whatever came before, the margin is refused or else nothing that's poured later marks it" (
-  before: Marks,
-  after: Marks,
+  before: Few,
+  after: Few,
 ) {
   set_time_limit(5m)
   var studio = blank_studio(before.size)
-  mark(edit studio, before)
+  for it in before { scribble(edit studio, it) }
+
   (earlier, sealed) = (copy studio.board.sheet, grounds_in_margin(studio))
   obey(edit studio, :wax_margin)
   expect shows(studio, with_margin(earlier))
   expect status_of(studio).has_refused_margin != has_margin(studio)
   if not has_margin(studio) { return }
 
-  mark(edit studio, Marks(after.filter(it => it.0 != :scraper)))
+  for it in after {
+    if it.brush.tool != :scraper { scribble(edit studio, it) }
+  }
+
   is_same = grounds_in_margin(studio) == sealed
   expect is_same and has_margin(studio)
 }
 
-type Near = Int where -60 <= it <= 140
-type Places = List<(Near, Near)> where 1 <= it.size <= 3
-
 test "a stroke is one step and an edit if it changes the sheet, and otherwise leaves no trace" (
-  brush: Brush,
-  places: Places,
-  rests: Bool,
+  tried: Scribble,
 ) {
   set_time_limit(5m)
 
   // The corner has wax, a puddle and bare paper, and there's one step to undo and one to redo.
-  var studio = blank_studio(places.size)
+  var studio = blank_studio(tried.hold)
   studio.board.sheet.rub_wax(rectangle(0, 0, 60, 200))
   first = copy studio.board.sheet
   stroke(edit studio, sized(:spill, 4), [(100, 20)])
@@ -931,8 +927,7 @@ test "a stroke is one step and an edit if it changes the sheet, and otherwise le
   obey(edit studio, :undo)
   (before, _) = (copy studio.board.sheet, pack(edit studio))
 
-  small = Brush { ..brush, size: 1 + brush.size % 4 }
-  stroke(edit studio, small, places.map(((x, y)) => (Int(x), Int(y))), hold: 10 * Int(rests))
+  scribble(edit studio, Scribble { ..tried, wait: 0 }, largest: 4)
   is_idle = shows(studio, before)
   expect status_of(studio).can_redo == is_idle
   expect unkept(studio) == if is_idle { :nothing } else { :edits }

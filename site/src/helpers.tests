@@ -106,6 +106,17 @@ pub fn wet_spots(sheet: Sheet) -> Set<Int> {
   Set.of(sheet.puddles.flat_map(puddle => puddle.cells.map(cell => cell.spot())))
 }
 
+pub fn is_margin_wet(sheet: Sheet) -> Bool {
+  wet = wet_spots(sheet)
+  margin_spots().any(spot => wet.has(spot))
+}
+
+// The margin goes on only if all of it is dry.
+pub fn with_margin(take sheet: Sheet) -> Sheet {
+  if not is_margin_wet(sheet) { sheet.rub_wax(margin_spots()) }
+  sheet
+}
+
 // A splash on the spots in the sheet's top left corner that pass the test.
 pub fn splash_where(liquid: Liquid, is_wet: fn(Int, Int) -> Bool) -> Splash {
   Splash(liquid, cells_where(is_wet).map(cell => Drop { x: cell.x, y: cell.y, water: 1000 }))

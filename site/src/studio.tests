@@ -1,23 +1,74 @@
+// Steps that the tests of the studio share. Each rule's tests are in the file for its subject.
 import bytes
 import ./blot { Point }
 import ./cells { Cell, sheet_width, spot_count }
 import ./gesture { Brush, BrushSize, Tool }
-import ./helpers { all_grounds, drawn_afresh, margin_spots, paste, rectangle, wet_spots }
+import ./helpers {
+  all_grounds, drawn_afresh, is_margin_wet, margin_spots, paste, rectangle, wet_spots, with_margin,
+}
 import ./puddle { Puddle }
 
-fn blank_studio(seed: Int) -> Studio {
-  Studio { board: Board { sheet: Sheet() }, picture: Picture(), rng: random.new(seed) }
+pub fn studio_with(take sheet: Sheet, seed: Int) -> Studio {
+  Studio { board: Board { sheet }, picture: Picture(), rng: random.new(seed) }
 }
 
-fn sized(tool: Tool, size: BrushSize) -> Brush { Brush { tool, liquid: :filter, size } }
+pub fn blank_studio(seed: Int) -> Studio { studio_with(Sheet(), seed) }
+
+// A sheet with a line of wax on columns 558 to 561.
+pub fn divided_studio() -> Studio {
+  var studio = blank_studio(1)
+  stroke(edit studio, sized(:wax, 1), [(560, 0), (560, 840)])
+  studio
+}
+
+// A studio whose sheet is wet all over, and has been measured, with a heavy stain underneath.
+pub fn flooded_studio() -> Studio {
+  cells = List.filled_by(spot_count, spot => {
+    Cell {
+      x: spot % sheet_width,
+      y: spot / sheet_width,
+      grounds: 99_000,
+      depth: 700_000,
+      pull: 900,
+    }
+  })
+
+  puddle = Puddle { cells, water: 1000 * spot_count, edge: :holding(500) }
+  sheet =
+    Sheet.restored(List.filled(spot_count, 99_000), [puddle], 0, Wax()) else panic("it's one pool")
+  studio_with(sheet, 1)
+}
+
+// These reach the studio's private fields, which only this file can.
+pub fn sheet_of(studio: Studio) -> read Sheet { studio.board.sheet }
+pub fn is_in_stroke(studio: Studio) -> Bool { studio.stroke is not none }
+pub fn forget_steps(edit studio: Studio) { studio.history.clear() }
+pub fn share_luck(from: Studio, edit to: Studio) { to.rng = copy from.rng }
+
+pub fn memory_of_steps(studio: Studio) -> Int {
+  bytes.memory_size(studio.history) else panic("the steps can be measured")
+}
+
+pub fn skip_rest_of_study(edit studio: Studio) {
+  if edit studio.demonstration is some(playing) { playing.score = Score() }
+}
+
+// A failing `==` would print both sheets.
+pub fn shows(studio: Studio, sheet: Sheet) -> Bool { sheet_of(studio) == sheet }
+
+pub fn is_waxed(studio: Studio, x: Int, y: Int) -> Bool {
+  sheet_of(studio).wax.has(y * sheet_width + x)
+}
+
+pub fn sized(tool: Tool, size: BrushSize) -> Brush { Brush { tool, liquid: :filter, size } }
 
 // Presses at the first of the columns and drags through the rest, halfway down the sheet.
-fn drag(edit studio: Studio, brush: Brush, columns: [Int]) {
+pub fn drag(edit studio: Studio, brush: Brush, columns: [Int]) {
   stroke(edit studio, brush, columns.map(x => (x, 420)))
 }
 
 // The hand rests for `hold` ticks after it presses, with the drying paused.
-fn stroke(edit studio: Studio, brush: Brush, places: [(Int, Int)], hold: Int = 0) {
+pub fn stroke(edit studio: Studio, brush: Brush, places: [(Int, Int)], hold: Int = 0) {
   points = places.map(((x, y)) => Point { x: F64(x), y: F64(y) })
   obey(edit studio, :hand(:press(brush, points[0])))
   for _ in 0..hold { tick(edit studio, :paused) }
@@ -25,117 +76,44 @@ fn stroke(edit studio: Studio, brush: Brush, places: [(Int, Int)], hold: Int = 0
   obey(edit studio, :hand(:lift))
 }
 
-test "each study paints a good part of the sheet, and is dry within a minute" {
-  set_time_limit(2m)
-  var studio = blank_studio(3)
-  obey(edit studio, :watch(Study.all[each(0..Study.all.size)]))
-  for _ in 0..60 * ticks_a_second { tick(edit studio, :room) }
-
-  expect status_of(studio).study is none and studio.board.sheet.puddles.is_empty()
-  expect studio.board.sheet.stain.count(grounds => grounds > 0) > 100_000
+pub fn blow_dry(edit studio: Studio) {
+  while shows_own_wet_painting(studio) { tick(edit studio, :dryer) }
 }
 
-test "a study comes out differently each time" {
-  var studio = blank_studio(1)
-  carry_out(edit studio, :watch)
-  first = copy studio.board.sheet
-  carry_out(edit studio, :watch)
-  expect studio.board.sheet != first
-  expect open([], 1).board.sheet != open([], 2).board.sheet
-}
-
-test "a hand that was already down when a study began doesn't steer it" {
-  var left_alone = open([], 1), nudged = open([], 1)
-  for _ in 0..60 {
-    obey(edit nudged, :hand(:move(Point { x: 5.0, y: 5.0 })))
-    obey(edit nudged, :hand(:lift))
-    tick(edit nudged, :room)
-    tick(edit left_alone, :room)
-  }
-
-  expect nudged.board.sheet == left_alone.board.sheet
-}
-
-test "a speck that dries between two frames is still drawn" {
-  var studio = open(sheet_file.encode(Sheet()), 1)
-  _ = redraw(edit studio)
-  spoon = Brush { tool: :spoon, liquid: :espresso, size: 1 }
-  obey(edit studio, :hand(:press(spoon, Point { x: 300.0, y: 100.0 })))
-  obey(edit studio, :hand(:lift))
-  while not studio.board.sheet.puddles.is_empty() { tick(edit studio, :dryer) }
-
-  expect redraw(edit studio).any(patch => patch.bounds.has(300, 100))
-}
-
-test "the smallest spill, led into a wide one by the spoon, parts from it and finishes first" {
-  set_time_limit(2m)
-  var studio = blank_studio(each(0..4))
-  for x in [150, 250, 350, 450] {
-    drag(edit studio, Brush { tool: :spill, liquid: :weak, size: 10 }, [x])
-  }
-
-  drag(edit studio, Brush { tool: :spill, liquid: :espresso, size: 1 }, [600])
-  drag(edit studio, Brush { tool: :spoon, liquid: :filter, size: 2 }, [600, 560, 500])
-  expect studio.board.sheet.puddles.size == 1
-  while studio.board.sheet.puddles.any(
-    it => it.cells.size > 5000 and it.cells.any(cell => cell.x == 600)
-  ) {
-    tick(edit studio, :room)
-  }
-
-  // It was poured on about 450 spots.
-  expect studio.board.sheet.puddles.any(it => it.cells.count(cell => cell.x > 585) > 150)
-  while studio.board.sheet.puddles.any(it => it.cells.any(cell => cell.x > 585)) {
-    tick(edit studio, :room)
-  }
-
-  expect studio.board.sheet.puddles.any(it => it.cells.size > 5000)
-}
-
-type Near = Int where -60 <= it <= 255
-type Place = (Near, Near)
-type Hold = Int where 0 <= it <= 10
-type Wait = Int where 0 <= it <= 63
+pub type Near = Int where -60 <= it <= 255
+pub type Place = (Near, Near)
+pub type Hold = Int where 0 <= it <= 10
+pub type Wait = Int where 0 <= it <= 63
 
 // A stroke for a test to generate, in or around the top left corner. `hold` is the ticks that the
 // hand rests after it presses, and `wait` the ticks that the sheet then dries.
-data Scribble { brush: Brush, from: Place, via: Place?, to: Place?, hold: Hold, wait: Wait }
+pub data Scribble { brush: Brush, from: Place, via: Place?, to: Place?, hold: Hold, wait: Wait }
 
 // A small `largest` size keeps a test quick.
-fn scribble(edit studio: Studio, it: Scribble, largest: BrushSize = 10) {
+pub fn scribble(edit studio: Studio, it: Scribble, largest: BrushSize = 10) {
   brush = Brush { ..it.brush, size: 1 + (it.brush.size - 1) % largest }
   places = [some(it.from), it.via, it.to].filter_map(place => place)
   stroke(edit studio, brush, places.map(((x, y)) => (Int(x), Int(y))), hold: it.hold)
   for _ in 0..it.wait { tick(edit studio, :room) }
 }
 
-// `moments` are the sheets at one step after another, and the studio shows the last. This undoes
-// its way to the first, and checks each.
-fn undo_through(edit studio: Studio, moments: [Sheet]) {
-  for moment in reverse moments[..moments.size - 1] {
-    expect status_of(studio).can_undo
-    obey(edit studio, :undo)
-    expect shows(studio, moment)
-  }
-}
+pub type Step =
+  | dab
+  | wax
+  | scrape
+  | margin
+  | fresh_sheet
+  | watch
+  | wait
+  | undo
+  | redo
+  | answer(Answer)
 
-// The same, from the first to the last.
-fn redo_through(edit studio: Studio, moments: [Sheet]) {
-  expect shows(studio, moments[0])
-  for moment in moments[1..] {
-    obey(edit studio, :redo)
-    expect shows(studio, moment)
-  }
+pub type Browsing = List<Step> where it.size <= 8
 
-  expect not status_of(studio).can_redo
-}
+pub fn Step.touches_paper(self) -> Bool { self is :dab | :wax | :scrape | :margin }
 
-type Step = dab | wax | scrape | margin | fresh_sheet | watch | wait | undo | redo | answer(Answer)
-type Steps = List<Step> where it.size <= 20
-
-fn Step.touches_paper(self) -> Bool { self is :dab | :wax | :scrape | :margin }
-
-fn carry_out(edit studio: Studio, step: Step) {
+pub fn carry_out(edit studio: Studio, step: Step) {
   match step {
     :dab => drag(edit studio, Brush { tool: :spill, liquid: :filter, size: 1 }, [100])
     :wax => drag(edit studio, sized(:wax, 1), [105, 140])
@@ -153,16 +131,105 @@ fn carry_out(edit studio: Studio, step: Step) {
   }
 }
 
+// `moments` are the sheets at one step after another, and the studio shows the last. This undoes
+// its way to the first, and checks each.
+pub fn undo_through(edit studio: Studio, moments: [Sheet]) {
+  for moment in reverse moments[..moments.size - 1] {
+    expect status_of(studio).can_undo
+    obey(edit studio, :undo)
+    expect shows(studio, moment)
+  }
+}
+
+// The same, from the first to the last.
+pub fn redo_through(edit studio: Studio, moments: [Sheet]) {
+  expect shows(studio, moments[0])
+  for moment in moments[1..] {
+    obey(edit studio, :redo)
+    expect shows(studio, moment)
+  }
+
+  expect not status_of(studio).can_redo
+}
+
+test "each study paints a good part of the sheet, and is dry within a minute" {
+  set_time_limit(2m)
+  var studio = blank_studio(3)
+  obey(edit studio, :watch(Study.all[each(0..Study.all.size)]))
+  for _ in 0..60 * ticks_a_second { tick(edit studio, :room) }
+
+  expect status_of(studio).study is none and sheet_of(studio).puddles.is_empty()
+  expect sheet_of(studio).stain.count(grounds => grounds > 0) > 100_000
+}
+
+test "a study comes out differently each time" {
+  var studio = blank_studio(1)
+  carry_out(edit studio, :watch)
+  first = copy sheet_of(studio)
+  carry_out(edit studio, :watch)
+  expect sheet_of(studio) != first
+  expect sheet_of(open([], 1)) != sheet_of(open([], 2))
+}
+
+test "a hand that was already down when a study began doesn't steer it" {
+  var left_alone = open([], 1), nudged = open([], 1)
+  for _ in 0..60 {
+    obey(edit nudged, :hand(:move(Point { x: 5.0, y: 5.0 })))
+    obey(edit nudged, :hand(:lift))
+    tick(edit nudged, :room)
+    tick(edit left_alone, :room)
+  }
+
+  expect sheet_of(nudged) == sheet_of(left_alone)
+}
+
+test "a speck that dries between two frames is still drawn" {
+  var studio = open(sheet_file.encode(Sheet()), 1)
+  _ = redraw(edit studio)
+  spoon = Brush { tool: :spoon, liquid: :espresso, size: 1 }
+  obey(edit studio, :hand(:press(spoon, Point { x: 300.0, y: 100.0 })))
+  obey(edit studio, :hand(:lift))
+  while not sheet_of(studio).puddles.is_empty() { tick(edit studio, :dryer) }
+
+  expect redraw(edit studio).any(patch => patch.bounds.has(300, 100))
+}
+
+test "the smallest spill, led into a wide one by the spoon, parts from it and finishes first" {
+  set_time_limit(2m)
+  var studio = blank_studio(each(0..4))
+  for x in [150, 250, 350, 450] {
+    drag(edit studio, Brush { tool: :spill, liquid: :weak, size: 10 }, [x])
+  }
+
+  drag(edit studio, Brush { tool: :spill, liquid: :espresso, size: 1 }, [600])
+  drag(edit studio, Brush { tool: :spoon, liquid: :filter, size: 2 }, [600, 560, 500])
+  expect sheet_of(studio).puddles.size == 1
+  while sheet_of(studio).puddles
+      .any(it => it.cells.size > 5000 and it.cells.any(cell => cell.x == 600)) {
+    tick(edit studio, :room)
+  }
+
+  // It was poured on about 450 spots.
+  expect sheet_of(studio).puddles.any(it => it.cells.count(cell => cell.x > 585) > 150)
+  while sheet_of(studio).puddles.any(it => it.cells.any(cell => cell.x > 585)) {
+    tick(edit studio, :room)
+  }
+
+  expect sheet_of(studio).puddles.any(it => it.cells.size > 5000)
+}
+
+type Steps = List<Step> where it.size <= 20
+
 test "Undo goes back 12 steps and no further, each to the very moment before it" {
   var studio = blank_studio(1), moments = List<Sheet>()
   for index in 0..14 {
-    moments.push(studio.board.sheet)
+    moments.push(sheet_of(studio))
     carry_out(edit studio, [Step.dab, :dab, :watch, :dab, :fresh_sheet][index % 5])
     carry_out(edit studio, :answer(:replace))
     carry_out(edit studio, :wait)
   }
 
-  moments.push(studio.board.sheet)
+  moments.push(sheet_of(studio))
   undo_through(edit studio, moments[2..])
   expect not status_of(studio).can_undo
   obey(edit studio, :undo)
@@ -184,17 +251,6 @@ fn is_blank(sheet: Sheet) -> Bool {
   sheet.puddles.is_empty() and sheet.grounds_poured == 0 and not sheet.wax.spots.has(true)
 }
 
-fn is_margin_wet(sheet: Sheet) -> Bool {
-  wet = wet_spots(sheet)
-  margin_spots().any(spot => wet.has(spot))
-}
-
-// The margin goes on only if all of it is dry.
-fn with_margin(take sheet: Sheet) -> Sheet {
-  if not is_margin_wet(sheet) { sheet.rub_wax(margin_spots()) }
-  sheet
-}
-
 test "Undo, Redo and the question agree with two plain lists of sheets" (
   is_hidden: Bool,
   steps: Steps,
@@ -208,7 +264,7 @@ test "Undo, Redo and the question agree with two plain lists of sheets" (
     must_ask = now.behind is some(painting) and not is_blank(painting)
 
     // The model leaves pouring and drying to the studio.
-    poured = studio.board.sheet
+    poured = sheet_of(studio)
     var next: Scene? = none
     match step {
       :wait => now.shown = poured
@@ -262,13 +318,11 @@ fn has_study_on_it(sheet: Sheet) -> Bool {
   any spot, grounds in all_grounds(sheet) { grounds > 0 and spot % sheet_width > 200 }
 }
 
-type Browsing = List<Step> where it.size <= 8
-
 test "until the paper is touched again, no steps put a study into what's kept" (steps: Browsing) {
   set_time_limit(3m)
   var studio = blank_studio(1)
   carry_out(edit studio, :dab)
-  studio.history.clear()
+  forget_steps(edit studio)
   carry_out(edit studio, :watch)
   carry_out(edit studio, :undo)
   for step in steps.filter(it => not it.touches_paper()) { carry_out(edit studio, step) }
@@ -298,19 +352,19 @@ test "a dumbbell that's reopened once it has parted dries on as if it had never 
   }
 
   drag(edit studio, Brush { tool: :spoon, liquid: :weak, size: 2 }, [200, 300, 400])
-  while studio.board.sheet.puddles.size == 1 { tick(edit studio, :room) }
+  while sheet_of(studio).puddles.size == 1 { tick(edit studio, :room) }
 
   var reopened = open(pack(edit studio), 2)
-  expect reopened.board.sheet.puddles.count(it => it.edge is :slipping(_, _)) >= 2
-  reopened.rng = copy studio.rng
+  expect sheet_of(reopened).puddles.count(it => it.edge is :slipping(_, _)) >= 2
+  share_luck(studio, edit reopened)
   loop {
-    expect shows(reopened, studio.board.sheet)
+    expect shows(reopened, sheet_of(studio))
     if not shows_own_wet_painting(reopened) { break }
     tick(edit studio, :dryer)
     tick(edit reopened, :dryer)
   }
 
-  expect reopened.board.sheet.stain.sum() == studio.board.sheet.grounds_poured
+  expect sheet_of(reopened).stain.sum() == sheet_of(studio).grounds_poured
 }
 
 test "a study that has finished asks too, but not if it hides no painting or a blank one" {
@@ -320,24 +374,24 @@ test "a study that has finished asks too, but not if it hides no painting or a b
   kept: List<List<u8>> = [[], [1], sheet_file.encode(Sheet()), sheet_file.encode(stained)]
   var studio = open(kept[behind], 1)
   carry_out(edit studio, :watch)
-  studio.demonstration = Demonstration { study: :poppies, score: Score() }
+  skip_rest_of_study(edit studio)
   expect status_of(studio).study is none
   carry_out(edit studio, each(Step.dab, :margin, :fresh_sheet))
   expect status_of(studio).is_asking == (behind == 3)
-  expect studio.board.is_sketchers_own() == (behind != 3)
+  expect shows_own_painting(studio) == (behind != 3)
 }
 
 test "a study that's taken over in mid-stroke pours no more" {
   var studio = blank_studio(1)
   carry_out(edit studio, :dab)
   carry_out(edit studio, :watch)
-  while studio.stroke is none { tick(edit studio, :room) }
+  while not is_in_stroke(studio) { tick(edit studio, :room) }
 
   carry_out(edit studio, :dab)
   carry_out(edit studio, :answer(:replace))
-  poured = studio.board.sheet.water_poured
+  poured = sheet_of(studio).water_poured
   carry_out(edit studio, :wait)
-  expect studio.board.sheet.water_poured == poured
+  expect sheet_of(studio).water_poured == poured
 }
 
 type Scribbles = List<Scribble> where it.size <= 5
@@ -348,7 +402,7 @@ test "whatever the real tools have painted opens again" (strokes: Scribbles) {
   var studio = blank_studio(strokes.size)
   for it in strokes { scribble(edit studio, it, largest: 3) }
 
-  is_same = sheet_file.decode(pack(edit studio)) == studio.board.sheet
+  is_same = sheet_file.decode(pack(edit studio)) == sheet_of(studio)
   expect is_same
 }
 
@@ -360,24 +414,6 @@ test "drawing again gives the whole picture, and isn't a change to keep" {
   expect redraw(edit studio) == whole and unkept(studio) == :nothing
 }
 
-// A studio whose sheet is wet all over, and has been measured, with a heavy stain underneath.
-fn flooded_studio() -> Studio {
-  cells = List.filled_by(spot_count, spot => {
-    Cell {
-      x: spot % sheet_width,
-      y: spot / sheet_width,
-      grounds: 99_000,
-      depth: 700_000,
-      pull: 900,
-    }
-  })
-
-  puddle = Puddle { cells, water: 1000 * spot_count, edge: :holding(500) }
-  sheet =
-    Sheet.restored(List.filled(spot_count, 99_000), [puddle], 0, Wax()) else panic("it's one pool")
-  Studio { board: Board { sheet }, picture: Picture(), rng: random.new(1) }
-}
-
 test "no step of Undo takes over 30 MB, whatever is done to a flooded sheet" {
   set_time_limit(4m)
   steps: List<Step> = each([:dab, :dab], [:watch, :watch], [:dab, :watch, :undo], [:fresh_sheet])
@@ -385,7 +421,7 @@ test "no step of Undo takes over 30 MB, whatever is done to a flooded sheet" {
   for step in steps {
     carry_out(edit studio, step)
     if step != :undo { count += 1 }
-    expect bytes.memory_size(studio.history) is some(size) and size <= 30_000_000 * count
+    expect memory_of_steps(studio) <= 30_000_000 * count
   }
 }
 
@@ -394,18 +430,15 @@ test "dabs on a flood or on a fresh sheet are undone and redone exactly, and reo
   (is_flooded, undos) = each((true, 3), (false, 12))
   var studio = if is_flooded { flooded_studio() } else { blank_studio(1) }, moments = List<Sheet>()
   for dab in 1..=12 {
-    if dab > 12 - undos { moments.push(studio.board.sheet) }
+    if dab > 12 - undos { moments.push(sheet_of(studio)) }
     drag(edit studio, Brush { tool: :spill, liquid: :filter, size: 2 }, [80 * dab])
   }
 
-  moments.push(studio.board.sheet)
+  moments.push(sheet_of(studio))
   undo_through(edit studio, moments)
   redo_through(edit studio, moments)
   expect shows(open(pack(edit studio), 2), moments[undos])
 }
-
-// A failing `==` would print both sheets.
-fn shows(studio: Studio, sheet: Sheet) -> Bool { studio.board.sheet == sheet }
 
 test "short of Replace it, nothing in a study changes the painting that it hides" (
   is_dry: Bool,
@@ -418,7 +451,7 @@ test "short of Replace it, nothing in a study changes the painting that it hides
 
   painting = pack(edit studio)
   for step in steps.filter(it => it != :answer(:replace)) {
-    if studio.board.is_sketchers_own() { carry_out(edit studio, :watch) }
+    if shows_own_painting(studio) { carry_out(edit studio, :watch) }
     carry_out(edit studio, step)
     is_untouched = unkept(studio) == :nothing and pack(edit studio) == painting
     expect is_untouched
@@ -429,25 +462,21 @@ test "going in and out of studies while the painting dries is never an edit" (st
   set_time_limit(3m)
   var studio = blank_studio(1)
   carry_out(edit studio, :dab)
-  studio.history.clear()
+  forget_steps(edit studio)
   _ = pack(edit studio)
   opening: List<Step> = [:watch, :dab, :answer(:go_back), :wait]
   for step in opening + steps {
     is_edit = step == :answer(:replace)
-      or ((step.touches_paper() or step == :fresh_sheet) and studio.board.is_sketchers_own())
+      or ((step.touches_paper() or step == :fresh_sheet) and shows_own_painting(studio))
     if not is_edit { carry_out(edit studio, step) }
     expect unkept(studio) != :edits
   }
 }
 
-fn is_waxed(studio: Studio, x: Int, y: Int) -> Bool {
-  studio.board.sheet.wax.has(y * sheet_width + x)
-}
-
 test "a line of wax is straight and even, however long the hand rests and however fast it moves" {
   var studio = blank_studio(1)
   stroke(edit studio, sized(:wax, 1), [(200, 100), (900, 700)], hold: 60)
-  for spot, has_wax in studio.board.sheet.wax.spots {
+  for spot, has_wax in sheet_of(studio).wax.spots {
     (x, y) = (F64(spot % sheet_width) - 199.5, F64(spot / sheet_width) - 99.5)
     (along, across) = ((7.0 * x + 6.0 * y) / 85.0.sqrt(), (7.0 * y - 6.0 * x) / 85.0.sqrt())
     beyond = max(0.0, max(-along, along - 100.0 * 85.0.sqrt()))
@@ -463,13 +492,13 @@ test "wax is from 4 to 60 spots wide, and the scraper takes off just the same sh
     expect List.filled_by(840, y => Int(is_waxed(studio, x, y))).sum() == width
   }
 
-  before = copy studio.board.sheet.wax
+  before = copy sheet_of(studio).wax
   drag(edit studio, sized(:scraper, BrushSize(size)), [-50, 700])
-  expect studio.board.sheet.wax.area == 0
+  expect sheet_of(studio).wax.area == 0
   drag(edit studio, sized(:wax, 10), [0, 1120])
-  broad = studio.board.sheet.wax.area
+  broad = sheet_of(studio).wax.area
   drag(edit studio, sized(:scraper, BrushSize(size)), [-50, 700])
-  expect studio.board.sheet.wax.area == broad - before.area
+  expect sheet_of(studio).wax.area == broad - before.area
 }
 
 test "wax skips a puddle, which dries just as it would have, and leaves a gap" {
@@ -481,22 +510,22 @@ test "wax skips a puddle, which dries just as it would have, and leaves a gap" {
     tick(edit untouched, :room)
   }
 
-  expect studio.board.sheet.puddles[0].edge is :holding(_)
-  wet = wet_spots(studio.board.sheet)
+  expect sheet_of(studio).puddles[0].edge is :holding(_)
+  wet = wet_spots(sheet_of(studio))
   drag(edit studio, sized(:wax, 3), [300, 500])
   drag(edit studio, sized(:scraper, 1), [200])
 
   // This one rests on the puddle until it has dried.
   obey(edit studio, :hand(:press(sized(:wax, 1), Point { x: 400.0, y: 420.0 })))
-  while not untouched.board.sheet.puddles.is_empty() {
-    is_same = studio.board.sheet.puddles == untouched.board.sheet.puddles
+  while not sheet_of(untouched).puddles.is_empty() {
+    is_same = sheet_of(studio).puddles == sheet_of(untouched).puddles
     expect is_same
     tick(edit studio, :room)
     tick(edit untouched, :room)
   }
 
   obey(edit studio, :hand(:move(Point { x: 400.0, y: 420.0 })))
-  is_same = studio.board.sheet.stain == untouched.board.sheet.stain
+  is_same = sheet_of(studio).stain == sheet_of(untouched).stain
   expect is_same
   for x in 300..500 {
     expect is_waxed(studio, x, 420) != wet.has(420 * sheet_width + x)
@@ -511,7 +540,7 @@ test "each stroke of wax or the scraper is drawn as it would be afresh" {
     paste(edit canvas, redraw(edit studio))
     stroke(edit studio, brush, [(100, y), (700, y)])
     paste(edit canvas, redraw(edit studio))
-    is_same = canvas == drawn_afresh(studio.board.sheet)
+    is_same = canvas == drawn_afresh(sheet_of(studio))
     expect is_same
   }
 }
@@ -519,13 +548,13 @@ test "each stroke of wax or the scraper is drawn as it would be afresh" {
 test "wax, a pour and a scrape are each a step of Undo, and are kept and cleared together" {
   var studio = blank_studio(1), moments = List<Sheet>()
   for step in [Step.wax, :dab, :scrape] {
-    moments.push(studio.board.sheet)
+    moments.push(sheet_of(studio))
     _ = pack(edit studio)
     carry_out(edit studio, step)
     expect unkept(studio) == :edits and not shows(studio, moments[moments.size - 1])
   }
 
-  moments.push(studio.board.sheet)
+  moments.push(sheet_of(studio))
   undo_through(edit studio, moments)
   redo_through(edit studio, moments)
   expect shows(open(pack(edit studio), 2), moments[3])
@@ -535,10 +564,6 @@ test "wax, a pour and a scrape are each a step of Undo, and are kept and cleared
   expect shows(studio, moments[3])
 }
 
-fn dry_out(edit studio: Studio) {
-  while shows_own_wet_painting(studio) { tick(edit studio, :dryer) }
-}
-
 const square = [(400, 300), (600, 300), (600, 500), (400, 500), (400, 300)]
 
 test "a spill fills a square of wax, and dries to a rim with straight sides and square corners" {
@@ -546,14 +571,14 @@ test "a spill fills a square of wax, and dries to a rim with straight sides and 
   var studio = blank_studio(each(0..3))
   stroke(edit studio, sized(:wax, 2), square)
   stroke(edit studio, sized(:spill, 10), [(500, 400)], hold: 3 * ticks_a_second)
-  expect studio.board.sheet.puddles.size == 1
+  expect sheet_of(studio).puddles.size == 1
   is_filled =
-    wet_spots(studio.board.sheet) == Set.of(rectangle(405, 305, 190, 190).map(it => Int(it)))
+    wet_spots(sheet_of(studio)) == Set.of(rectangle(405, 305, 190, 190).map(it => Int(it)))
   expect is_filled
 
-  dry_out(edit studio)
+  blow_dry(edit studio)
   expect status_of(studio).reading.settled() == "100%"
-  stain = studio.board.sheet.stain
+  stain = sheet_of(studio).stain
   middle = rectangle(450, 350, 100, 100).sum(spot => stain[spot]) / 10_000
   for (left, top, width, height) in [
     (406, 306, 188, 1), (406, 493, 188, 1), (406, 306, 1, 188), (593, 306, 1, 188),
@@ -568,20 +593,13 @@ test "a spill leaks through a gap in the wax" {
   stroke(edit studio, sized(:wax, 2), square)
   stroke(edit studio, sized(:scraper, 7), [(500, 280), (500, 320)])
   stroke(edit studio, sized(:spill, 10), [(500, 400)], hold: 3 * ticks_a_second)
-  expect studio.board.sheet.puddles.size == 1
-  expect wet_spots(studio.board.sheet).has(280 * sheet_width + 450)
-}
-
-// A sheet with a line of wax on columns 558 to 561.
-fn divided_studio() -> Studio {
-  var studio = blank_studio(1)
-  stroke(edit studio, sized(:wax, 1), [(560, 0), (560, 840)])
-  studio
+  expect sheet_of(studio).puddles.size == 1
+  expect wet_spots(sheet_of(studio)).has(280 * sheet_width + 450)
 }
 
 // How many puddles are left of the line, and how many are right of it.
 fn sides(studio: Studio) -> (Int, Int) {
-  puddles = studio.board.sheet.puddles
+  puddles = sheet_of(studio).puddles
   (
     puddles.count(it => it.cells.any(cell => cell.x < 560)),
     puddles.count(it => it.cells.any(cell => cell.x >= 560)),
@@ -597,13 +615,13 @@ test "a line of wax can't be passed at the paper's edge, even by a hand beyond i
 test "a hand that rests on wax pours nothing, even if it has only just crept onto it" {
   var studio = divided_studio()
   stroke(edit studio, sized(each(Tool.spill, :spoon), 6), [(560, each(400, -5))], hold: 60)
-  expect studio.board.sheet.water_poured == 0
+  expect sheet_of(studio).water_poured == 0
 
   obey(edit studio, :hand(:press(sized(:spill, 6), Point { x: 556.0, y: 400.0 })))
   obey(edit studio, :hand(:move(Point { x: 559.0, y: 400.0 })))
-  poured = studio.board.sheet.water_poured
+  poured = sheet_of(studio).water_poured
   for _ in 0..30 { tick(edit studio, :paused) }
-  expect studio.board.sheet.water_poured == poured
+  expect sheet_of(studio).water_poured == poured
 }
 
 test "a stream that's dragged across wax pours on both sides, as thickly as usual" {
@@ -611,10 +629,10 @@ test "a stream that's dragged across wax pours on both sides, as thickly as usua
   var studio = divided_studio()
   (tool, stride) = (each(Tool.spill, :spoon), each(1, 5, 16, 80, 320))
   drag(edit studio, sized(tool, 6), List.filled_by(320 / stride + 1, step => 400 + step * stride))
-  expect sides(studio) == (1, 1) and studio.board.sheet.puddles.size == 2
+  expect sides(studio) == (1, 1) and sheet_of(studio).puddles.size == 2
 
   // A dab of Filter has 750 grounds on each spot, and 1,000 units of water.
-  for puddle in studio.board.sheet.puddles {
+  for puddle in sheet_of(studio).puddles {
     expect puddle.cells.all(cell => 750 <= cell.grounds < 1500)
     expect 3 * puddle.water == 4 * puddle.grounds()
   }
@@ -623,7 +641,7 @@ test "a stream that's dragged across wax pours on both sides, as thickly as usua
 test "a hand that wavers on and off the wax doesn't pour a new film each time" {
   var studio = divided_studio()
   drag(edit studio, sized(:spill, 10), [550])
-  once = studio.board.sheet.water_poured
+  once = sheet_of(studio).water_poured
   obey(edit studio, :undo)
   obey(edit studio, :hand(:press(sized(:spill, 10), Point { x: 550.0, y: 420.0 })))
   for x in [559.0, 550.0, 559.0, 550.0] {
@@ -631,15 +649,15 @@ test "a hand that wavers on and off the wax doesn't pour a new film each time" {
     for _ in 0..3 { tick(edit studio, :paused) }
   }
 
-  expect studio.board.sheet.water_poured < 2 * once
+  expect sheet_of(studio).water_poured < 2 * once
 }
 
 test "a hand that goes around a corner of wax in small steps pours nothing beyond it" {
   var studio = blank_studio(1)
   stroke(edit studio, sized(:wax, 1), [(560, 0), (560, 400), (1120, 400)])
   stroke(edit studio, sized(:spill, 10), [(557, 397), (557, 403), (900, 403)])
-  expect studio.board.sheet.puddles.size == 1
-  expect not studio.board.sheet.puddles[0].cells.any(cell => cell.x > 560 and cell.y < 400)
+  expect sheet_of(studio).puddles.size == 1
+  expect not sheet_of(studio).puddles[0].cells.any(cell => cell.x > 560 and cell.y < 400)
 }
 
 type Inside = Int where -90 <= it <= 61
@@ -662,50 +680,49 @@ test "a hand that stays in a corner that wax has closed off wets nothing outside
     for _ in 0..5 * Int(rests) { tick(edit studio, :paused) }
   }
 
-  expect studio.board.sheet.puddles.all(it => it.cells.all(cell => cell.x < 58 and cell.y < 58))
+  expect sheet_of(studio).puddles.all(it => it.cells.all(cell => cell.x < 58 and cell.y < 58))
 }
 
 test "the cup and drips land on both sides of wax, wherever the hand is" {
   var studio = divided_studio()
   stroke(edit studio, sized(each(Tool.cup, :drips), 5), [(each(555, 560), 400)])
   expect sides(studio).0 > 0 and sides(studio).1 > 0
-  expect not studio.board.sheet.puddles.any(it => it.cells.any(cell => 558 <= cell.x <= 561))
+  expect not sheet_of(studio).puddles.any(it => it.cells.any(cell => 558 <= cell.x <= 561))
 }
 
 test "scraping doesn't join the pools that wax divided, but a pour does" {
   var studio = divided_studio()
   drag(edit studio, sized(:spill, 6), [400, 720])
-  before = copy studio.board.sheet
+  before = copy sheet_of(studio)
   stroke(edit studio, sized(:scraper, 1), [(560, 0), (560, 840)])
-  is_same =
-    studio.board.sheet.puddles == before.puddles and studio.board.sheet.stain == before.stain
-  expect is_same and studio.board.sheet.wax.area == 0 and before.puddles.size == 2
+  is_same = sheet_of(studio).puddles == before.puddles and sheet_of(studio).stain == before.stain
+  expect is_same and sheet_of(studio).wax.area == 0 and before.puddles.size == 2
   drag(edit studio, sized(:spill, 2), [560])
-  expect studio.board.sheet.puddles.size == 1
+  expect sheet_of(studio).puddles.size == 1
 }
 
 test "wax seals a rim and keeps paper clean under water, until it's scraped off" {
   set_time_limit(2m)
   var studio = blank_studio(1)
   drag(edit studio, Brush { tool: :spill, liquid: :espresso, size: 5 }, [500])
-  dry_out(edit studio)
+  blow_dry(edit studio)
   for x in [544, 410] { drag(edit studio, sized(:wax, 10), [x]) }
   (rim, clean) = (rectangle(525, 400, 40, 40), rectangle(390, 400, 40, 40))
-  sealed = rim.map(spot => studio.board.sheet.stain[spot])
+  sealed = rim.map(spot => sheet_of(studio).stain[spot])
   expect sealed.any(grounds => grounds > 3000)
   stroke(edit studio, Brush { tool: :spill, liquid: :water, size: 10 }, [(500, 420)], hold: 30)
-  wet = wet_spots(studio.board.sheet)
+  wet = wet_spots(sheet_of(studio))
   expect wet.has(420 * sheet_width + 375) and wet.has(420 * sheet_width + 580)
-  dry_out(edit studio)
-  expect rim.map(spot => studio.board.sheet.stain[spot]) == sealed
-  expect clean.all(spot => studio.board.sheet.stain[spot] == 0)
+  blow_dry(edit studio)
+  expect rim.map(spot => sheet_of(studio).stain[spot]) == sealed
+  expect clean.all(spot => sheet_of(studio).stain[spot] == 0)
 
-  stain = copy studio.board.sheet.stain
+  stain = copy sheet_of(studio).stain
   drag(edit studio, sized(:scraper, 10), [410, 544])
-  is_same = studio.board.sheet.stain == stain
+  is_same = sheet_of(studio).stain == stain
   expect is_same
   drag(edit studio, Brush { tool: :spill, liquid: :water, size: 5 }, [544])
-  expect 2 * rim.sum(spot => studio.board.sheet.stain[spot]) < sealed.sum()
+  expect 2 * rim.sum(spot => sheet_of(studio).stain[spot]) < sealed.sum()
 }
 
 test "Lighthouse has white windows and a white moon, and scraping it doesn't change its picture" {
@@ -716,24 +733,22 @@ test "Lighthouse has white windows and a white moon, and scraping it doesn't cha
     tick(edit studio, :dryer)
   }
 
-  stain = copy studio.board.sheet.stain
+  stain = copy sheet_of(studio).stain
   for (x, y) in [(380, 316), (380, 460), (380, 602), (512, 603), (580, 603), (836, 138)] {
     expect rectangle(x - 8, y - 8, 16, 16).all(spot => stain[spot] == 0)
     expect stain[y * sheet_width + x - 26] > 0 and stain[y * sheet_width + x + 28] > 0
   }
 
-  (saved, area) = (picture_to_save(edit studio), studio.board.sheet.wax.area)
+  (saved, area) = (picture_to_save(edit studio), sheet_of(studio).wax.area)
   stroke(edit studio, sized(:scraper, 10), [(380, 700), (380, 100), (900, 130)])
   is_same = picture_to_save(edit studio) == saved
-  expect is_same and studio.board.sheet.wax.area < area
+  expect is_same and sheet_of(studio).wax.area < area
 }
 
-fn has_margin(studio: Studio) -> Bool {
-  margin_spots().all(spot => studio.board.sheet.wax.has(spot))
-}
+fn has_margin(studio: Studio) -> Bool { margin_spots().all(spot => sheet_of(studio).wax.has(spot)) }
 
 fn grounds_in_margin(studio: Studio) -> List<Int> {
-  grounds = all_grounds(studio.board.sheet)
+  grounds = all_grounds(sheet_of(studio))
   margin_spots().map(spot => grounds[spot])
 }
 
@@ -742,15 +757,15 @@ test "the margin keeps a spill, a cup and drips off, and leaves a dark rim with 
   var studio = blank_studio(1), saved = List.filled(4 * spot_count, u8(0))
   obey(edit studio, :wax_margin)
   stroke(edit studio, sized(:spill, 10), [(100, 100)], hold: 3 * ticks_a_second)
-  expect studio.board.sheet.puddles.size == 1
-  expect wet_spots(studio.board.sheet).has(40 * sheet_width + 40)
-  poured = studio.board.sheet.water_poured
+  expect sheet_of(studio).puddles.size == 1
+  expect wet_spots(sheet_of(studio)).has(40 * sheet_width + 40)
+  poured = sheet_of(studio).water_poured
   stroke(edit studio, sized(:spill, 10), [(20, 600)], hold: ticks_a_second)
-  expect studio.board.sheet.water_poured == poured
+  expect sheet_of(studio).water_poured == poured
 
   stroke(edit studio, sized(:cup, 5), [(100, 600)])
   stroke(edit studio, sized(:drips, 10), [(45, 700)])
-  dry_out(edit studio)
+  blow_dry(edit studio)
   expect grounds_in_margin(studio).sum() == 0
   paste(edit saved, picture_to_save(edit studio))
   plain = drawn_afresh(Sheet())
@@ -765,11 +780,11 @@ test "the margin keeps a spill, a cup and drips off, and leaves a dark rim with 
 test "Undo takes the margin off, and leaves all of a line of wax that ran into it" {
   var studio = blank_studio(1)
   stroke(edit studio, sized(:wax, 1), [(0, 400), (600, 400)])
-  lined = copy studio.board.sheet
+  lined = copy sheet_of(studio)
   obey(edit studio, :wax_margin)
   expect has_margin(studio) and every x in 0..=600 { is_waxed(studio, x, 400) }
-  expect studio.board.sheet.wax.area == 150_400 + lined.wax.area - 4 * 40
-  bordered = copy studio.board.sheet
+  expect sheet_of(studio).wax.area == 150_400 + lined.wax.area - 4 * 40
+  bordered = copy sheet_of(studio)
   obey(edit studio, :undo)
   expect shows(studio, lined) and is_waxed(studio, 0, 400)
   obey(edit studio, :redo)
@@ -788,9 +803,9 @@ test "a second press adds no step to a whole margin, and mends a scraped one in 
 
   obey(edit studio, :redo)
   stroke(edit studio, sized(:scraper, 10), [(20, 400)])
-  scraped = copy studio.board.sheet
+  scraped = copy sheet_of(studio)
   obey(edit studio, :wax_margin)
-  expect has_margin(studio) and studio.board.sheet.wax.area == 150_400
+  expect has_margin(studio) and sheet_of(studio).wax.area == 150_400
   obey(edit studio, :undo)
   expect shows(studio, scraped) and not is_waxed(studio, 20, 400)
 }
@@ -804,13 +819,13 @@ test "the margin leaves a puddle in mid-hold as it is, to dry just as it would h
     tick(edit untouched, :room)
   }
 
-  expect studio.board.sheet.puddles[0].edge is :holding(_)
+  expect sheet_of(studio).puddles[0].edge is :holding(_)
   obey(edit studio, :wax_margin)
-  is_same = studio.board.sheet.puddles == untouched.board.sheet.puddles
+  is_same = sheet_of(studio).puddles == sheet_of(untouched).puddles
   expect is_same and has_margin(studio)
-  dry_out(edit studio)
-  dry_out(edit untouched)
-  has_dried_alike = studio.board.sheet.stain == untouched.board.sheet.stain
+  blow_dry(edit studio)
+  blow_dry(edit untouched)
+  has_dried_alike = sheet_of(studio).stain == sheet_of(untouched).stain
   expect has_dried_alike
 }
 
@@ -818,12 +833,12 @@ test "the margin seals in a dry stain" {
   set_time_limit(2m)
   var studio = blank_studio(1)
   stroke(edit studio, Brush { tool: :spill, liquid: :espresso, size: 6 }, [(30, 400)])
-  dry_out(edit studio)
+  blow_dry(edit studio)
   sealed = grounds_in_margin(studio)
   obey(edit studio, :wax_margin)
   water = Brush { tool: :spill, liquid: :water, size: 10 }
   stroke(edit studio, water, [(80, 400)], hold: ticks_a_second)
-  dry_out(edit studio)
+  blow_dry(edit studio)
   is_same = grounds_in_margin(studio) == sealed
   expect is_same and sealed.sum() > 0
 }
@@ -834,13 +849,13 @@ test "a wet margin takes no wax and adds no step, until it has dried" {
   stroke(edit studio, sized(:spill, 4), [(30, 400)])
   carry_out(edit studio, :dab)
   obey(edit studio, :undo)
-  (wet, _) = (copy studio.board.sheet, pack(edit studio))
+  (wet, _) = (copy sheet_of(studio), pack(edit studio))
   obey(edit studio, :wax_margin)
   expect shows(studio, wet) and unkept(studio) == :nothing
   expect status_of(studio).has_refused_margin and status_of(studio).can_redo
 
-  dry_out(edit studio)
-  expect status_of(studio).has_refused_margin and studio.board.sheet.wax.area == 0
+  blow_dry(edit studio)
+  expect status_of(studio).has_refused_margin and sheet_of(studio).wax.area == 0
   next = each(Step.margin, :dab, :undo, :fresh_sheet, :watch)
   carry_out(edit studio, next)
   expect not status_of(studio).has_refused_margin and has_margin(studio) == (next == :margin)
@@ -856,7 +871,7 @@ test "a study whose margin is refused plays on just as it would have, and Redo i
     carry_out(edit untouched, :wait)
   }
 
-  expect shows(studio, untouched.board.sheet) and unkept(studio) == :nothing
+  expect shows(studio, sheet_of(untouched)) and unkept(studio) == :nothing
   expect status_of(studio) == Status { ..status_of(untouched), has_refused_margin: true }
 
   carry_out(edit studio, :fresh_sheet)
@@ -871,12 +886,12 @@ test "the margin stops a study and takes it over in one step, once it's dry" {
   for _ in 0..5 * ticks_a_second { tick(edit studio, :room) }
 
   expect status_of(studio).study is not none
-  study = copy studio.board.sheet
+  study = copy sheet_of(studio)
   obey(edit studio, :wax_margin)
   expect has_margin(studio) and not status_of(studio).has_refused_margin
   expect shows_own_painting(studio) and unkept(studio) == :edits
   for _ in 0..3 { carry_out(edit studio, :wait) }
-  expect studio.board.sheet.water_poured == study.water_poured
+  expect sheet_of(studio).water_poured == study.water_poured
   obey(edit studio, :undo)
   expect shows(studio, study) and not shows_own_painting(studio) and not status_of(studio).can_undo
 }
@@ -899,7 +914,7 @@ test "whatever came before, the margin is refused or else nothing that's poured 
   var studio = blank_studio(before.size)
   for it in before { scribble(edit studio, it) }
 
-  (earlier, sealed) = (copy studio.board.sheet, grounds_in_margin(studio))
+  (earlier, sealed) = (copy sheet_of(studio), grounds_in_margin(studio))
   obey(edit studio, :wax_margin)
   expect shows(studio, with_margin(earlier))
   expect status_of(studio).has_refused_margin != has_margin(studio)
@@ -919,13 +934,13 @@ test "a stroke is one step and an edit if it changes the sheet, and otherwise le
   set_time_limit(5m)
 
   // The corner has wax, a puddle and bare paper, and there's one step to undo and one to redo.
-  var studio = blank_studio(tried.hold)
-  studio.board.sheet.rub_wax(rectangle(0, 0, 60, 200))
-  first = copy studio.board.sheet
+  var first = Sheet()
+  first.rub_wax(rectangle(0, 0, 60, 200))
+  var studio = studio_with(first, tried.hold)
   stroke(edit studio, sized(:spill, 4), [(100, 20)])
   carry_out(edit studio, :dab)
   obey(edit studio, :undo)
-  (before, _) = (copy studio.board.sheet, pack(edit studio))
+  (before, _) = (copy sheet_of(studio), pack(edit studio))
 
   scribble(edit studio, Scribble { ..tried, wait: 0 }, largest: 4)
   is_idle = shows(studio, before)
@@ -938,7 +953,7 @@ test "a stroke is one step and an edit if it changes the sheet, and otherwise le
 test "a stroke that starts idle goes back to the moment of its press, as any other does" {
   var studio = divided_studio()
   carry_out(edit studio, :dab)
-  before = copy studio.board.sheet
+  before = copy sheet_of(studio)
   obey(edit studio, :hand(:press(sized(:scraper, 1), Point { x: 500.0, y: 400.0 })))
   carry_out(edit studio, :wait)
   for y in [400.0, 500.0] { obey(edit studio, :hand(:move(Point { x: 560.0, y }))) }
@@ -949,7 +964,7 @@ test "a stroke that starts idle goes back to the moment of its press, as any oth
 
 test "a touch that changes nothing still takes a study over, and any stroke there is one step" {
   var studio = open([], 1)
-  study = copy studio.board.sheet
+  study = copy sheet_of(studio)
   drag(edit studio, sized(each(Tool.scraper, :spill), 1), [20, 60])
   expect shows_own_painting(studio) and unkept(studio) == :edits
   obey(edit studio, :undo)

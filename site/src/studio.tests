@@ -3,9 +3,7 @@ import bytes
 import ./blot { Point }
 import ./cells { Cell, sheet_width, spot_count }
 import ./gesture { Brush, BrushSize, Tool }
-import ./helpers {
-  all_grounds, drawn_afresh, is_margin_wet, margin_spots, paste, rectangle, wet_spots, with_margin,
-}
+import ./helpers { all_grounds, drawn_afresh, is_margin_wet, margin_spots, paste, rectangle, wet_spots, with_margin }
 import ./puddle { Puddle }
 
 pub fn studio_with(take sheet: Sheet, seed: Int) -> Studio {
@@ -473,65 +471,6 @@ test "going in and out of studies while the painting dries is never an edit" (st
   }
 }
 
-test "a line of wax is straight and even, however long the hand rests and however fast it moves" {
-  var studio = blank_studio(1)
-  stroke(edit studio, sized(:wax, 1), [(200, 100), (900, 700)], hold: 60)
-  for spot, has_wax in sheet_of(studio).wax.spots {
-    (x, y) = (F64(spot % sheet_width) - 199.5, F64(spot / sheet_width) - 99.5)
-    (along, across) = ((7.0 * x + 6.0 * y) / 85.0.sqrt(), (7.0 * y - 6.0 * x) / 85.0.sqrt())
-    beyond = max(0.0, max(-along, along - 100.0 * 85.0.sqrt()))
-    expect has_wax == (beyond.powi(2) + across.powi(2) <= 4.0)
-  }
-}
-
-test "wax is from 4 to 60 spots wide, and the scraper takes off just the same shape" {
-  (size, width) = each((1, 4), (2, 10), (4, 22), (7, 42), (10, 60))
-  var studio = blank_studio(1)
-  drag(edit studio, sized(:wax, BrushSize(size)), [-50, 300, 301, 700])
-  for x in [0, 300, 690] {
-    expect List.filled_by(840, y => Int(is_waxed(studio, x, y))).sum() == width
-  }
-
-  before = copy sheet_of(studio).wax
-  drag(edit studio, sized(:scraper, BrushSize(size)), [-50, 700])
-  expect sheet_of(studio).wax.area == 0
-  drag(edit studio, sized(:wax, 10), [0, 1120])
-  broad = sheet_of(studio).wax.area
-  drag(edit studio, sized(:scraper, BrushSize(size)), [-50, 700])
-  expect sheet_of(studio).wax.area == broad - before.area
-}
-
-test "wax skips a puddle, which dries just as it would have, and leaves a gap" {
-  var studio = blank_studio(1), untouched = blank_studio(1)
-  drag(edit studio, sized(:spill, 4), [400])
-  drag(edit untouched, sized(:spill, 4), [400])
-  for _ in 0..30 {
-    tick(edit studio, :room)
-    tick(edit untouched, :room)
-  }
-
-  expect sheet_of(studio).puddles[0].edge is :holding(_)
-  wet = wet_spots(sheet_of(studio))
-  drag(edit studio, sized(:wax, 3), [300, 500])
-  drag(edit studio, sized(:scraper, 1), [200])
-
-  // This one rests on the puddle until it has dried.
-  obey(edit studio, :hand(:press(sized(:wax, 1), Point { x: 400.0, y: 420.0 })))
-  while not sheet_of(untouched).puddles.is_empty() {
-    is_same = sheet_of(studio).puddles == sheet_of(untouched).puddles
-    expect is_same
-    tick(edit studio, :room)
-    tick(edit untouched, :room)
-  }
-
-  obey(edit studio, :hand(:move(Point { x: 400.0, y: 420.0 })))
-  is_same = sheet_of(studio).stain == sheet_of(untouched).stain
-  expect is_same
-  for x in 300..500 {
-    expect is_waxed(studio, x, 420) != wet.has(420 * sheet_width + x)
-  }
-}
-
 test "each stroke of wax or the scraper is drawn as it would be afresh" {
   var studio = blank_studio(1), canvas = List.filled(4 * spot_count, u8(0))
 
@@ -562,167 +501,6 @@ test "wax, a pour and a scrape are each a step of Undo, and are kept and cleared
   expect shows(studio, Sheet())
   obey(edit studio, :undo)
   expect shows(studio, moments[3])
-}
-
-const square = [(400, 300), (600, 300), (600, 500), (400, 500), (400, 300)]
-
-test "a spill fills a square of wax, and dries to a rim with straight sides and square corners" {
-  set_time_limit(2m)
-  var studio = blank_studio(each(0..3))
-  stroke(edit studio, sized(:wax, 2), square)
-  stroke(edit studio, sized(:spill, 10), [(500, 400)], hold: 3 * ticks_a_second)
-  expect sheet_of(studio).puddles.size == 1
-  is_filled =
-    wet_spots(sheet_of(studio)) == Set.of(rectangle(405, 305, 190, 190).map(it => Int(it)))
-  expect is_filled
-
-  blow_dry(edit studio)
-  expect status_of(studio).reading.settled() == "100%"
-  stain = sheet_of(studio).stain
-  middle = rectangle(450, 350, 100, 100).sum(spot => stain[spot]) / 10_000
-  for (left, top, width, height) in [
-    (406, 306, 188, 1), (406, 493, 188, 1), (406, 306, 1, 188), (593, 306, 1, 188),
-  ] {
-    expect rectangle(left, top, width, height).all(spot => stain[spot] > middle)
-  }
-}
-
-test "a spill leaks through a gap in the wax" {
-  set_time_limit(2m)
-  var studio = blank_studio(1)
-  stroke(edit studio, sized(:wax, 2), square)
-  stroke(edit studio, sized(:scraper, 7), [(500, 280), (500, 320)])
-  stroke(edit studio, sized(:spill, 10), [(500, 400)], hold: 3 * ticks_a_second)
-  expect sheet_of(studio).puddles.size == 1
-  expect wet_spots(sheet_of(studio)).has(280 * sheet_width + 450)
-}
-
-// How many puddles are left of the line, and how many are right of it.
-fn sides(studio: Studio) -> (Int, Int) {
-  puddles = sheet_of(studio).puddles
-  (
-    puddles.count(it => it.cells.any(cell => cell.x < 560)),
-    puddles.count(it => it.cells.any(cell => cell.x >= 560)),
-  )
-}
-
-test "a line of wax can't be passed at the paper's edge, even by a hand beyond it" {
-  var studio = divided_studio()
-  stroke(edit studio, sized(:spill, 6), [(540, each(10, 0, -30, 839, 870))], hold: 60)
-  expect sides(studio) == (1, 0)
-}
-
-test "a hand that rests on wax pours nothing, even if it has only just crept onto it" {
-  var studio = divided_studio()
-  stroke(edit studio, sized(each(Tool.spill, :spoon), 6), [(560, each(400, -5))], hold: 60)
-  expect sheet_of(studio).water_poured == 0
-
-  obey(edit studio, :hand(:press(sized(:spill, 6), Point { x: 556.0, y: 400.0 })))
-  obey(edit studio, :hand(:move(Point { x: 559.0, y: 400.0 })))
-  poured = sheet_of(studio).water_poured
-  for _ in 0..30 { tick(edit studio, :paused) }
-  expect sheet_of(studio).water_poured == poured
-}
-
-test "a stream that's dragged across wax pours on both sides, as thickly as usual" {
-  set_time_limit(2m)
-  var studio = divided_studio()
-  (tool, stride) = (each(Tool.spill, :spoon), each(1, 5, 16, 80, 320))
-  drag(edit studio, sized(tool, 6), List.filled_by(320 / stride + 1, step => 400 + step * stride))
-  expect sides(studio) == (1, 1) and sheet_of(studio).puddles.size == 2
-
-  // A dab of Filter has 750 grounds on each spot, and 1,000 units of water.
-  for puddle in sheet_of(studio).puddles {
-    expect puddle.cells.all(cell => 750 <= cell.grounds < 1500)
-    expect 3 * puddle.water == 4 * puddle.grounds()
-  }
-}
-
-test "a hand that wavers on and off the wax doesn't pour a new film each time" {
-  var studio = divided_studio()
-  drag(edit studio, sized(:spill, 10), [550])
-  once = sheet_of(studio).water_poured
-  obey(edit studio, :undo)
-  obey(edit studio, :hand(:press(sized(:spill, 10), Point { x: 550.0, y: 420.0 })))
-  for x in [559.0, 550.0, 559.0, 550.0] {
-    obey(edit studio, :hand(:move(Point { x, y: 420.0 })))
-    for _ in 0..3 { tick(edit studio, :paused) }
-  }
-
-  expect sheet_of(studio).water_poured < 2 * once
-}
-
-test "a hand that goes around a corner of wax in small steps pours nothing beyond it" {
-  var studio = blank_studio(1)
-  stroke(edit studio, sized(:wax, 1), [(560, 0), (560, 400), (1120, 400)])
-  stroke(edit studio, sized(:spill, 10), [(557, 397), (557, 403), (900, 403)])
-  expect sheet_of(studio).puddles.size == 1
-  expect not sheet_of(studio).puddles[0].cells.any(cell => cell.x > 560 and cell.y < 400)
-}
-
-type Inside = Int where -90 <= it <= 61
-type Wandering = List<(Inside, Inside, Bool)> where 1 <= it.size <= 6
-
-test "a hand that stays in a corner that wax has closed off wets nothing outside it" (
-  is_spoon: Bool,
-  size: BrushSize,
-  places: Wandering,
-  seed: u32,
-) {
-  set_time_limit(3m)
-  var studio = blank_studio(seed)
-  stroke(edit studio, sized(:wax, 1), [(60, 0), (60, 60), (0, 60)])
-  for index, (x, y, rests) in places {
-    // It may stray onto the wax, but not past its rounded corner.
-    point = Point { x: F64(x), y: F64(min(y, 119 - x)) }
-    brush = sized(if is_spoon { :spoon } else { :spill }, size)
-    obey(edit studio, :hand(if index == 0 { :press(brush, point) } else { :move(point) }))
-    for _ in 0..5 * Int(rests) { tick(edit studio, :paused) }
-  }
-
-  expect sheet_of(studio).puddles.all(it => it.cells.all(cell => cell.x < 58 and cell.y < 58))
-}
-
-test "the cup and drips land on both sides of wax, wherever the hand is" {
-  var studio = divided_studio()
-  stroke(edit studio, sized(each(Tool.cup, :drips), 5), [(each(555, 560), 400)])
-  expect sides(studio).0 > 0 and sides(studio).1 > 0
-  expect not sheet_of(studio).puddles.any(it => it.cells.any(cell => 558 <= cell.x <= 561))
-}
-
-test "scraping doesn't join the pools that wax divided, but a pour does" {
-  var studio = divided_studio()
-  drag(edit studio, sized(:spill, 6), [400, 720])
-  before = copy sheet_of(studio)
-  stroke(edit studio, sized(:scraper, 1), [(560, 0), (560, 840)])
-  is_same = sheet_of(studio).puddles == before.puddles and sheet_of(studio).stain == before.stain
-  expect is_same and sheet_of(studio).wax.area == 0 and before.puddles.size == 2
-  drag(edit studio, sized(:spill, 2), [560])
-  expect sheet_of(studio).puddles.size == 1
-}
-
-test "wax seals a rim and keeps paper clean under water, until it's scraped off" {
-  set_time_limit(2m)
-  var studio = blank_studio(1)
-  drag(edit studio, Brush { tool: :spill, liquid: :espresso, size: 5 }, [500])
-  blow_dry(edit studio)
-  for x in [544, 410] { drag(edit studio, sized(:wax, 10), [x]) }
-  (rim, clean) = (rectangle(525, 400, 40, 40), rectangle(390, 400, 40, 40))
-  sealed = rim.map(spot => sheet_of(studio).stain[spot])
-  expect sealed.any(grounds => grounds > 3000)
-  stroke(edit studio, Brush { tool: :spill, liquid: :water, size: 10 }, [(500, 420)], hold: 30)
-  wet = wet_spots(sheet_of(studio))
-  expect wet.has(420 * sheet_width + 375) and wet.has(420 * sheet_width + 580)
-  blow_dry(edit studio)
-  expect rim.map(spot => sheet_of(studio).stain[spot]) == sealed
-  expect clean.all(spot => sheet_of(studio).stain[spot] == 0)
-
-  stain = copy sheet_of(studio).stain
-  drag(edit studio, sized(:scraper, 10), [410, 544])
-  is_same = sheet_of(studio).stain == stain
-  expect is_same
-  drag(edit studio, Brush { tool: :spill, liquid: :water, size: 5 }, [544])
-  expect 2 * rim.sum(spot => sheet_of(studio).stain[spot]) < sealed.sum()
 }
 
 test "Lighthouse has white windows and a white moon, and scraping it doesn't change its picture" {

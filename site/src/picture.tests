@@ -1,5 +1,9 @@
 import random
+import ./blot { Point }
+import ./gesture { Brush }
 import ./helpers { drawn_afresh, paste, rectangle, square_splash }
+import ./sheet_file
+import ./studio { blank_studio, obey, open, redraw, sheet_of, sized, stroke, tick, unkept }
 
 test "wet and dried grounds show where they are, and darker for more" {
   var sheet = Sheet.stained(List.filled_by(spot_count, spot => if spot / sheet_width == 300 {
@@ -47,4 +51,36 @@ test "wax is cooler than what's under it, and a thin line stands out on any stai
       expect waxed[at..at + 4] == plain[at..at + 4]
     }
   }
+}
+
+test "a speck that dries between two frames is still drawn" {
+  var studio = open(sheet_file.encode(Sheet()), 1)
+  _ = redraw(edit studio)
+  spoon = Brush { tool: :spoon, liquid: :espresso, size: 1 }
+  obey(edit studio, :hand(:press(spoon, Point { x: 300.0, y: 100.0 })))
+  obey(edit studio, :hand(:lift))
+  while not sheet_of(studio).puddles.is_empty() { tick(edit studio, :dryer) }
+
+  expect redraw(edit studio).any(patch => patch.bounds.has(300, 100))
+}
+
+test "each stroke of wax or the scraper is drawn as it would be afresh" {
+  var studio = blank_studio(1), canvas = List.filled(4 * spot_count, u8(0))
+
+  // The scraper's line ends at a tile's edge, so it gives the wax in the next tile an edge too.
+  for (brush, y) in [(sized(:wax, 10), 400), (sized(:scraper, 1), 397)] {
+    paste(edit canvas, redraw(edit studio))
+    stroke(edit studio, brush, [(100, y), (700, y)])
+    paste(edit canvas, redraw(edit studio))
+    is_same = canvas == drawn_afresh(sheet_of(studio))
+    expect is_same
+  }
+}
+
+test "drawing again gives the whole picture, and isn't a change to keep" {
+  var studio = open(sheet_file.encode(Sheet()), 1)
+  whole = redraw(edit studio)
+  expect redraw(edit studio).is_empty()
+  obey(edit studio, :draw_again)
+  expect redraw(edit studio) == whole and unkept(studio) == :nothing
 }

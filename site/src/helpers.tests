@@ -1,5 +1,6 @@
 import bytes { Bytes }
 import leb128
+import random
 import ./cells { Cell, Spot, Units, sheet_height, sheet_width, spot_count }
 import ./picture { Patch, Picture }
 import ./puddle { Puddle }
@@ -120,6 +121,11 @@ pub fn with_margin(take sheet: Sheet) -> Sheet {
 // A splash on the spots in the sheet's top left corner that pass the test.
 pub fn splash_where(liquid: Liquid, is_wet: fn(Int, Int) -> Bool) -> Splash {
   Splash(liquid, cells_where(is_wet).map(cell => Drop { x: cell.x, y: cell.y, water: 1000 }))
+}
+
+pub fn dry_out(edit sheet: Sheet) {
+  var rng = random.new(1)
+  while not sheet.puddles.is_empty() { sheet.dry(edit rng) }
 }
 
 // The grounds on each spot, whether they have dried or are afloat.

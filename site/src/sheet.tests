@@ -1,12 +1,7 @@
 import ./cells { sheet_width }
 import ./chart { number_pools }
-import ./helpers { is_within, rectangle, splash_where, square_splash, wet_spots }
+import ./helpers { dry_out, is_within, rectangle, splash_where, square_splash, wet_spots }
 import ./splash { Liquid }
-
-fn dry_out(edit sheet: Sheet) {
-  var rng = random.new(1)
-  while not sheet.puddles.is_empty() { sheet.dry(edit rng) }
-}
 
 test "a splash joins the puddles that it touches, and no others" {
   var sheet = Sheet()
@@ -82,7 +77,7 @@ test "espresso that's added late darkens only what was still wet" {
 
   sheet.pour(square_splash(:espresso, 25, 25, 10))
   before = copy sheet.stain
-  wet = Set.of(sheet.puddles.flat_map(puddle => puddle.cells.map(cell => cell.spot())))
+  wet = wet_spots(sheet)
   dry_out(edit sheet)
   for spot, grounds in sheet.stain { expect (grounds > before[spot]) == wet.has(spot) }
 }
@@ -105,7 +100,7 @@ fn outlined(outline: Outline, liquid: Liquid, middle: Int) -> Splash {
 fn dry_thinnest_first(edit sheet: Sheet, edit rng: Rng) -> Int {
   before = copy sheet.puddles
   sheet.dry(edit rng)
-  wet = Set.of(sheet.puddles.flat_map(puddle => puddle.cells.map(cell => cell.spot())))
+  wet = wet_spots(sheet)
   var slipped = 0
   for puddle in before {
     kept = puddle.cells.filter(cell => wet.has(cell.spot()))

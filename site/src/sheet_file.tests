@@ -1,6 +1,6 @@
 import random
 import ./cells { Cell, Depth, Pull, Spot, full_pull, sheet_height, sheet_width }
-import ./helpers { file_with, first_form_file, rectangle, square_splash, waxed_file_with }
+import ./helpers { dry_out, file_with, first_form_file, rectangle, square_splash, waxed_file_with }
 import ./reading { Reading }
 import ./splash { Liquid }
 
@@ -70,10 +70,8 @@ test "any file that's accepted can be shown, wetted and dried" {
     return
   }
 
-  var rng = random.new(1)
   sheet.pour(square_splash(:water, 0, 0, 40))
-  while not sheet.puddles.is_empty() { sheet.dry(edit rng) }
-
+  dry_out(edit sheet)
   expect Reading.of(sheet).settled() == "100%"
 }
 
@@ -112,7 +110,7 @@ test "wax may lie beside a puddle in a file, but not on it" {
   expect (opened is none) == (2 <= waxed < 5)
   if opened is some(sheet) {
     expect sheet.wax.area == 1 and sheet.wax.has(waxed)
-    dry_out(sheet)
+    expect_to_settle(sheet)
   }
 }
 
@@ -123,7 +121,7 @@ test "a file whose wax is for a sheet of another size is refused" {
 }
 
 // Pours on a sheet and dries it, which has to end with all its grounds settled.
-fn dry_out(take sheet: Sheet) {
+fn expect_to_settle(take sheet: Sheet) {
   var rng = random.new(1)
   for _ in 0..20 { sheet.dry(edit rng) }
   sheet.pour(square_splash(:water, 0, 0, 2))
@@ -139,7 +137,7 @@ test "a puddle with the most that a file may hold can be shown and dried" {
   cell = Cell { x: 0, y: 0, grounds: most_grounds - spot_count, pull: full_pull }
   edge = each(Edge.spreading(8), :holding(most_water), :slipping(20, most_water))
   puddles: List<Puddle> = [Puddle { cells: [cell], water: most_water, edge }]
-  dry_out(decode(file_with(puddles)) else panic("it's within the limits"))
+  expect_to_settle(decode(file_with(puddles)) else panic("it's within the limits"))
   expect decode(file_with(puddles, evaporated: 1)) is none
 }
 
@@ -179,7 +177,7 @@ test "any puddles open just if they're whole and apart, and then dry" (patches: 
 
   opened = decode(file_with(puddles))
   expect (opened is not none) == (are_apart and are_whole)
-  if opened is some(sheet) { dry_out(sheet) }
+  if opened is some(sheet) { expect_to_settle(sheet) }
 }
 
 fn steps_between(a: Cell, b: Cell) -> Int { (a.x - b.x).abs() + (a.y - b.y).abs() }

@@ -86,19 +86,6 @@ test "nothing dries while it's paused, and the hair dryer is quicker than the ro
   expect not dries_within(tab, 3s)
 }
 
-test "the page fits a phone, where a finger paints in the right place" {
-  set_time_limit(2m)
-  tab = open_cafe()
-  for (width, height) in [(820, 390), (360, 740)] {
-    tab.resize(width, height)
-    expect not tab.overflows_horizontally(css("html, .actions"))
-  }
-
-  tab.tap(css("canvas"))
-  settle()
-  expect not is_bare(tab, 560, 420)
-}
-
 test "a first visit opens on a study, which a touch of the paper stops" {
   set_time_limit(2m)
   tab = open_page()
@@ -201,22 +188,27 @@ test "a margin makes the finished Poppies the sketcher's own, and a reload shows
   expect tab.has_text(css(".hint"), "Hold to spread") and figures(tab) == ["0", "0.0 ml", "100%"]
 }
 
-test "all six tools fit a phone, where a finger can wax and scrape" {
-  set_time_limit(2m)
+test "the page and its six tools fit a phone either way up, where a finger waxes and paints" {
+  set_time_limit(3m)
+  (width, height) = each((820, 390), (360, 740), (390, 800))
   tab = open_cafe()
-  tab.resize(390, 800)
-  expect not tab.overflows_horizontally(css("html, .tools"))
+  tab.resize(width, height)
+  expect not tab.overflows_horizontally(css("html, .actions, .tools"))
   for tool in Tool.all {
     box = tab.bounding_box(tool.label)
-    expect box.x >= 0.0 and box.x + box.width <= 390.0 and min(box.width, box.height) >= 44.0
+    expect box.x >= 0.0 and box.x + box.width <= F64(width) and min(box.width, box.height) >= 44.0
   }
 
-  for (tool, hint) in [("Wax", "draw in wax"), ("Scraper", "scrape wax off")] {
+  for (tool, hint) in [
+    ("Wax", "draw in wax"), ("Scraper", "scrape wax off"), ("Spill", "Hold to"),
+  ] {
     tab.tap(tool)
     tab.tap(css("canvas"))
     settle()
     expect tab.has_text(css(".hint"), hint) and shows_wax(tab, 560, 420) == (tool == "Wax")
   }
+
+  expect not is_bare(tab, 560, 420)
 }
 
 fn is_on_phone_screen(box: BoundingBox) -> Bool {

@@ -170,15 +170,6 @@ test "the opening study is kept only once it's been touched" {
   expect tab.stored_file(key) is not none
 }
 
-test "a damaged painting doesn't stop the page" {
-  set_time_limit(2m)
-  tab = open_cafe()
-  tab.store_file(key, "coffee rings 1\nspilt".bytes)
-  reload(tab, after: 0s)
-  dab(tab, 100, 100)
-  expect not is_bare(tab, 100, 100)
-}
-
 fn has_notice(tab: BrowserTab) -> Bool {
   tab.count(css(".toast"), showing: "couldn't be read. Painting here will replace it") == 1
 }

@@ -167,14 +167,9 @@ test "a shrinking pool never piles its water into a tower" {
   _ = stain_left_by(puddle, each(0..10), (pool, _) => { expect pool.thickness() < 2000 })
 }
 
-test "two pools that are joined by a neck 69 spots wide part at the first slip" {
+test "a neck of 69 or 80 spots parts at the first slip, and a waist of 81 doesn't" {
   set_time_limit(2m)
-  expect first_slip(Flask { large: 100, small: 100, width: 69, length: 40 }.cells()).size == 2
-}
-
-test "a neck of 80 spots parts at the first slip, and a waist of 81 doesn't" {
-  set_time_limit(2m)
-  (width, pools) = each((80, 2), (81, 1))
+  (width, pools) = each((69, 2), (80, 2), (81, 1))
   expect first_slip(Flask { large: 100, small: 100, width, length: 40 }.cells()).size == pools
 }
 

@@ -181,7 +181,7 @@ test "Replace it is refused if the margin has got wet since it was asked for" {
   expect margin_spots().all(spot => kept.wax.has(spot)) != is_wet
 }
 
-test "a refused margin on the opening study leaves a file that couldn't be read" {
+test "a refused margin on the opening study leaves a damaged file, until a dab" {
   set_time_limit(2m)
   tab = open_cafe()
   damaged = "coffee rings 1\nspilt".bytes
@@ -191,6 +191,9 @@ test "a refused margin on the opening study leaves a file that couldn't be read"
   settle()
   expect says_no_margin(tab) and tab.is_disabled("Undo")
   expect goes_on_pouring(tab) and keeps(tab, damaged)
+  dab(tab, 100, 100)
+  wait(200ms)
+  expect not is_bare(tab, 100, 100) and not keeps(tab, damaged)
 }
 
 test "a key that's held until the question is up doesn't answer it" {

@@ -56,9 +56,8 @@ fn heaped_file(amount: u64, spots: Int) -> List<u8> {
   first_form_file(spot => if spot < spots { amount } else { 0 })
 }
 
-test "a file with too many grounds to count doesn't break the figures" {
-  sheet = decode(heaped_file(1_000_000_000_000, 100_000)) else Sheet()
-  expect Reading.of(sheet).settled() == "–"
+test "a file with too many grounds to count is refused" {
+  expect decode(heaped_file(1_000_000_000_000, 100_000)) is none
 }
 
 test "any file that's accepted can be shown, wetted and dried" {

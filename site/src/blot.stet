@@ -1,10 +1,10 @@
 // The shapes that liquid and wax land in, and the spots that they cover.
 import extra/perlin { Noise }
-import ./cells { Bounds, Cell, Spot, Units, sheet_height, sheet_width }
+import ./cells { Bounds, Place, Spot, Units, sheet_height, sheet_width, spot_at }
 import ./field { blend }
 import ./splash { Drop, are_on_separate_spots }
 
-// A place on the sheet, or off it, measured in spots.
+// A position on the sheet, or off it, measured in spots.
 pub data Point { x: F64, y: F64 }
 
 pub fn Point.distance_to(self, other: Point) -> F64 {
@@ -20,14 +20,14 @@ pub fn Point.moved(self, angle: F64, distance: F64) -> Point {
 }
 
 // The spot that's under the point, or the nearest one if it's off the sheet.
-pub fn Point.cell(self) -> Cell {
-  Cell { x: @x.to_int_clamped(0, sheet_width - 1), y: @y.to_int_clamped(0, sheet_height - 1) }
+pub fn Point.place(self) -> Place {
+  Place { x: @x.to_int_clamped(0, sheet_width - 1), y: @y.to_int_clamped(0, sheet_height - 1) }
 }
 
 // The spots that a straight move passes over, after the one that it starts on.
-pub fn Point.path_to(self, other: Point) -> List<Cell> {
+pub fn Point.path_to(self, other: Point) -> List<Place> {
   steps = @distance_to(other).ceil().to_int_clamped()
-  List.filled_by(steps, step => @toward(other, F64(step + 1) / F64(steps)).cell())
+  List.filled_by(steps, step => @toward(other, F64(step + 1) / F64(steps)).place())
 }
 
 pub data Disc { center: Point, radius: F64 }
@@ -107,7 +107,7 @@ pub fn Band.spots(self) -> List<Spot> {
     for x in bounds.left..bounds.right {
       middle = Point { x: F64(x) + 0.5, y: F64(y) + 0.5 }
       nearest = @from.toward(@to, nearest_share(@from, @to, middle))
-      if middle.distance_to(nearest) <= @radius { spots.push(y * sheet_width + x) }
+      if middle.distance_to(nearest) <= @radius { spots.push(spot_at(x, y)) }
     }
   }
 

@@ -1,4 +1,5 @@
-// The paper is a grid, with one spot for each pixel of the picture. A cell is a spot that's wet.
+// The paper is a grid, with one spot for each pixel of the picture. A place is any spot, wet or
+// dry, and a cell is a spot of a puddle.
 
 pub const sheet_width = 1120
 pub const sheet_height = 840
@@ -13,12 +14,19 @@ pub type Spot = Int where 0 <= it < spot_count
 pub type Depth = Int where 1 <= it <= max_depth
 pub type Pull = Int where 0 <= it <= full_pull
 
-// A place on the sheet or near it. The range lets the compiler leave out its tests for overflow,
-// which are slow in Wasm.
+// A column or a row on the sheet or near it. The range lets the compiler leave out its tests for
+// overflow, which are slow in Wasm.
 pub type Coordinate = Int where -4096 <= it <= 4096
+
+// The spot's position in a list that has an item for each spot of the sheet.
+pub inline fn spot_at(x: Coordinate, y: Coordinate) -> Int { y * sheet_width + x }
 
 // Water and grounds are counted in whole units, so that rounding can't lose any.
 pub type Units = Int where it >= 0
+
+pub data Place { x: Column, y: Row }
+
+pub fn Place.spot(self) -> Int { spot_at(@x, @y) }
 
 pub data Cell {
   x: Column,
@@ -28,8 +36,7 @@ pub data Cell {
   pull: Pull = 0,      // How strongly the edge draws grounds to this spot.
 }
 
-// The cell's position in a list that has an item for each spot of the sheet.
-pub fn Cell.spot(self) -> Int { @y * sheet_width + @x }
+pub fn Cell.spot(self) -> Int { spot_at(@x, @y) }
 
 pub spec fn grounds_in(cells: [Cell]) -> Int { cells.sum(cell => cell.grounds) }
 
@@ -73,22 +80,29 @@ pub fn Bounds.width(self) -> Coordinate { @right - @left }
 pub fn Bounds.height(self) -> Coordinate { @bottom - @top }
 pub fn Bounds.has(self, x: Int, y: Int) -> Bool { @left <= x < @right and @top <= y < @bottom }
 
-pub fn Bounds.grown(self, margin: Int) -> Bounds {
+pub fn Bounds.grown(self, padding: Int) -> Bounds {
   Bounds {
-    left: @left - margin,
-    top: @top - margin,
-    right: @right + margin,
-    bottom: @bottom + margin,
+    left: @left - padding,
+    top: @top - padding,
+    right: @right + padding,
+    bottom: @bottom + padding,
   }
 }
 
-pub fn Bounds.joined(self, other: Bounds) -> Bounds {
-  Bounds {
-    left: min(@left, other.left),
-    top: min(@top, other.top),
-    right: max(@right, other.right),
-    bottom: max(@bottom, other.bottom),
+pub fn Bounds.stretched_to(self, places: [Place]) -> Bounds {
+  claim result.left <= @left and result.top <= @top
+  claim result.right >= @right and result.bottom >= @bottom
+  claim every place in places { result.has(place.x, place.y) }
+
+  var bounds = self
+  for place in places {
+    bounds.left = min(bounds.left, place.x)
+    bounds.top = min(bounds.top, place.y)
+    bounds.right = max(bounds.right, place.x + 1)
+    bounds.bottom = max(bounds.bottom, place.y + 1)
   }
+
+  bounds
 }
 
 pub const whole_sheet = Bounds { left: 0, top: 0, right: sheet_width, bottom: sheet_height }

@@ -1,4 +1,5 @@
 import ./blot { Point }
+import ./cells { sheet_width }
 import ./gesture { BrushSize, Tool }
 import ./helpers { rectangle, splash_where, wet_spots }
 import ./studio {
@@ -40,7 +41,7 @@ test "a splash that covers wax wets just what a slow flood from the path does" (
     for spot in rectangle(x, y, 1, length) { wax.set(spot, true) }
   }
 
-  path = steps.map(((x, y)) => Cell { x, y })
+  path = steps.map(((x, y)) => Place { x, y })
   open = spots_of([splash]).filter(spot => not wax.has(spot))
   var wet = open.filter(spot => path.any(step => step.spot() == spot))
   loop {
@@ -55,7 +56,7 @@ test "a splash that covers wax wets just what a slow flood from the path does" (
 
 test "a splash in two pieces that covers no wax lands whole, unless wax walls one off" {
   splash = splash_where(:filter, (x, y) => y < 5 and (x < 3 or 7 < x < 11))
-  path = [Cell { x: 1, y: 1 }]
+  path = [Place { x: 1, y: 1 }]
   expect dam(splash, wax_on([(5, 0, 1, each(0, 1, 4))]), path) == [splash]
   expect spots_of(dam(splash, wax_on([(5, 0, 1, 5)]), path))
     == rectangle(0, 0, 3, 5).map(it => Int(it))

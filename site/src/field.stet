@@ -36,9 +36,9 @@ pub fn Field.sampled(bounds: Bounds, value_at: fn(F64, F64) -> F64) -> Field {
   field
 }
 
-// The share of each block that's wet, from 0 to 1, out to `margin` spots around the cells.
-pub fn Field.wetness(cells: [Cell], grain: Grain, margin: Int) -> Field {
-  var field = Field(Bounds.around(cells).grown(margin), grain)
+// The share of each block that's wet, from 0 to 1, out to `padding` spots around the cells.
+pub fn Field.wetness(cells: [Cell], grain: Grain, padding: Int) -> Field {
+  var field = Field(Bounds.around(cells).grown(padding), grain)
   share = 1.0 / F64(grain.side * grain.side)
   for cell in cells { field.add(cell.x, cell.y, share) }
 

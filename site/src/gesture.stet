@@ -4,13 +4,14 @@ import math { tau }
 import random { Rng }
 import extra/perlin { Noise }
 import ./blot { Band, Blot, Disc, Point }
-import ./cells { Cell, Units }
+import ./cells { Place, Units }
 import ./dam { dam }
 import ./field { blend }
 import ./splash { Liquid, Splash }
 import ./wax { Wax }
 
-// The radii are at the two ends of the size scale. `film` is the water that lands on each spot.
+// The radii are at the two ends of the size scale. `film` is the water that lands on each spot,
+// which is none for the two tools that don't pour.
 pub table Tool | label: Str | smallest: F64 | largest: F64 | film: Units {
   spill        | "Spill"    | 12.0          | 84.0         | 1000
   spoon        | "Spoon"    | 3.5           | 12.5         | 1000
@@ -20,7 +21,7 @@ pub table Tool | label: Str | smallest: F64 | largest: F64 | film: Units {
   scraper      | "Scraper"  | 2.0           | 30.0         | 0
 }
 
-pub fn Tool.pours(self) -> Bool { @film > 0 }
+pub fn Tool.pours(self) -> Bool { self is not :wax | :scraper }
 
 pub type BrushSize = Int where 1 <= it <= 10
 
@@ -48,11 +49,11 @@ pub type Gesture {
   wobble: Noise,
   hand: Point,
   mark: Disc,  // Where the tool last touched the paper.
-  // The spots that the stream is over and has wetted. One that wax has kept dry still gets a film.
-  stream: BitSet = BitSet(),
+  // The spots under the stream that have had their film, and now get only a trickle.
+  filmed: BitSet = BitSet(),
   // Where the hand has been since the stream last landed. It may have gone around a corner of wax
   // that a straight line from the mark would cut.
-  path: List<Cell>,
+  path: List<Place>,
   ticks_still: Int = 0,
 }
 
@@ -64,7 +65,7 @@ pub fn Gesture.new(brush: Brush, hand: Point, seed: u64) -> Gesture {
     wobble,
     hand,
     mark: Disc { center: hand, radius: brush.radius() },
-    path: [hand.cell()],
+    path: [hand.place()],
   }
 }
 
@@ -93,13 +94,17 @@ pub fn Gesture.move_to(edit self, hand: Point, wax: Wax) -> List<Effect> {
   }
 }
 
+// A line of wax follows the slightest move. This isn't 0, since a hand that stays where it is
+// mustn't wax the paper as a puddle dries under it.
+const any_move = 0.001
+
 // How many radii the hand moves between one mark and the next. Less than that counts as resting.
 table spacing(tool: Tool) -> F64 {
   :spill           => 0.08
   :spoon           => 0.3
   :drips           => 3.5
   :cup             => 0.7
-  :wax or :scraper => 0.001
+  :wax or :scraper => any_move
 }
 
 // Lets one tick pass with the hand still down.
@@ -112,7 +117,7 @@ pub fn Gesture.linger(edit self, wax: Wax) -> List<Effect> {
       @mark.radius = min(swollen, widest_stream * @brush.radius())
 
       // A hand that has come to rest on wax pours nothing, wherever it came from.
-      @path = [@hand.cell()]
+      @path = [@hand.place()]
       @press(wax)
     }
     :drips if @ticks_still % 10 == 0 => @press(wax)
@@ -123,24 +128,31 @@ pub fn Gesture.linger(edit self, wax: Wax) -> List<Effect> {
 fn Gesture.flow_to(edit self, radius: F64, wax: Wax) -> List<Effect> {
   end = Disc { center: @hand, radius }
   drops = Blot.streak(@mark, end).drops(@wobble, point => {
-    if @stream.has(point.cell().spot()) { trickle } else { @brush.tool.film }
+    if @filmed.has(point.place().spot()) { trickle } else { @brush.tool.film }
   })
 
   splash = Splash(@brush.liquid, drops)
   parts = dam(splash, wax, @path)
-  var stream = BitSet()
-  for drop in splash.drops {
-    if @stream.has(drop.spot()) { stream.add(drop.spot()) }
-  }
-
-  for part in parts {
-    for drop in part.drops { stream.add(drop.spot()) }
-  }
-
   @mark = end
-  @stream = stream
-  @path = [@hand.cell()]
+  @filmed = filmed_after(@filmed, splash, parts)
+  @path = [@hand.place()]
   parts.map(part => Effect.pour(part))
+}
+
+// This is the rule that a hand that wavers on and off wax pours no fresh film. A spot that has had
+// its film is remembered for as long as it's within the splash's shape, even while wax keeps the
+// liquid from it. One that nothing has landed on yet still gets a film when the hand crosses over.
+fn filmed_after(before: BitSet, splash: Splash, landed: [Splash]) -> BitSet {
+  var filmed = BitSet()
+  for drop in splash.drops {
+    if before.has(drop.spot()) { filmed.add(drop.spot()) }
+  }
+
+  for part in landed {
+    for drop in part.drops { filmed.add(drop.spot()) }
+  }
+
+  filmed
 }
 
 fn Gesture.rub(edit self) -> Band {

@@ -1,7 +1,9 @@
 // How paper, stain and liquid catch the light, which comes from the top left. This runs for each
 // pixel, so it keeps to whole numbers except along a puddle's edge.
 import random
-import ./cells { Bounds, Coordinate, Units, sheet_height, sheet_width, spot_count, whole_sheet }
+import ./cells {
+  Bounds, Coordinate, Units, sheet_height, sheet_width, spot_at, spot_count, whole_sheet,
+}
 import ./field { Field, blend, ramp }
 import ./sepia { Color, color_of, darkest }
 
@@ -71,7 +73,7 @@ pub fn Film.new(patch: Bounds, afloat: [i16]) -> Film {
   var outline = Field(bounds, :fine), grounds = Field(bounds, :fine)
   for y in max(bounds.top, 0)..min(bounds.bottom, sheet_height) {
     for x in max(bounds.left, 0)..min(bounds.right, sheet_width) {
-      amount = afloat[y * sheet_width + x]
+      amount = afloat[spot_at(x, y)]
       if amount < 0 { continue }
       outline.add(x, y, 1.0)
       grounds.add(x, y, F64(amount))

@@ -1,5 +1,5 @@
 // Draws a sheet as pixels. Only the tiles that may have changed are drawn again.
-import ./cells { Bounds, Units, sheet_height, sheet_width, spot_count }
+import ./cells { Bounds, Units, sheet_height, sheet_width, spot_at, spot_count }
 import ./look { Film, Tooth, paper_tooth, reach }
 import ./sepia { darkest }
 import ./sheen
@@ -103,7 +103,7 @@ fn Picture.draw(self, bounds: Bounds, stain: [Units]) -> Patch {
   var pixels = List.filled(4 * bounds.width() * bounds.height(), u8(255)), at = 0
   for y in bounds.top..bounds.bottom {
     for x in bounds.left..bounds.right {
-      spot = y * sheet_width + x
+      spot = spot_at(x, y)
       color = film.look_at(x, y).over(@tooth[spot], stain[spot])
       pixels[at] = color.red
       pixels[at + 1] = color.green

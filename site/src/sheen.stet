@@ -1,6 +1,6 @@
 // How wax catches the light. It's tinted most along its edge, so a thin line is easy to follow and
 // a broad patch still looks like white paper.
-import ./cells { Bounds, sheet_width, whole_sheet }
+import ./cells { Bounds, spot_at, whole_sheet }
 import ./sepia { Color }
 import ./wax { Wax }
 
@@ -18,7 +18,7 @@ pub fn glaze(edit pixels: [u8], bounds: Bounds, wax: Wax) {
   if wax.area == 0 { return }
   for y in bounds.top..bounds.bottom {
     for x in bounds.left..bounds.right {
-      if not wax.has(y * sheet_width + x) { continue }
+      if not wax.has(spot_at(x, y)) { continue }
       coat = if is_on_edge(wax, x, y) { edge } else { face }
       at = 4 * ((y - bounds.top) * bounds.width() + x - bounds.left)
       pixels[at] = mixed(pixels[at], coat.color.red, coat.percent)
@@ -38,7 +38,7 @@ fn is_on_edge(wax: Wax, x: Int, y: Int) -> Bool {
 }
 
 inline fn is_bare(wax: Wax, x: Int, y: Int) -> Bool {
-  whole_sheet.has(x, y) and not wax.has(y * sheet_width + x)
+  whole_sheet.has(x, y) and not wax.has(spot_at(x, y))
 }
 
 inline fn mixed(under: Int, over: Int, percent: Int) -> u8 {

@@ -1,5 +1,5 @@
 // Liquid that's about to land on the paper.
-import ./cells { Column, Row, Units, sheet_width }
+import ./cells { Column, Row, Units, spot_at }
 import ./wax { Wax }
 
 // `strength` is the grounds that come with 1,000 units of water. `soak` is how much of the liquid
@@ -13,7 +13,7 @@ pub table Liquid | label: Str | strength: Units | soak: Units {
 
 pub data Drop { x: Column, y: Row, water: Units }
 
-pub fn Drop.spot(self) -> Int { @y * sheet_width + @x }
+pub fn Drop.spot(self) -> Int { spot_at(@x, @y) }
 
 pub spec fn are_on_separate_spots(drops: [Drop]) -> Bool { drops.all_distinct(drop => drop.spot()) }
 

@@ -1,11 +1,35 @@
 import test_tabs { BoundingBox, BrowserTab, becomes_true, css, open_blank_tab, wait }
 import ./helpers { margin_spots }
 import ./sketcher {
-  aim, answer, dab, drag, dries_within, figures, is_bare, kept_sheet, open_cafe, open_page,
-  paleness, reload, settle, shows_wax, watch,
+  aim, answer, count_dark_lines, dab, drag, dries_within, figures, is_bare, kept_sheet, line_from,
+  open_cafe, open_page, paleness, reload, saved_picture, settle, shows_wax, watch,
 }
 
 with test_tabs
+
+test "the first painting in README.md comes out as it says" {
+  set_time_limit(3m)
+  tab = open_page()
+  expect tab.has_text(css(".hint"), "Now pouring: Poppies")
+  for target in ["Fresh sheet", "Paused"] { tab.click(target) }
+  tab.type("Size", "10")
+  expect tab.is_checked("Spill") and tab.is_checked("Filter")
+  dab(tab, 373, 420)
+  tab.click("Espresso")
+  dab(tab, 747, 420)
+  expect figures(tab)[0] == "2"
+  tab.click("Spoon")
+  drag(tab, [(373, 420), (747, 420)])
+  expect figures(tab)[0] == "1"
+
+  tab.click("Room air")
+  expect becomes_true(5s, () => figures(tab)[0] is not "0" | "1")
+  expect dries_within(tab, 15s) and figures(tab)[2] == "100%"
+  (left, right) = (line_from(tab, 293), line_from(tab, 667))
+  expect count_dark_lines(left) >= 4 and count_dark_lines(right) >= 4 and right.sum() < left.sum()
+  expect not is_bare(tab, 560, 420) and is_bare(tab, 560, 400)
+  expect not saved_picture(tab).is_empty()
+}
 
 test "a spill lands under the pointer, and dries to a rim that's darker than its middle" {
   set_time_limit(2m)

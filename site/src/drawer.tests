@@ -4,11 +4,7 @@ import ./helpers { all_grounds, file_with, first_form_file, waxed_file_with }
 import ./puddle { Puddle }
 import ./sheet { Sheet }
 import ./sheet_file
-import ./sketcher {
-  aim, answer, dab, dries_within, figures, is_bare, keeps, kept_file, kept_sheet, open_cafe,
-  open_page, paint_a_pool, paleness, reload, saved_picture, settle, shows_only_the_owl,
-  shows_the_pool, shows_wax, watch,
-}
+import ./sketcher { aim, answer, count_dark_lines, dab, dries_within, figures, is_bare, keeps, kept_file, kept_sheet, line_from, open_cafe, open_page, paint_a_pool, paleness, reload, saved_picture, settle, shows_only_the_owl, shows_the_pool, shows_wax, watch }
 
 with test_tabs
 
@@ -26,27 +22,6 @@ test "a painting is still there after a reload, and so is a fresh sheet" {
   tab.click("Fresh sheet")
   reload(tab)
   expect figures(tab) == ["0", "0.0 ml", "–"]
-}
-
-// How pale the paper is at each spot of row 400, from `left` to 160 spots further on.
-fn line_from(tab: BrowserTab, left: Int) -> List<Int> {
-  List.filled_by(160, x => paleness(tab, left + x, 400))
-}
-
-// How many dark lines are crossed, each of which has paler paper on both sides.
-fn count_dark_lines(line: [Int]) -> Int {
-  var count = 0, extreme = line[0], is_darkening = false
-  for shade in line {
-    if (shade < extreme) == is_darkening {
-      extreme = shade
-    } else if (shade - extreme).abs() > 15 {
-      if is_darkening { count += 1 }
-      is_darkening = not is_darkening
-      extreme = shade
-    }
-  }
-
-  count
 }
 
 test "two spills that were wet at a reload are still wet, and go on to make their rings" {

@@ -151,3 +151,24 @@ pub fn goes_on_pouring(tab: BrowserTab) -> Bool {
 fn milliliters(tab: BrowserTab) -> F64 {
   figures(tab)[1].cut(' ').0.to_float() else panic("it begins with a number")
 }
+
+// How pale the paper is at each spot of row 400, from `left` to 160 spots further on.
+pub fn line_from(tab: BrowserTab, left: Int) -> List<Int> {
+  List.filled_by(160, x => paleness(tab, left + x, 400))
+}
+
+// How many dark lines are crossed, each of which has paler paper on both sides.
+pub fn count_dark_lines(line: [Int]) -> Int {
+  var count = 0, extreme = line[0], is_darkening = false
+  for shade in line {
+    if (shade < extreme) == is_darkening {
+      extreme = shade
+    } else if (shade - extreme).abs() > 15 {
+      if is_darkening { count += 1 }
+      is_darkening = not is_darkening
+      extreme = shade
+    }
+  }
+
+  count
+}

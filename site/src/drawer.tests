@@ -4,7 +4,11 @@ import ./helpers { all_grounds, file_with, first_form_file, waxed_file_with }
 import ./puddle { Puddle }
 import ./sheet { Sheet }
 import ./sheet_file
-import ./sketcher { aim, answer, count_dark_lines, dab, dries_within, figures, is_bare, keeps, kept_file, kept_sheet, line_from, open_cafe, open_page, paint_a_pool, paleness, reload, saved_picture, settle, shows_only_the_owl, shows_the_pool, shows_wax, watch }
+import ./sketcher {
+  aim, answer, count_dark_lines, dab, dries_within, figures, is_bare, keeps, kept_file, kept_sheet,
+  line_from, open_cafe, open_page, paint_a_pool, paleness, reload, saved_picture, settle,
+  shows_only_the_owl, shows_the_pool, shows_wax, watch,
+}
 
 with test_tabs
 
